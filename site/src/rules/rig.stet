@@ -1,0 +1,138 @@
+// A rig is the player's plan: which straps are tied where, and where the rings and bags are.
+// Its measurements are whole centimeters.
+
+pub const wall_width = 600
+pub const wall_height = 600
+
+// A place on the wall, measured from its top left corner.
+pub data Spot { x: Int, y: Int } where 0 <= x <= wall_width and 0 <= y <= wall_height
+
+// The platform has three eyes to tie to, at these distances from its middle.
+pub table Eye | offset: Int {
+  left        | -120
+  middle      | 0
+  right       | 120
+}
+
+// An attachment point. Anchors and bags go by their index, and a ring by its strap's number.
+pub type Point = anchor(Int) | eye(Eye) | bag(Int) | ring(Int)
+
+pub const least_slack = -30
+pub const most_slack = 60
+
+// How much longer a strap is than the gap that it crosses in the plan.
+pub type Slack = Int where least_slack <= it <= most_slack
+
+// A strap has exactly two ends, and may have one ring that slides between them.
+pub data Strap { from: Point, to: Point, slack: Slack = 0, ring: Spot? = none }
+
+// How many of each thing there are to rig with.
+pub data Kit { anchors: u8, straps: u8, rings: u8 }
+
+pub type Refusal = same_point | no_such_point | no_such_strap | out_of_straps | out_of_rings
+
+pub type Rig {
+  pub readonly kit: Kit,
+  pub readonly bags: List<Spot>,
+  pub readonly straps: Map<Int, Strap> = Map(),
+}
+  // Each end of each strap is on a point that exists, and the two are on different points.
+  claim every _, strap in @straps {
+    strap.from != strap.to and is_attached(strap, @kit, @bags.size, @straps)
+  }
+  claim every number, _ in @straps { 1 <= number <= @kit.straps }
+
+fn exists(point: Point, kit: Kit, bag_count: Int, straps: Map<Int, Strap>) -> Bool {
+  match point {
+    :anchor(index) => 0 <= index < kit.anchors
+    :eye(_) => true
+    :bag(index) => 0 <= index < bag_count
+    :ring(number) => straps.get(number) is some(strap) and strap.ring is not none
+  }
+}
+
+fn is_attached(strap: Strap, kit: Kit, bag_count: Int, straps: Map<Int, Strap>) -> Bool {
+  exists(strap.from, kit, bag_count, straps) and exists(strap.to, kit, bag_count, straps)
+}
+
+pub fn Rig.new(kit: Kit, take bags: List<Spot>) -> Rig { Rig { kit, bags } }
+
+pub fn Rig.has(self, point: Point) -> Bool { exists(point, @kit, @bags.size, @straps) }
+
+pub fn Rig.spare_straps(self) -> Int { Int(@kit.straps) - @straps.size }
+
+pub fn Rig.spare_rings(self) -> Int {
+  Int(@kit.rings) - @straps.count((_, strap) => strap.ring is not none)
+}
+
+// Ties a strap that just reaches, and returns its number, which is the lowest that was free.
+pub fn Rig.tie(edit self, from: Point, to: Point) -> Int {
+  spec has_spare = any number in 1..=Int((old @kit).straps) { not (old @straps).has(number) }
+  claim succeeds == (from != to and old @has(from) and old @has(to) and has_spare)
+  claim if fails { identical(self, old self) } else { @straps.get(result) == Strap { from, to } }
+  claim every number, strap in old @straps { @straps.get(number) == strap }
+
+  if from == to { fail Refusal.same_point }
+  if not @has(from) or not @has(to) { fail Refusal.no_such_point }
+  for number in 1..=Int(@kit.straps) {
+    if @straps.has(number) { continue }
+    @straps[number] = Strap { from, to }
+    return number
+  }
+
+  fail Refusal.out_of_straps
+}
+
+// Takes a strap off, along with whatever hung from its ring.
+pub fn Rig.untie(edit self, number: Int) {
+  claim not @straps.has(number)
+  claim every other, strap in old @straps {
+    other == number or @straps.get(other) == strap or not @has(strap.from) or not @has(strap.to)
+  }
+
+  @straps.retain((other, _) => other != number)
+  drop_loose_straps(edit @straps, @kit, @bags.size)
+}
+
+pub fn Rig.set_slack(edit self, number: Int, slack: Slack) {
+  if edit @straps.get(number) is some(strap) { strap.slack = slack }
+}
+
+// Threads a ring onto a strap, or moves the one that it has.
+pub fn Rig.place_ring(edit self, number: Int, spot: Spot) {
+  strap = @straps.get(number) else fail Refusal.no_such_strap
+  if strap.ring is none and @spare_rings() <= 0 { fail Refusal.out_of_rings }
+  @straps[number] = Strap { ..strap, ring: spot }
+}
+
+// Takes the ring off a strap, along with whatever hung from it.
+pub fn Rig.remove_ring(edit self, number: Int) {
+  claim not @has(:ring(number))
+
+  if edit @straps.get(number) is some(strap) { strap.ring = none }
+  drop_loose_straps(edit @straps, @kit, @bags.size)
+}
+
+pub fn Rig.place_bag(edit self, index: Int, spot: Spot) {
+  if not @has(:bag(index)) { fail Refusal.no_such_point }
+  @bags[index] = spot
+}
+
+// A strap that goes may have had a ring of its own, so this repeats until no end is loose.
+fn drop_loose_straps(edit straps: Map<Int, Strap>, kit: Kit, bag_count: Int) {
+  while first_loose_strap(straps, kit, bag_count) is some(loose) {
+    invariant every number, strap in old straps {
+      straps.get(number) == strap or not is_attached(strap, kit, bag_count, straps)
+    }
+
+    straps.retain((number, _) => number != loose)
+  }
+}
+
+fn first_loose_strap(straps: Map<Int, Strap>, kit: Kit, bag_count: Int) -> Int? {
+  for number, strap in straps {
+    if not is_attached(strap, kit, bag_count, straps) { return number }
+  }
+
+  none
+}
