@@ -1,0 +1,67 @@
+// Where everything is in the plan, before any weight is on it. Units are centimeters.
+import ./rig { Eye, Point, Rig, Spot, Strap, wall_height, wall_width }
+import ./vector { Vector }
+import ./wall { Wall }
+
+pub const shortest_strap = 20
+
+pub fn vector_of(spot: Spot) -> Vector { Vector { x: F64(spot.x), y: F64(spot.y) } }
+
+// The nearest spot that leaves room to draw a ring or a bag.
+pub fn spot_near(position: Vector) -> Spot {
+  Spot {
+    x: position.x.round().to_int_clamped(30, wall_width - 50),
+    y: position.y.round().to_int_clamped(30, wall_height - 90),
+  }
+}
+
+pub fn position(wall: Wall, rig: Rig, point: Point) -> Vector {
+  match point {
+    :anchor(index) => vector_of(wall.anchors[index].spot)
+    :eye(eye) => vector_of(wall.platform) + Vector { x: F64(eye.offset) }
+    :bag(index) => vector_of(rig.bags[index])
+    :ring(number) => vector_of(rig.straps.get(number)?.ring else panic("there's no such ring"))
+  }
+}
+
+pub fn points(rig: Rig) -> List<Point> {
+  var found = List.filled_by(Int(rig.kit.anchors), index => Point.anchor(index))
+  for eye in Eye.all { found.push(:eye(eye)) }
+  for index in 0..rig.bags.size { found.push(:bag(index)) }
+  for number, strap in rig.straps {
+    if strap.ring is not none { found.push(:ring(number)) }
+  }
+
+  found
+}
+
+// The distance that a strap crosses, by way of its ring.
+pub fn span(wall: Wall, rig: Rig, strap: Strap) -> Int {
+  (from, to) = (position(wall, rig, strap.from), position(wall, rig, strap.to))
+  bend = strap.ring.map(spot => vector_of(spot)) else from
+  ((bend - from).length() + (to - bend).length()).round().to_int_clamped()
+}
+
+pub fn length(wall: Wall, rig: Rig, strap: Strap) -> Int {
+  max(shortest_strap, span(wall, rig, strap) + strap.slack)
+}
+
+// The points that a chain of straps joins to one of these anchors.
+pub fn hanging_from(rig: Rig, anchors: [Int]) -> Set<Point> {
+  // Each group's points are joined to each other, by the platform or by a strap.
+  var groups: List<List<Point>> = [Eye.all.map(eye => Point.eye(eye))]
+  for number, strap in rig.straps { groups.push([strap.from, strap.to, :ring(number)]) }
+
+  var held = Set.of(anchors.map(index => Point.anchor(index)))
+  while groups.find_where(group => group.any(point => held.has(point))) is some(index) {
+    for point in groups.remove(index) { held.add(point) }
+  }
+
+  held
+}
+
+// What isn't tied to the cliff yet. The middle eye stands for the platform.
+pub fn untied_loads(rig: Rig) -> List<Point> {
+  held = hanging_from(rig, List.filled_by(Int(rig.kit.anchors), index => index))
+  points(rig).filter(point => (point is :eye(:middle) | :bag(_)) and not held.has(point))
+}

@@ -1,0 +1,20 @@
+// A wall whose measurements make for easy sums. The platform's eyes are at x = 180, 300 and 420.
+import ./rig { Spot }
+import ./wall { Anchor, Bag, Cue, Wall }
+
+pub fn sample_wall(take cues: List<Cue> = [], rating: Int = 50_000) -> Wall {
+  Wall {
+    title: "Sample",
+    platform: Spot { x: 300, y: 300 },
+    anchors: [
+      Anchor { gear: :bolt, spot: Spot { x: 180, y: 140 }, rating },
+      Anchor { gear: :bolt, spot: Spot { x: 420, y: 140 }, rating },
+      Anchor { gear: :weak_bolt, spot: Spot { x: 420, y: 100 }, rating },
+      Anchor { gear: :bolt, spot: Spot { x: 300, y: 140 }, rating },
+    ],
+    bags: [Bag { name: "Bag", kilograms: 50, spot: Spot { x: 300, y: 400 } }],
+    straps: 8,
+    rings: 3,
+    cues,
+  }
+}

@@ -1,0 +1,54 @@
+// A wall is one puzzle: its anchors, what has to hang from them, and what the night will bring.
+import ./rig { Kit, Rig, Spot }
+
+pub table Gear | label: Str {
+  bolt         | "bolt"
+  piton        | "piton"
+  nut          | "nut"
+  shrub        | "shrub"
+  weak_bolt    | "weak bolt"
+}
+
+// The rating is in newtons.
+pub data Anchor { gear: Gear, spot: Spot, rating: Int }
+pub data Bag { name: Text, kilograms: Int, spot: Spot }
+
+// The creatures that ride on the platform. A bed is so many centimeters right of its middle.
+pub table Rider | label: Str | kilograms: Int | bed: Int {
+  ada           | "Ada"      | 60             | -60
+  bo            | "Bo"       | 80             | 50
+  goat          | "The goat" | 70             | 0
+}
+
+// Places are centimeters right of the platform's middle, and a gust is in newtons on each bag.
+pub type Happening =
+  | roll(rider: Rider, place: Int)
+  | tea(rider: Rider, place: Int)
+  | gust(newtons: Int)
+  | goat_arrives(place: Int)
+  | goat_leaves
+  | bolt_goes
+
+// The night runs from 22:00 to 06:00.
+pub const night_minutes = 480
+
+pub data Cue { minute: Int, happening: Happening } where 0 <= minute < night_minutes
+
+pub data Wall {
+  title: Text,
+  story: Text = "",
+  hint: Text = "",
+  platform: Spot,
+  anchors: List<Anchor>,
+  bags: List<Bag> = [],
+  straps: u8,
+  rings: u8 = 0,
+  cues: List<Cue> = [],
+}
+
+pub fn Wall.empty_rig(self) -> Rig {
+  Rig(
+    Kit { anchors: u8(@anchors.size), straps: @straps, rings: @rings },
+    @bags.map(bag => bag.spot),
+  )
+}
