@@ -1,0 +1,137 @@
+// The rig with weight on it, moving under gravity. Units are meters, seconds and newtons.
+import ./body { Body, Weight }
+import ./hold { Hold }
+import ./layout
+import ./line { Fixing, Line }
+import ./rig { Point, Rig }
+import ./vector { Vector }
+import ./wall { Wall }
+
+pub const steps_per_second = 480
+const step_seconds = 1.0 / F64(steps_per_second)
+const refinements = 3
+
+// The mass of a ring, and of an anchor that has come out.
+const hardware_kilograms = 0.5
+
+// The platform's 20 kg, spread so that it turns as a plank does.
+const platform_weights: List<Weight> = [
+  Weight { kilograms: 10.0, offset: -0.7 },
+  Weight { kilograms: 10.0, offset: 0.7 },
+]
+
+const air_drag = 0.6
+const settling_drag = 5.0
+
+// The bodies are the anchors, the platform, the bags and the rings, in that order.
+pub type Camp {
+  pub readonly bodies: List<Body>,
+  pub readonly holds: List<Hold>,
+  pub readonly lines: List<Line>,
+  pub readonly bag_count: Int,
+}
+
+pub fn meters(centimeters: Int) -> F64 { F64(centimeters) / 100.0 }
+
+pub fn Camp.new(wall: Wall, rig: Rig, riders: [Weight]) -> Camp {
+  owners = layout.points(rig).filter(point => point is not :eye(:left | :right))
+  var camp = Camp {
+    bodies: owners.map(point => body_at(wall, rig, point)),
+    holds: wall.anchors.map(anchor => Hold(F64(anchor.rating), anchor.gear == :weak_bolt)),
+    lines: [],
+    bag_count: rig.bags.size,
+  }
+
+  for number, strap in rig.straps {
+    var route: List<Point> = [strap.from, strap.to]
+    if strap.ring is not none { route.insert(1, :ring(number)) }
+    fixings = route.map(point => fixing_for(point, owners))
+    camp.lines.push(Line(number, fixings, meters(layout.length(wall, rig, strap))))
+  }
+
+  camp.carry(riders)
+  camp
+}
+
+fn body_at(wall: Wall, rig: Rig, point: Point) -> Body {
+  inverse_mass = match point {
+    :anchor(_) | :eye(_) => 0.0
+    :bag(index) => 1.0 / F64(wall.bags[index].kilograms)
+    :ring(_) => 1.0 / hardware_kilograms
+  }
+
+  Body { center: layout.position(wall, rig, point) / 100.0, inverse_mass }
+}
+
+// `owners` has a point for each body, and the platform's is its middle eye.
+fn fixing_for(point: Point, owners: [Point]) -> Fixing {
+  (owner, offset) = match point {
+    :eye(eye) => (Point.eye(:middle), meters(eye.offset))
+    else => (point, 0.0)
+  }
+
+  Fixing { body: owners.find(owner) else panic("a strap's end has no point"), offset }
+}
+
+pub fn Camp.platform(self) -> Body { @bodies[@holds.size] }
+
+pub fn Camp.bag_body(self, bag: Int) -> Int { @holds.size + 1 + bag }
+
+// The sum of the straps' pulls on a body.
+pub fn Camp.force_on(self, body: Int) -> Vector {
+  var force = Vector {}
+  for line in @lines { force += line.force_on(body) }
+  force
+}
+
+pub fn Camp.carry(edit self, riders: [Weight]) {
+  @bodies[@holds.size].weigh(platform_weights + riders)
+}
+
+pub fn Camp.push_platform(edit self, impulse: Vector, offset: F64) {
+  @bodies[@holds.size].push(impulse, offset)
+}
+
+pub fn Camp.push_bags(edit self, impulse: Vector) {
+  for bag in 0..@bag_count { @bodies[@bag_body(bag)].push(impulse) }
+}
+
+// Lowers the camp gently onto its straps. No anchor is put to the test until the first `step`.
+pub fn Camp.settle(edit self) {
+  for _ in 0..16 {
+    for _ in 0..steps_per_second / 2 { @move(settling_drag) }
+    if @bodies.all(body => body.velocity.length() + body.spin.abs() < 0.002) { return }
+  }
+}
+
+pub fn Camp.step(edit self) {
+  @move(air_drag)
+  for anchor in 0..@holds.size {
+    load = @force_on(anchor).length()
+    @holds[anchor].bear(load)
+  }
+
+  @free_failed_anchors()
+}
+
+pub fn Camp.release_weak_bolt(edit self) {
+  for edit hold in @holds { hold.let_go_if_weak() }
+  @free_failed_anchors()
+}
+
+// An anchor that has come out stays tied to its straps, and falls with them.
+fn Camp.free_failed_anchors(edit self) {
+  for anchor, hold in @holds {
+    if not hold.is_holding() { @bodies[anchor].inverse_mass = 1.0 / hardware_kilograms }
+  }
+}
+
+fn Camp.move(edit self, drag: F64) {
+  for edit body in @bodies { body.fall(drag, step_seconds) }
+  for edit line in @lines { line.begin_step(edit @bodies, step_seconds) }
+  for _ in 0..refinements {
+    for edit line in @lines { line.refine(edit @bodies, step_seconds) }
+  }
+
+  for edit body in @bodies { body.move(step_seconds) }
+}
