@@ -1,0 +1,18 @@
+fn teapot_after(seconds: Int, degrees: F64) -> Teapot {
+  angle = degrees.to_radians()
+  platform = Body { center: Vector {}, angle, axis: Vector.at_angle(angle) }
+  var teapot = Teapot(platform)
+  for _ in 0..seconds * 500 { teapot.step(platform, 0.002) }
+  teapot
+}
+
+test "the teapot stays where it is on a gentle slope" {
+  expect teapot_after(30, each(0.0, 10.0, -10.0)).position.length() < 0.001
+}
+
+test "on a steeper one it slides downhill, and off the end" {
+  // It gains 9.81 × (sin 15° − 0.18 cos 15°) = 0.833 m/s each second.
+  expect teapot_after(1, 15.0).position.length().is_near(0.417, 0.005)
+  expect not teapot_after(1, 15.0).has_departed
+  expect teapot_after(2, 15.0).has_departed and teapot_after(2, -15.0).position.x < -1.2
+}
