@@ -75,6 +75,9 @@ fn fixing_for(point: Point, owners: [Point]) -> Fixing {
 
 pub fn Camp.platform(self) -> Body { @bodies[@holds.size] }
 
+// The platform's tilt in degrees, which is positive when its right end is lower.
+pub fn Camp.tilt(self) -> F64 { @platform().axis.degrees() }
+
 pub fn Camp.bag_body(self, bag: Int) -> Int { @holds.size + 1 + bag }
 
 // The sum of the straps' pulls on a body.

@@ -1,17 +1,11 @@
 // Each answer here is worked out by hand. The sample's bag weighs 490.5 N.
 import ./rig { Spot }
-import ./samples { sample_wall }
+import ./samples { rig_of, sample_wall }
 
 fn settled(rig: Rig, riders: [Weight] = [], rating: Int = 50_000) -> Camp {
   var camp = Camp(sample_wall(rating: rating), rig, riders)
   camp.settle()
   camp
-}
-
-fn rig_of(ties: [(Point, Point)]) -> Rig {
-  var rig = sample_wall().empty_rig()
-  for (from, to) in ties { _ = rig.tie(from, to) }
-  rig
 }
 
 fn Camp.tension(self, number: Int) -> F64 { @lines[number - 1].webbing.tension }

@@ -1,5 +1,6 @@
 // A wall whose measurements make for easy sums. The platform's eyes are at x = 180, 300 and 420.
-import ./rig { Spot }
+import ./night { Night }
+import ./rig { Point, Rig, Spot }
 import ./wall { Anchor, Bag, Cue, Wall }
 
 pub fn sample_wall(take cues: List<Cue> = [], rating: Int = 50_000) -> Wall {
@@ -17,4 +18,16 @@ pub fn sample_wall(take cues: List<Cue> = [], rating: Int = 50_000) -> Wall {
     rings: 3,
     cues,
   }
+}
+
+pub fn rig_of(ties: [(Point, Point)]) -> Rig {
+  var rig = sample_wall().empty_rig()
+  for (from, to) in ties { _ = rig.tie(from, to) }
+  rig
+}
+
+pub fn whole_night(wall: Wall, rig: Rig) -> Night {
+  var night = Night(wall, rig)
+  while not night.is_over() { night.advance() }
+  night
 }

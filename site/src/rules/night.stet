@@ -1,0 +1,134 @@
+// A night as it unfolds, a frame at a time. Nothing in it is random, so a rig's night is always the
+// same. The clock runs fast and the physics doesn't: eight hours take 32 seconds.
+import ./camp { Camp, steps_per_second }
+import ./frame { Frame }
+import ./layout
+import ./peak { Peak }
+import ./rig { Rig }
+import ./script { Pose }
+import ./teapot { Teapot }
+import ./vector { Vector }
+import ./wall { Wall, night_minutes }
+
+pub const frames_per_second = 60
+pub const frames_per_minute = 4
+pub const last_frame = night_minutes * frames_per_minute
+
+// The sleepers slide off a platform that tilts by more degrees than this.
+pub const steepest_bed = 30.0
+
+// When something left the platform, and the platform's tilt then, in degrees clockwise.
+pub data Departure { frame: Int, tilt: F64 }
+
+pub type Night {
+  pub readonly wall: Wall,
+  pub readonly rig: Rig,
+  pub readonly camp: Camp,
+  pub readonly frame: Int = 0,
+  // These two are in the order of the camp's lines and holds.
+  pub readonly strap_peaks: List<Peak>,
+  pub readonly anchor_peaks: List<Peak>,
+  // These two give the frame in which an anchor or a bag went, by its index.
+  pub readonly failures: Map<Int, Int> = Map(),
+  pub readonly lost_bags: Map<Int, Int> = Map(),
+  pub readonly sleepers_left: Departure? = none,
+  pub readonly teapot_left: Departure? = none,
+  pub readonly worst_tilt: F64 = 0.0,
+  teapot: Teapot,
+}
+
+// The camp at dusk, hanging still.
+pub fn Night.new(take wall: Wall, take rig: Rig) -> Night {
+  var camp = Camp(wall, rig, script.poses_at(wall.cues, 0.0).map(pose => pose.weight()))
+  camp.settle()
+  strap_peaks = List.filled(camp.lines.size, Peak())
+  anchor_peaks = List.filled(camp.holds.size, Peak())
+  teapot = Teapot(camp.platform())
+  Night { wall, rig, camp, strap_peaks, anchor_peaks, teapot }
+}
+
+pub fn minute_of(frame: Int) -> F64 { F64(frame) / F64(frames_per_minute) }
+
+pub fn Night.is_over(self) -> Bool { @frame >= last_frame }
+
+pub fn Night.picture(self) -> Frame { Frame.of(@camp, @teapot, @poses(), @wind()) }
+
+fn Night.poses(self) -> List<Pose> {
+  if @sleepers_left is none { script.poses_at(@wall.cues, minute_of(@frame)) } else { [] }
+}
+
+fn Night.wind(self) -> F64 { script.wind_at(@wall.cues, minute_of(@frame)) }
+
+pub fn Night.advance(edit self) {
+  @frame += 1
+  if @is_bolts_hour() { @camp.release_weak_bolt() }
+  @camp.carry(@poses().map(pose => pose.weight()))
+  wind = @wind()
+  for _ in 0..steps_per_second / frames_per_second { @step(wind) }
+  @note_failures()
+}
+
+fn Night.is_bolts_hour(self) -> Bool {
+  @wall.cues.any(cue => cue.happening == :bolt_goes and cue.minute * frames_per_minute == @frame)
+}
+
+fn Night.step(edit self, wind: F64) {
+  seconds = 1.0 / F64(steps_per_second)
+  @camp.push_bags(Vector { x: wind * seconds })
+  @camp.step()
+  @teapot.step(@camp.platform(), seconds)
+
+  @note_peaks()
+  @worst_tilt = max(@worst_tilt, @camp.tilt().abs())
+  if @sleepers_left is none and @worst_tilt > steepest_bed { @sleepers_left = @departure() }
+  if @teapot_left is none and @teapot.has_departed { @teapot_left = @departure() }
+}
+
+// The peaks are taken at every step, since a shock can come and go between two frames. An anchor
+// that's out still gets yanked about, which doesn't count.
+fn Night.note_peaks(edit self) {
+  for index, line in @camp.lines { @strap_peaks[index].note(line.webbing.tension, @frame) }
+  for index, edit peak in @anchor_peaks {
+    match @camp.holds[index].grip {
+      :holding => peak.note(@camp.force_on(index).length(), @frame)
+      :ripped(load) => peak.note(load, @frame)
+      :let_go => {}
+    }
+  }
+}
+
+fn Night.departure(self) -> Departure { Departure { frame: @frame, tilt: @camp.tilt() } }
+
+fn Night.note_failures(edit self) {
+  failures_before = @failures.size
+  var holding = List<Int>()
+  for index, hold in @camp.holds {
+    if hold.is_holding() { holding.push(index) } else { _ = @failures.get_or_insert(index, @frame) }
+  }
+
+  if @frame == 1 or @failures.size > failures_before { @note_losses(holding) }
+}
+
+// Whatever no longer hangs from one of these anchors is on its way down.
+fn Night.note_losses(edit self, anchors: [Int]) {
+  held = layout.hanging_from(@rig, anchors)
+  for bag in 0..@wall.bags.size {
+    if not held.has(:bag(bag)) { _ = @lost_bags.get_or_insert(bag, @frame) }
+  }
+
+  if held.has(:eye(:middle)) { return }
+  if @sleepers_left is none { @sleepers_left = @departure() }
+  @teapot.depart()
+}
+
+pub fn Night.kept_everyone(self) -> Bool { @sleepers_left is none and @lost_bags.is_empty() }
+
+pub fn Night.spared_the_anchors(self) -> Bool {
+  @camp.holds.all(hold => hold.grip is not :ripped(_))
+}
+
+// The anchors and the teapot count only if the sleepers and their luggage are still there.
+pub fn Night.stars(self) -> Int {
+  if not @kept_everyone() { return 0 }
+  1 + [@spared_the_anchors(), @teapot_left is none].count(is_met => is_met)
+}

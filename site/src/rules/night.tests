@@ -1,0 +1,102 @@
+import ./rig { Point, Slack, Spot }
+import ./samples { rig_of, sample_wall, whole_night }
+import ./wall { Cue }
+
+const bolt_at_one = Cue { minute: 180, happening: :bolt_goes }
+
+// The platform's right end hangs from the weak bolt, and the bag from `bag_anchor`.
+fn trusting_rig(bag_anchor: Int = 3) -> Rig {
+  rig_of([(:anchor(0), :eye(:left)), (:anchor(2), :eye(:right)), (:anchor(bag_anchor), :bag(0))])
+}
+
+fn backed_up_rig(slack: Slack, bag_anchor: Int = 3) -> Rig {
+  var rig = trusting_rig(bag_anchor)
+  rig.set_slack(rig.tie(:anchor(1), :eye(:right)), slack)
+  rig
+}
+
+test "on a quiet night, each strap's worst load is its share of the weight" {
+  night = whole_night(sample_wall(), trusting_rig())
+
+  // The left end has half of 20 kg, 180/240 of Ada's 60 and 70/240 of Bo's 80.
+  for index, kilograms in [78.33, 81.67, 50.0] {
+    expect night.strap_peaks[index].load.is_near(kilograms * 9.81, 3.0)
+  }
+
+  expect night.stars() == 3 and night.failures.is_empty()
+}
+
+test "without a backup, the sleepers and the teapot follow the weak bolt" {
+  night = whole_night(sample_wall([bolt_at_one]), trusting_rig())
+  expect night.failures.keys() == [2] and night.failures.get(2) == 720
+  expect night.sleepers_left is some(left) and 720 < left.frame < 760 and 30.0 < left.tilt < 31.0
+  expect night.teapot_left is not none and night.stars() == 0
+}
+
+test "a slack backup costs the teapot, and a bigger shock than a snug one" {
+  snug = whole_night(sample_wall([bolt_at_one]), backed_up_rig(0))
+  slack = whole_night(sample_wall([bolt_at_one]), backed_up_rig(60))
+  expect (snug.stars(), slack.stars()) == (3, 2)
+  expect slack.strap_peaks[3].load > 2.0 * snug.strap_peaks[3].load
+
+  // One end of a 240 cm platform is 60 cm lower, and asin(60 / 240) is 14.5°.
+  expect slack.teapot_left is some(left) and left.tilt.is_near(14.5, 1.0)
+}
+
+test "a bolt that has come out still joins its straps, so a bag can dangle from it" {
+  night = whole_night(sample_wall([bolt_at_one]), backed_up_rig(0, bag_anchor: 2))
+  expect night.lost_bags.is_empty() and night.picture().bags[0].position.y < 900.0
+}
+
+test "a bag that has the weak bolt to itself is lost, and the stars with it" {
+  var rig = backed_up_rig(0, bag_anchor: 2)
+  rig.untie(2)
+  night = whole_night(sample_wall([bolt_at_one]), rig)
+  expect night.lost_bags.get(0) == 720 and night.sleepers_left is none and night.stars() == 0
+}
+
+test "when every anchor rips at once, the sleepers go though the platform stays level" {
+  night = whole_night(sample_wall(rating: 600), trusting_rig())
+  expect night.failures.keys() == [0, 2] and night.lost_bags.is_empty()
+  expect night.sleepers_left?.frame == 1 and night.teapot_left is not none
+}
+
+data Tie { from: u8, to: u8, slack: Slack, ring: Spot? }
+
+fn tangle(ties: [Tie]) -> Rig {
+  var rig = trusting_rig()
+  for tie in ties {
+    points = layout.points(rig)
+    (from, to) = (points[Int(tie.from) % points.size], points[Int(tie.to) % points.size])
+    if from == to or rig.spare_straps() == 0 { continue }
+    number = rig.tie(from, to)
+    rig.set_slack(number, tie.slack)
+    if tie.ring is some(spot) and rig.spare_rings() > 0 { rig.place_ring(number, spot) }
+  }
+
+  rig
+}
+
+test "any tangle keeps the rules, and its numbers stay finite" (ties: List<Tie>, strength: u8) {
+  set_time_limit(120s)
+  rating = 500 + 100 * Int(strength)
+  cues: List<Cue> = [
+    Cue { minute: 0, happening: :gust(300) },
+    Cue { minute: 5, happening: :bolt_goes },
+  ]
+  var night = Night(sample_wall(cues, rating), tangle(ties))
+  for _ in 0..120 {
+    night.advance()
+    for strap in night.picture().straps {
+      expect 0.0 <= strap.webbing.tension < 100_000.0
+      expect strap.route.all(point => point.length() < 10_000.0)
+    }
+  }
+
+  for index, hold in night.camp.holds {
+    expect (hold.grip is :ripped(_)) == (night.anchor_peaks[index].load > F64(rating))
+    expect hold.grip != :let_go or index == 2
+    home = layout.position(night.wall, night.rig, Point.anchor(index)) / 100.0
+    expect not hold.is_holding() or night.camp.bodies[index].center == home
+  }
+}
