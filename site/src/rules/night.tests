@@ -79,7 +79,15 @@ fn tangle(ties: [Tie]) -> Rig {
 
 test "any tangle keeps the rules, and its numbers stay finite" (ties: List<Tie>, strength: u8) {
   set_time_limit(120s)
-  rating = 500 + 100 * Int(strength)
+  check_rules(ties, 500 + 100 * Int(strength))
+}
+
+test "yanking a bolt that's already out doesn't add to its worst load" {
+  ringed = Tie { from: 0, to: 1, slack: 0, ring: Spot { x: 0, y: 0 } }
+  check_rules([ringed, ringed, Tie { from: 0, to: 37, slack: 0, ring: none }], 900)
+}
+
+fn check_rules(ties: [Tie], rating: Int) {
   cues: List<Cue> = [
     Cue { minute: 0, happening: :gust(300) },
     Cue { minute: 5, happening: :bolt_goes },
