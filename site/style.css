@@ -21,3 +21,8 @@
 
 /* The cartoon's outline. */
 .inked { stroke: var(--ink); stroke-width: 2; stroke-linecap: round; stroke-linejoin: round }
+.scene text { font-weight: 700; text-anchor: middle; font-variant-numeric: tabular-nums }
+
+.safe { color: var(--safe) }
+.strained { color: var(--strained) }
+.overloaded { color: var(--overloaded) }

@@ -1,12 +1,13 @@
-import ./picture/figures
+import ./picture/scene { Scene }
 import ./picture/scenery
 import ./rules/guidebook
 import ./rules/night { Night }
+import ./rules/plan
 import ./rules/walls { Level }
 
 view Page() {
-  live wall = Level.goat.wall()
-  live frame = Night(@wall, guidebook.solution(:goat)).picture()
+  live wall = Level.slab.wall()
+  live rig = guidebook.first_rig(:slab)
 
   <main class="dark">
     <svg
@@ -16,17 +17,11 @@ view Page() {
       aria-label="The camp"
     >
       <scenery.Scenery minute={0.0}/>
-      for index, anchor in @wall.anchors key index { <scenery.Crack anchor={anchor}/> }
-      for index, placed in @frame.bags key index {
-        <g transform={figures.placement(placed)}><figures.Luggage bag={@wall.bags[index]}/></g>
-      }
-      <figures.Platform
-        placed={@frame.platform}
-        poses={@frame.poses}
+      <Scene
+        wall={@wall}
+        frame={plan.picture(@wall, @rig, Night(@wall, @rig).picture())}
         is_awake={true}
-        is_alarmed={false}
       />
-      <figures.Teapot placed={@frame.teapot}/>
     </svg>
   </main>
 }

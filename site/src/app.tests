@@ -6,3 +6,12 @@ test "the page opens on two sleepers and a teapot" {
   tab = open_tab("/")
   expect (tab.count(css(".stage .rider")), tab.count(css(".stage .teapot"))) == (2, 1)
 }
+
+test "the picture shows where the straps run, and what they and their anchors will bear" {
+  tab = open_tab("/")
+  expect tab.attribute(css(".strap[data-number='1'] .webbing"), "d") == "M160.0 140.0L180.0 370.0"
+
+  // The ends bear 916 N and 948 N, on straps that lean by 5°. The bag weighs 294 N.
+  expect tab.texts(css(".strap-load")) == ["0.92", "0.96", "0.30"]
+  expect tab.texts(css(".anchor-load")) == ["0.92 of 3.00 kN", "0.96 of 3.00 kN", "0.00 of 2.50 kN"]
+}

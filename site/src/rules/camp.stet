@@ -43,9 +43,7 @@ pub fn Camp.new(wall: Wall, rig: Rig, riders: [Weight]) -> Camp {
   }
 
   for number, strap in rig.straps {
-    var route: List<Point> = [strap.from, strap.to]
-    if strap.ring is not none { route.insert(1, :ring(number)) }
-    fixings = route.map(point => fixing_for(point, owners))
+    fixings = layout.route(rig, number).map(point => fixing_for(point, owners))
     camp.lines.push(Line(number, fixings, meters(layout.length(wall, rig, strap))))
   }
 

@@ -35,6 +35,12 @@ pub fn points(rig: Rig) -> List<Point> {
   found
 }
 
+// A strap's ends, with its ring between them if it has one.
+pub fn route(rig: Rig, number: Int) -> List<Point> {
+  strap = rig.straps.get(number) else panic("there's no such strap")
+  if strap.ring is none { [strap.from, strap.to] } else { [strap.from, :ring(number), strap.to] }
+}
+
 // The distance that a strap crosses, by way of its ring.
 pub fn span(wall: Wall, rig: Rig, strap: Strap) -> Int {
   (from, to) = (position(wall, rig, strap.from), position(wall, rig, strap.to))

@@ -1,0 +1,84 @@
+// Straps. A taut one is drawn thicker as its load grows, and a slack one droops.
+import ../rules/frame { StrapState }
+import ../rules/vector { Vector }
+import ../rules/words
+import ./figures { coordinates, translation }
+
+pub table color(number: Int) -> Literal {
+  1    => "#5fd4f4"
+  2    => "#ff8fc7"
+  3    => "#c5ee6b"
+  4    => "#ffac5e"
+  5    => "#c7a8ff"
+  6    => "#fff08a"
+  else => "#7af0cf"
+}
+
+pub fn path(strap: StrapState) -> Text {
+  spare = max(0.0, -strap.webbing.stretch) * 100.0 / F64(strap.route.size - 1)
+  var drawn = "M{coordinates(strap.route[0])}"
+  for index in 1..strap.route.size {
+    (start, end) = (strap.route[index - 1], strap.route[index])
+    drawn.add(if spare > 0.0 { "Q{coordinates(droop(start, end, spare))} " } else { "L" })
+    drawn.add(coordinates(end))
+  }
+
+  drawn
+}
+
+// The control point of a parabola that's about `spare` centimeters longer than its chord.
+fn droop(start: Vector, end: Vector, spare: F64) -> Vector {
+  chord = end - start
+  sag = (spare * (3.0 * chord.length() + 2.0 * spare) / 8.0).sqrt()
+  downward = chord.turned() / max(1.0, chord.length()).copysign(chord.x)
+  start.toward(end, 0.5) + downward * (1.6 * sag) + Vector { y: 0.6 * sag }
+}
+
+pub view Strap(strap: StrapState, is_selected: Bool) {
+  live thickness = 2.5 + min(strap.webbing.tension, 2500.0) / 240.0
+  live outline = path(strap)
+
+  <g
+    class="strap"
+    data-number={strap.number}
+    fill="none"
+    stroke-linecap="round"
+    stroke-linejoin="round"
+  >
+    if is_selected {
+      <path d="{@outline}" stroke="white" opacity="0.4" stroke-width={@thickness + 14.0}/>
+    }
+    <path d="{@outline}" stroke="#241b38" stroke-width={@thickness + 3.5}/>
+    <path class="webbing" d="{@outline}" stroke={color(strap.number)} stroke-width={@thickness}/>
+  </g>
+}
+
+pub view Ring(position: Vector) {
+  <g class="ring" transform={translation(position)} fill="none">
+    <circle r="10" stroke="#241b38" stroke-width="8"/>
+    <circle r="10" stroke="#eef2ff" stroke-width="4"/>
+  </g>
+}
+
+// The strap's number and its load, in the middle of its longest leg.
+pub view Tag(strap: StrapState) {
+  <g class="strap-tag" transform={translation(tag_position(strap))}>
+    <rect x="-33" y="-10" width="66" height="20" rx="10" fill="#241b38"/>
+    <circle cx="-23" r="8" fill={color(strap.number)}/>
+    <text x="-23" y="4" font-size="12" fill="#241b38">{strap.number}</text>
+    <text class="strap-load" x="8" y="4.5" font-size="13" fill="white">
+      if strap.webbing.tension > 0.0 { {words.kilonewtons(strap.webbing.tension)} } else { "slack" }
+    </text>
+  </g>
+}
+
+fn tag_position(strap: StrapState) -> Vector {
+  legs = List.filled_by(strap.route.size - 1, index => (strap.route[index], strap.route[index + 1]))
+  (start, end) =
+    legs.max_by(((from, to)) => (to - from).length().to_int_clamped() / 40) else legs[0]
+
+  // A tag would hide a short strap, so it goes to one side. On longer ones, neighbors are
+  // staggered.
+  if (end - start).length() < 110.0 { return start.toward(end, 0.5) + Vector { x: 42.0 } }
+  start.toward(end, 0.4 + 0.13 * F64(strap.number % 3))
+}
