@@ -26,3 +26,68 @@
 .safe { color: var(--safe) }
 .strained { color: var(--strained) }
 .overloaded { color: var(--overloaded) }
+
+/* The frame. The picture is as large as the window's height allows, with the panel beside it. */
+.game {
+  --panel-width: 410px;
+  --picture-width: max(560px, (100dvh - 178px) * 1.3);
+  max-width: calc(var(--picture-width) + var(--panel-width) + 56px);
+  margin: 0 auto;
+  padding: 0 20px 12px;
+}
+
+.masthead { display: flex; flex-wrap: wrap; align-items: center; gap: 4px 16px; min-height: 66px }
+.masthead h1 { margin: 0 auto 0 0; font-size: 1.6rem; color: #f6c453 }
+main { display: grid; grid-template-columns: minmax(0, 1fr) var(--panel-width); gap: 16px }
+.theater { display: grid; grid-template-columns: minmax(0, 1fr); gap: 12px; align-content: start }
+.viewport { position: relative; overflow: clip; border-radius: 16px }
+.stage { display: block; width: 100%; user-select: none }
+
+.panel {
+  display: flex;
+  flex-direction: column;
+  gap: 18px;
+  contain: size;
+  overflow-y: auto;
+  padding: 18px 20px;
+  border-radius: 16px;
+  background: var(--card);
+}
+
+.panel section { display: grid; grid-template-columns: minmax(0, 1fr); gap: 6px }
+.panel :is(h2, h3, p, ul, ol) { margin: 0 }
+.panel :is(ul, ol) { padding: 0; list-style: none }
+.panel h2 { font-size: 1.5rem; line-height: 1.15 }
+.panel h3 { font-size: 1rem }
+.panel details p { margin: 6px 0 10px }
+.eyebrow { color: #f6c453; font-size: 0.75rem; font-weight: 700; letter-spacing: 0.1em; text-transform: uppercase }
+
+/* The list of straps. */
+.rig-heading { display: flex; align-items: center; gap: 2px }
+.spares { margin: 0 auto 0 8px; font-size: 0.85rem }
+.straps li { margin: 0 -8px; border-radius: 10px }
+.straps li:is(.open, :hover) { background: var(--muted) }
+.strap-row { display: flex; align-items: center; gap: 10px; width: 100%; padding: 6px 8px }
+.length { margin-left: auto; font-variant-numeric: tabular-nums }
+.adjuster { display: grid; gap: 8px; padding: 2px 8px 10px }
+.slider { display: flex; align-items: center; gap: 10px }
+.slider input { flex: 1; min-width: 0 }
+.fit { margin-right: auto }
+
+.strap-chip {
+  display: inline-grid;
+  place-items: center;
+  flex: none;
+  width: 22px;
+  height: 22px;
+  border-radius: 50%;
+  color: var(--ink);
+  font-size: 0.8rem;
+  font-weight: 700;
+}
+
+@media (max-width: 940px) {
+  .game { padding: 8px 10px 20px; max-width: 760px }
+  main { grid-template-columns: minmax(0, 1fr); gap: 12px }
+  .panel { contain: none; padding: 16px }
+}

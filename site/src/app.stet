@@ -1,27 +1,35 @@
+import widgets/toasts
+import widgets/tooltips
+import ./panel/bench { Bench }
 import ./picture/scene { Scene }
 import ./picture/scenery
-import ./rules/guidebook
-import ./rules/night { Night }
-import ./rules/plan
-import ./rules/walls { Level }
+import ./state/workshop
 
 view Page() {
-  live wall = Level.slab.wall()
-  live rig = guidebook.first_rig(:slab)
-
-  <main class="dark">
-    <svg
-      class="stage"
-      viewBox="0 0 {scenery.width} {scenery.height}"
-      role="img"
-      aria-label="The camp"
-    >
-      <scenery.Scenery minute={0.0}/>
-      <Scene
-        wall={@wall}
-        frame={plan.picture(@wall, @rig, Night(@wall, @rig).picture())}
-        is_awake={true}
-      />
-    </svg>
-  </main>
+  <div class="dark game">
+    <header class="masthead"><h1>"A Night on the Wall"</h1></header>
+    <main>
+      <div class="theater">
+        <div class="viewport">
+          <svg
+            class="stage"
+            viewBox="0 0 {scenery.width} {scenery.height}"
+            role="img"
+            aria-label="The camp"
+          >
+            <scenery.Scenery minute={0.0}/>
+            <Scene
+              wall={workshop.wall}
+              frame={workshop.planned}
+              is_awake={true}
+              selected={workshop.selected}
+            />
+          </svg>
+        </div>
+      </div>
+      <aside class="panel"><Bench/></aside>
+    </main>
+    <toasts.ToastList/>
+    <tooltips.Tooltips/>
+  </div>
 }

@@ -1,0 +1,63 @@
+// The panel beside the picture while the camp is being rigged.
+import icons { Icon }
+import ../rules/guidebook
+import ../state/workshop
+import ./strap_list { StrapList }
+
+pub view Bench() {
+  <section>
+    <p class="eyebrow">"Night {Int(workshop.level) + 1}"</p>
+    <h2>{workshop.wall.title}</h2>
+    <p>{workshop.wall.story}</p>
+  </section>
+  <section>
+    <RigHeading/>
+    <StrapList/>
+  </section>
+  <details key={workshop.level}>
+    <summary>"Need a hint?"</summary>
+    <p>{workshop.wall.hint}</p>
+    <button class="small" on.click={workshop.replace_rig(guidebook.solution(workshop.level))}>
+      "Show me a rig that holds"
+    </button>
+  </details>
+}
+
+view RigHeading() {
+  live straps = workshop.rig.spare_straps().with_noun("strap", "straps")
+  live rings = workshop.rig.spare_rings().with_noun("ring", "rings")
+
+  <header class="rig-heading">
+    <h3>"Your rig"</h3>
+    <span class="spares muted">
+      if workshop.wall.rings > 0 { "{@straps} and {@rings} left" } else { "{@straps} left" }
+    </span>
+    <button
+      class="ghost icon small"
+      aria-label="Undo"
+      data-tip="Undo"
+      disabled={not workshop.can_undo}
+      on.click={workshop.step_back()}
+    >
+      <Icon name={icons.undo_2}/>
+    </button>
+    <button
+      class="ghost icon small"
+      aria-label="Redo"
+      data-tip="Redo"
+      disabled={not workshop.can_redo}
+      on.click={workshop.step_forward()}
+    >
+      <Icon name={icons.redo_2}/>
+    </button>
+    <button
+      class="ghost icon small"
+      aria-label="Untie everything"
+      data-tip="Untie everything"
+      disabled={workshop.rig.straps.is_empty()}
+      on.click={workshop.replace_rig(workshop.wall.empty_rig())}
+    >
+      <Icon name={icons.trash_2}/>
+    </button>
+  </header>
+}
