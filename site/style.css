@@ -42,6 +42,7 @@ main { display: grid; grid-template-columns: minmax(0, 1fr) var(--panel-width); 
 .theater { display: grid; grid-template-columns: minmax(0, 1fr); gap: 12px; align-content: start }
 .viewport { position: relative; overflow: clip; border-radius: 16px }
 .stage { display: block; width: 100%; user-select: none }
+.stage.rigging { touch-action: none }
 
 .panel {
   display: flex;

@@ -1,31 +1,41 @@
+import widgets/shortcuts { Command }
 import widgets/toasts
 import widgets/tooltips
 import ./panel/bench { Bench }
-import ./picture/scene { Scene }
-import ./picture/scenery
+import ./picture/stage { Stage }
+import ./state/hand
 import ./state/workshop
 
+type Shortcut = drop | untie | undo | redo
+
+const commands: List<Command<Shortcut>> = [
+  Command { id: :drop, label: "Drop what you're holding", keys: "escape" },
+  Command { id: :untie, label: "Untie the selected strap", keys: "delete" },
+  Command { id: :undo, label: "Undo", keys: "mod+z" },
+  Command { id: :redo, label: "Redo", keys: "mod+shift+z" },
+]
+
+var listener = shortcuts.Listener()
+
+fn run(shortcut: Shortcut) {
+  hand.cancel()
+  match shortcut {
+    :drop => workshop.select(none)
+    :untie => if workshop.selected is some(number) { workshop.untie(number) }
+    :undo => workshop.step_back()
+    :redo => workshop.step_forward()
+  }
+}
+
 view Page() {
-  <div class="dark game">
+  <div
+    class="dark game"
+    on.keydown={if @listener.press(event, commands) is some(shortcut) { run(shortcut) }}
+  >
     <header class="masthead"><h1>"A Night on the Wall"</h1></header>
     <main>
       <div class="theater">
-        <div class="viewport">
-          <svg
-            class="stage"
-            viewBox="0 0 {scenery.width} {scenery.height}"
-            role="img"
-            aria-label="The camp"
-          >
-            <scenery.Scenery minute={0.0}/>
-            <Scene
-              wall={workshop.wall}
-              frame={workshop.planned}
-              is_awake={true}
-              selected={workshop.selected}
-            />
-          </svg>
-        </div>
+        <div class="viewport"><Stage/></div>
       </div>
       <aside class="panel"><Bench/></aside>
     </main>

@@ -1,0 +1,17 @@
+.backdrop { fill: transparent }
+.strap-handle { fill: none; stroke: transparent; stroke-width: 26; stroke-linecap: round; cursor: pointer }
+.strap-handle:hover { stroke: #fff2 }
+
+.loose-strap { stroke: white; stroke-width: 4; stroke-dasharray: 9 8; stroke-linecap: round; pointer-events: none }
+.outline { fill: #fff1; stroke: #fffa; stroke-width: 1.5; stroke-dasharray: 5 4 }
+.outline text { fill: #fffc; stroke: none; font-size: 13px; font-style: italic }
+
+.tie-point { cursor: crosshair; outline: none }
+.halo { fill: transparent; stroke-width: 2.5 }
+.dot { fill: white; stroke: var(--ink); stroke-width: 2.5 }
+.tie-point:is(:hover, .aimed) .halo { fill: #fff4 }
+.tie-point:is(:focus-visible, [aria-pressed=true]) .halo { fill: #fff4; stroke: white }
+
+.mover { cursor: grab }
+.mover:active { cursor: grabbing }
+.grip path { fill: none; stroke: white; stroke-width: 1.4; stroke-linecap: round }

@@ -1,0 +1,113 @@
+// The controls that lie over the picture while the camp is being rigged.
+import ../rules/layout
+import ../rules/rig { Point }
+import ../rules/vector { Vector }
+import ../rules/words
+import ../state/hand
+import ../state/workshop
+import ./figures { coordinates, placement, translation }
+import ./scenery
+import ./straps
+
+pub view Handles() {
+  <rect
+    class="backdrop"
+    width={scenery.width}
+    height={scenery.height}
+    on.pointerdown={choose(none)}
+  />
+  for strap in workshop.planned.straps {
+    <path class="strap-handle" d="{straps.path(strap)}" on.pointerdown={choose(strap.number)}/>
+  }
+  if hand.origin is some(from) and hand.loose_end is some(end) {
+    <path class="loose-strap" d="M{coordinates(hand.position_of(from))}L{coordinates(end)}"/>
+  }
+  for point in layout.points(workshop.rig) key point {
+    if point is :ring(_) | :bag(_) {
+      <Mover point={point} position={hand.position_of(point)}/>
+    }
+  }
+  for point in layout.points(workshop.rig) key point {
+    <TiePoint point={point} position={hand.position_of(point)}/>
+  }
+}
+
+fn choose(strap: Int?) {
+  hand.cancel()
+  workshop.select(strap)
+}
+
+view TiePoint(point: Point, position: Vector) {
+  <g
+    class="tie-point"
+    class.aimed={hand.target == point}
+    role="button"
+    tabindex="0"
+    aria-label="Tie {words.point_name(workshop.wall, point)}"
+    aria-pressed={hand.origin == point}
+    transform={translation(position)}
+    on.pointerdown={hand.press(point, event)}
+    on.pointermove={}
+    on.keydown={press_key(point, event)}
+  >
+    <circle class="halo" r="27"/>
+    <circle class="dot" r="6.5"/>
+  </g>
+}
+
+fn press_key(point: Point, event: KeyEvent) {
+  match event.key {
+    "Enter" | " " => if not event.repeat { hand.pick(point) }
+    "ArrowLeft" => hand.nudge(point, Vector { x: -10.0 })
+    "ArrowRight" => hand.nudge(point, Vector { x: 10.0 })
+    "ArrowUp" => hand.nudge(point, Vector { y: -10.0 })
+    "ArrowDown" => hand.nudge(point, Vector { y: 10.0 })
+    else => return
+  }
+
+  event.prevent_default()
+}
+
+// A bag is moved by its body. Dragging a ring ties a strap to it, so it's moved by a grip.
+view Mover(point: Point, position: Vector) {
+  <g
+    class="mover"
+    transform={translation(position)}
+    on.pointerdown={hand.grab(point, event)}
+    on.pointermove={}
+  >
+    if point is :bag(_) {
+      <rect x="-34" y="16" width="68" height="70" fill="transparent"/>
+    }
+    <g
+      class="grip"
+      transform={if point is :bag(_) { "translate(-40 68)" } else { "translate(-42 0)" }}
+    >
+      <circle r="22" fill="transparent"/>
+      <circle r="12" fill="#241b38"/>
+      <path d="M-8 0H8M0 -8V8M-5 -3l-3 3 3 3M5 -3l3 3 -3 3M-3 -5l3 -3 3 3M-3 5l3 3 3 -3"/>
+    </g>
+  </g>
+}
+
+// An outline of where the platform and the bags will come to rest, if that's far from the plan.
+pub view Ghosts() {
+  live dusk = workshop.dusk
+  live shift = (@dusk.platform.position - workshop.planned.platform.position).length()
+
+  if not workshop.untied.has(:eye(:middle))
+      and (@shift > 20.0 or @dusk.platform.angle.abs() > 3.0) {
+    <g class="ghost-platform outline" transform={placement(@dusk.platform)}>
+      <rect x="-124" y="-5" width="248" height="10" rx="5"/>
+      <text x="-122" y="22">"will hang here"</text>
+    </g>
+  }
+  for index, bag in @dusk.bags key index {
+    if workshop.untied.has(:bag(index)) { continue }
+    if (bag.position - hand.position_of(:bag(index))).length() > 25.0 {
+      <g class="outline" transform={placement(bag)}>
+        <rect x="-28" y="16" width="56" height="58" rx="13"/>
+      </g>
+    }
+  }
+}

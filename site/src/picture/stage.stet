@@ -1,0 +1,34 @@
+// The picture, with its backdrop, its camp and its controls.
+import ../rules/vector { Vector }
+import ../state/hand
+import ../state/workshop
+import ./handles { Ghosts, Handles }
+import ./scene { Scene }
+import ./scenery { Scenery }
+
+pub view Stage() {
+  <svg
+    class="stage rigging"
+    viewBox="0 0 {scenery.width} {scenery.height}"
+    role="group"
+    aria-label="The cliff"
+    on.pointerdown={hand.touch(position_of(event), event.id)}
+    on.pointermove={hand.move(position_of(event), event.id)}
+    on.pointerup={hand.release(event.id)}
+    on.pointercancel={hand.cancel()}
+  >
+    <Scenery minute={0.0}/>
+    <Ghosts/>
+    <Scene
+      wall={workshop.wall}
+      frame={workshop.planned}
+      is_awake={true}
+      selected={workshop.selected}
+    />
+    <Handles/>
+  </svg>
+}
+
+fn position_of(event: PointerEvent) -> Vector {
+  Vector { x: event.x, y: event.y } * (scenery.width / event.width)
+}

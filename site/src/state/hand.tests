@@ -1,0 +1,81 @@
+import test_tabs { BrowserTab, css, open_blank_tab, open_tab }
+
+with test_tabs
+
+// Points at a place on the wall, given in centimeters.
+fn point_at(tab: BrowserTab, x: F64, y: F64) { tab.point_at(css(".stage"), x, y) }
+
+fn start_drag(tab: BrowserTab, from: (F64, F64), to: (F64, F64)) {
+  point_at(tab, from.0, from.1)
+  tab.pointer_down()
+  point_at(tab, to.0, to.1)
+}
+
+test "a strap is tied by dragging to somewhere near a point" {
+  tab = open_tab("/")
+  start_drag(tab, (470.0, 95.0), (440.0, 380.0))
+  expect tab.attribute(css(".loose-strap"), "d") == "M470.0 95.0L420.0 370.0"
+  tab.pointer_up()
+  expect tab.texts(css(".open .ends, .open .length")) == ["Nut C to right end", "280 cm"]
+}
+
+test "a strap is tied by two clicks, and a second click on one point lets go of it" {
+  tab = open_tab("/")
+  for point in ["Tie bolt A", "Tie bolt A", "Tie nut C", "Tie Snacks"] { tab.click(point) }
+  expect tab.texts(css(".ends"))[3..] == ["Nut C to Snacks"]
+}
+
+test "a strap is tied by two taps on a phone" {
+  tab = open_blank_tab()
+  tab.add_touch_screen()
+  tab.resize(390, 800)
+  tab.visit("/")
+  for point in ["Tie nut C", "Tie right end"] { tab.tap(point) }
+  expect tab.texts(css(".ends"))[3..] == ["Nut C to right end"]
+}
+
+test "a drag that ends on bare rock, or by Escape, ties nothing" {
+  tab = open_tab("/")
+  start_drag(tab, (470.0, 95.0), (520.0, 250.0))
+  tab.pointer_up()
+  start_drag(tab, (470.0, 95.0), (420.0, 370.0))
+  tab.press("escape")
+  tab.pointer_up()
+  expect (tab.count(css(".ends")), tab.count(css(".loose-strap"))) == (3, 0)
+}
+
+test "carrying a bag lengthens its strap as one step, and Escape puts it back" {
+  tab = open_tab("/")
+  start_drag(tab, (300.0, 500.0), (300.0, 520.0))
+  point_at(tab, 300.0, 540.0)
+  tab.pointer_up()
+  expect tab.texts(css(".length"))[2] == "120 cm"
+
+  start_drag(tab, (300.0, 540.0), (100.0, 300.0))
+  tab.press("escape")
+  tab.pointer_up()
+  expect tab.texts(css(".length"))[2] == "120 cm"
+  tab.press("ctrl+z")
+  expect tab.texts(css(".length"))[2] == "80 cm" and tab.is_disabled("Undo")
+}
+
+test "a strap is selected in the picture, and Delete unties it" {
+  tab = open_tab("/")
+  start_drag(tab, (170.0, 255.0), (170.0, 255.0))
+  tab.pointer_up()
+  tab.press("delete")
+  expect tab.texts(css(".ends")) == ["Weak bolt B to right end", "Middle to Snacks"]
+}
+
+test "the keyboard moves a bag, and ties straps until they run out" {
+  tab = open_tab("/")
+  tab.press_in("Tie Snacks", "down")
+  expect tab.texts(css(".length"))[2] == "90 cm"
+  for _ in 0..3 {
+    tab.press_in("Tie nut C", "enter")
+    tab.press_in("Tie middle", "space")
+  }
+
+  expect tab.count(css(".ends")) == 5
+  expect tab.is_visible("You're out of straps. Untie one to use it elsewhere.")
+}
