@@ -87,8 +87,44 @@ main { display: grid; grid-template-columns: minmax(0, 1fr) var(--panel-width); 
   font-weight: 700;
 }
 
+/* The words on the picture. */
+.caption {
+  position: absolute;
+  margin: 0;
+  padding: 6px 14px;
+  border-radius: 18px;
+  background: #171531dd;
+  pointer-events: none;
+}
+
+.advice { right: 12px; bottom: 12px; max-width: 25%; padding: 10px 14px; border-radius: 12px }
+.readout { right: 12px; bottom: 12px; display: flex; align-items: center; gap: 10px; font-variant-numeric: tabular-nums }
+.clock { font-size: 1.3rem }
+.tilt { min-width: 3.6em }
+.spirit-level { position: relative; width: 64px; height: 14px; border-radius: 7px; background: #8fc44e }
+.spirit-level span { position: absolute; top: 2px; width: 10px; height: 10px; translate: -50%; border-radius: 50%; background: white }
+
+/* The timeline. Its icons are inset by half of the slider's thumb, so that they line up with it. */
+.timeline { display: flex; align-items: center; gap: 8px; padding: 10px 14px; border-radius: 16px; background: var(--card) }
+.bedtime { flex: none; min-width: 10.5rem; height: 3rem; font-size: 1rem; font-weight: 700 }
+.track { display: grid; flex: 1; margin: 0 10px }
+.track input { width: 100%; margin: 0 }
+.cues { position: relative; height: 22px; margin: 0 8px }
+.cues > span { position: absolute; translate: -50% }
+.cue-icon { display: inline-flex; vertical-align: middle }
+.hours { display: flex; justify-content: space-between; margin: 0 -7px; font-size: 0.75rem }
+
 @media (max-width: 940px) {
   .game { padding: 8px 10px 20px; max-width: 760px }
   main { grid-template-columns: minmax(0, 1fr); gap: 12px }
   .panel { contain: none; padding: 16px }
+}
+
+/* On a phone most of the sky is cropped, which leaves more room for fingers. */
+@media (max-width: 600px) {
+  .stage { width: 124%; max-width: none }
+  .caption { position: static; max-width: none; min-height: 3.6rem; padding: 8px 14px; border-radius: 0; background: var(--muted) }
+  .timeline { flex-wrap: wrap }
+  .bedtime { flex: 1 }
+  .track { order: 1; flex-basis: 100% }
 }

@@ -2,8 +2,11 @@ import widgets/shortcuts { Command }
 import widgets/toasts
 import widgets/tooltips
 import ./panel/bench { Bench }
+import ./panel/caption { Caption }
+import ./panel/timeline { Timeline }
 import ./picture/stage { Stage }
 import ./state/hand
+import ./state/playback
 import ./state/workshop
 
 type Shortcut = drop | untie | undo | redo
@@ -18,6 +21,7 @@ const commands: List<Command<Shortcut>> = [
 var listener = shortcuts.Listener()
 
 fn run(shortcut: Shortcut) {
+  if playback.film is not none { return }
   hand.cancel()
   match shortcut {
     :drop => workshop.select(none)
@@ -35,7 +39,8 @@ view Page() {
     <header class="masthead"><h1>"A Night on the Wall"</h1></header>
     <main>
       <div class="theater">
-        <div class="viewport"><Stage/></div>
+        <div class="viewport"><Stage/><Caption/></div>
+        <Timeline/>
       </div>
       <aside class="panel"><Bench/></aside>
     </main>

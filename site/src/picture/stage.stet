@@ -1,14 +1,17 @@
 // The picture, with its backdrop, its camp and its controls.
 import ../rules/vector { Vector }
 import ../state/hand
+import ../state/playback
 import ../state/workshop
 import ./handles { Ghosts, Handles }
+import ./night_scene { NightScene }
 import ./scene { Scene }
 import ./scenery { Scenery }
 
 pub view Stage() {
   <svg
-    class="stage rigging"
+    class="stage"
+    class.rigging={playback.film is none}
     viewBox="0 0 {scenery.width} {scenery.height}"
     role="group"
     aria-label="The cliff"
@@ -17,15 +20,19 @@ pub view Stage() {
     on.pointerup={hand.release(event.id)}
     on.pointercancel={hand.cancel()}
   >
-    <Scenery minute={0.0}/>
-    <Ghosts/>
-    <Scene
-      wall={workshop.wall}
-      frame={workshop.planned}
-      is_awake={true}
-      selected={workshop.selected}
-    />
-    <Handles/>
+    <Scenery minute={playback.minute}/>
+    if playback.film is some(film) {
+      <NightScene film={film} index={playback.frame}/>
+    } else {
+      <Ghosts/>
+      <Scene
+        wall={workshop.wall}
+        frame={workshop.planned}
+        is_awake={true}
+        selected={workshop.selected}
+      />
+      <Handles/>
+    }
   </svg>
 }
 
