@@ -11,6 +11,7 @@
   --card: #221f44;
   --popover: #221f44;
   --muted: #2c2953;
+  --secondary: #322e5e;
   --accent: #37336a;
   --border: #3b3769;
   --foreground: #f7f1e6;
@@ -86,6 +87,10 @@ main { display: grid; grid-template-columns: minmax(0, 1fr) var(--panel-width); 
   font-size: 0.8rem;
   font-weight: 700;
 }
+
+/* The forecast and the log. */
+.events li { display: flex; align-items: center; gap: 10px; padding: 2px 0; font-variant-numeric: tabular-nums }
+.events time { color: var(--muted-foreground) }
 
 /* The words on the picture. */
 .caption {

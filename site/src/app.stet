@@ -3,6 +3,7 @@ import widgets/toasts
 import widgets/tooltips
 import ./panel/bench { Bench }
 import ./panel/caption { Caption }
+import ./panel/night_log { NightLog }
 import ./panel/timeline { Timeline }
 import ./picture/stage { Stage }
 import ./state/hand
@@ -42,7 +43,9 @@ view Page() {
         <div class="viewport"><Stage/><Caption/></div>
         <Timeline/>
       </div>
-      <aside class="panel"><Bench/></aside>
+      <aside class="panel">
+        if playback.film is some(film) { <NightLog film={film}/> } else { <Bench/> }
+      </aside>
     </main>
     <toasts.ToastList/>
     <tooltips.Tooltips/>

@@ -2,6 +2,7 @@
 import icons { Icon }
 import ../rules/guidebook
 import ../state/workshop
+import ./night_log { Forecast }
 import ./strap_list { StrapList }
 
 pub view Bench() {
@@ -21,6 +22,7 @@ pub view Bench() {
       "Show me a rig that holds"
     </button>
   </details>
+  <Forecast/>
 }
 
 view RigHeading() {
