@@ -2,7 +2,8 @@
 
 @palette { color: #f6c453 }
 
-:root {
+/* The page is always dark. */
+:root:has(.dark) {
   --ink: #241b38;
   --safe: #7fe0a3;
   --strained: #ffd166;
@@ -91,6 +92,19 @@ main { display: grid; grid-template-columns: minmax(0, 1fr) var(--panel-width); 
 /* The forecast and the log. */
 .events li { display: flex; align-items: center; gap: 10px; padding: 2px 0; font-variant-numeric: tabular-nums }
 .events time { color: var(--muted-foreground) }
+
+/* The morning report. */
+.verdict { display: flex; align-items: center; justify-content: space-between; font-size: 1.5rem }
+.stars, .stars span { display: inline-flex; color: #7772a8 }
+.stars .earned { color: #f6c453 }
+.stars .earned svg { fill: currentColor }
+.goals li { display: flex; align-items: center; gap: 8px; padding: 1px 0 }
+.teapot-news { display: flex; align-items: center; gap: 10px; padding: 6px 10px; border-radius: 12px; background: var(--muted) }
+.protractor { flex: none; width: 76px }
+.loads { --background: var(--card); flex: none; font-size: 0.85rem }
+.loads :is(td, th) { height: auto; padding: 4px 6px }
+.named { display: flex; align-items: center; gap: 8px; line-height: 1.15; text-align: left }
+.trace { display: block; width: 60px; fill-opacity: 0.35; stroke-linejoin: round }
 
 /* The words on the picture. */
 .caption {

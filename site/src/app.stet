@@ -1,9 +1,10 @@
 import widgets/shortcuts { Command }
 import widgets/toasts
 import widgets/tooltips
-import ./panel/bench { Bench }
+import ./panel/bench { Bench, Story }
 import ./panel/caption { Caption }
 import ./panel/night_log { NightLog }
+import ./panel/report { Report }
 import ./panel/timeline { Timeline }
 import ./picture/stage { Stage }
 import ./state/hand
@@ -43,11 +44,20 @@ view Page() {
         <div class="viewport"><Stage/><Caption/></div>
         <Timeline/>
       </div>
-      <aside class="panel">
-        if playback.film is some(film) { <NightLog film={film}/> } else { <Bench/> }
-      </aside>
+      <Panel/>
     </main>
     <toasts.ToastList/>
     <tooltips.Tooltips/>
   </div>
+}
+
+view Panel() {
+  if playback.film is some(film) {
+    <aside class="panel">
+      if playback.has_dawned { <Report film={film}/> } else { <Story/> }
+      <NightLog film={film}/>
+    </aside>
+  } else {
+    <aside class="panel"><Bench/></aside>
+  }
 }

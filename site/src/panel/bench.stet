@@ -5,12 +5,16 @@ import ../state/workshop
 import ./night_log { Forecast }
 import ./strap_list { StrapList }
 
-pub view Bench() {
+pub view Story() {
   <section>
     <p class="eyebrow">"Night {Int(workshop.level) + 1}"</p>
     <h2>{workshop.wall.title}</h2>
     <p>{workshop.wall.story}</p>
   </section>
+}
+
+pub view Bench() {
+  <Story/>
   <section>
     <RigHeading/>
     <StrapList/>

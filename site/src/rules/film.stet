@@ -22,3 +22,16 @@ pub fn Film.pace(self, frame: Int) -> F64 {
   if @morning.failures.any((_, failed) => failed - 4 <= frame < failed + 30) { return 0.3 }
   if @morning.sleepers_left is some(left) and frame > left.frame + 220 { 5.0 } else { 1.0 }
 }
+
+// Cuts the night into equal parts, and gives a strap's worst load in each.
+pub fn Film.load_history(self, strap: Int, parts: Int) -> List<F64> {
+  var loads = List.filled(parts, 0.0)
+  peak = @morning.strap_peaks[strap]
+  for index, frame in @frames {
+    edit worst = loads[index * parts / @frames.size]
+    worst =
+      max(worst, if index == peak.frame { peak.load } else { frame.straps[strap].webbing.tension })
+  }
+
+  loads
+}

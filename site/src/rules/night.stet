@@ -35,6 +35,8 @@ pub type Night {
   pub readonly teapot_left: Departure? = none,
   pub readonly worst_tilt: F64 = 0.0,
   teapot: Teapot,
+  // A teapot that's tossed up may land again, so its departure is known only afterward.
+  teapot_last_touched: Departure,
 }
 
 // The camp at dusk, hanging still.
@@ -44,7 +46,8 @@ pub fn Night.new(take wall: Wall, take rig: Rig) -> Night {
   strap_peaks = List.filled(camp.lines.size, Peak())
   anchor_peaks = List.filled(camp.holds.size, Peak())
   teapot = Teapot(camp.platform())
-  Night { wall, rig, camp, strap_peaks, anchor_peaks, teapot }
+  teapot_last_touched = Departure { frame: 0, tilt: camp.tilt() }
+  Night { wall, rig, camp, strap_peaks, anchor_peaks, teapot, teapot_last_touched }
 }
 
 pub fn minute_of(frame: Int) -> F64 { F64(frame) / F64(frames_per_minute) }
@@ -81,7 +84,8 @@ fn Night.step(edit self, wind: F64) {
   @note_peaks()
   @worst_tilt = max(@worst_tilt, @camp.tilt().abs())
   if @sleepers_left is none and @worst_tilt > steepest_bed { @sleepers_left = @departure() }
-  if @teapot_left is none and @teapot.has_departed { @teapot_left = @departure() }
+  if @teapot.is_touching { @teapot_last_touched = @departure() }
+  if @teapot.has_departed { @teapot_left = @teapot_last_touched }
 }
 
 // The peaks are taken at every step, since a shock can come and go between two frames. An anchor

@@ -10,6 +10,7 @@ const platform_reach = 1.25
 pub type Teapot {
   pub readonly position: Vector,
   pub readonly angle: F64,
+  pub readonly is_touching: Bool = true,
   pub readonly has_departed: Bool = false,
   velocity: Vector = Vector {},
 }
@@ -21,6 +22,7 @@ pub fn Teapot.new(platform: Body) -> Teapot {
 pub fn Teapot.step(edit self, platform: Body, seconds: F64) {
   @velocity += gravity * seconds
   @position += @velocity * seconds
+  @is_touching = false
   if @has_departed {
     @angle += (5.0 * seconds).copysign(@velocity.x)
   } else {
@@ -39,6 +41,7 @@ fn Teapot.ride(edit self, platform: Body, seconds: F64) {
   @angle = platform.angle
   depth = from_middle.dot(down)
   if depth <= 0.0 { return }
+  @is_touching = true
 
   // The platform stops it from sinking in, and friction can take a share of that from its sliding.
   relative = @velocity - platform.velocity_at(offset)

@@ -1,0 +1,72 @@
+import test_tabs { BrowserTab, css, open_tab }
+
+with test_tabs
+
+fn sleep_until_dawn(tab: BrowserTab) {
+  tab.click("Sleep on it")
+  tab.click("Skip to dawn")
+}
+
+fn tie(tab: BrowserTab, from: Str, to: Str) {
+  tab.press_in("Tie {from}", "enter")
+  tab.press_in("Tie {to}", "enter")
+}
+
+fn stars(tab: BrowserTab) -> Text? { tab.attribute(css(".verdict .stars"), "aria-label") }
+
+test "the report gives the worst load on each strap and anchor" {
+  tab = open_tab("/")
+  tab.click("Untie everything")
+  tie(tab, "bolt A", "left end")
+  tie(tab, "nut C", "right end")
+  tie(tab, "middle", "Snacks")
+  tie(tab, "weak bolt B", "middle")
+  tab.type("Slack", "60")
+  tie(tab, "bolt A", "middle")
+  tab.type("Slack", "60")
+
+  // Tying strap 1 again makes the straps' numbers differ from the order that they were tied in.
+  for ends in ["Bolt A to left end", "Weak bolt B to middle"] {
+    tab.click(css(".ends", text: ends))
+    tab.click("Untie")
+  }
+
+  tie(tab, "left end", "bolt A")
+  sleep_until_dawn(tab)
+
+  // With Ada at -85 cm and Bo at 48, the left end bears 100.3 kg. With Bo at 90, the right bears
+  // 103.8 kg. A lean of 8° makes those 0.99 kN and 1.03 kN. The swinging bag adds 0.03 kN to
+  // its own weight of 0.30, and to the left end's, but is still by the time that Bo rolls right.
+  expect tab.texts(css(".strap-table .strap-chip")) == ["1", "2", "3", "5"]
+  expect tab.texts(css(".strap-table strong")) == ["1.03 kN", "1.03 kN", "0.33 kN", "0.00 kN"]
+  expect tab.texts(css(".strap-table td")).last() == "slack"
+  expect tab.texts(css(".anchor-table td")) == [
+    "Bolt A", "3.00 kN", "1.03 kN", "held",
+    "Weak bolt B", "3.00 kN", "0.00 kN", "let go",
+    "Nut C", "2.50 kN", "1.03 kN", "held",
+  ]
+  expect tab.is_visible("The teapot never departed") and stars(tab) == "3 of 3 stars"
+}
+
+test "the report gives the angle at which the teapot departed, and draws it" {
+  tab = open_tab("/")
+  tie(tab, "nut C", "right end")
+  tab.type("Slack", "50")
+  sleep_until_dawn(tab)
+
+  // Stretch included, the right end hangs 60 cm low, and asin(60 / 240) is 14.5°.
+  expect tab.texts(css(".teapot-news h3")) == ["The teapot departed at 15°"]
+  expect tab.attribute(css(".beam"), "transform") == "rotate(15)"
+  expect tab.is_visible("No tea this morning") and stars(tab) == "2 of 3 stars"
+}
+
+test "the report waits for dawn, stays for a replay, and goes with the next night" {
+  tab = open_tab("/")
+  sleep_until_dawn(tab)
+  expect tab.is_visible("The sleepers fell, so there are no stars") and stars(tab) == "0 of 3 stars"
+  tab.click("Play")
+  expect tab.is_visible("An early descent")
+  tab.click("Change the rig")
+  tab.click("Sleep on it")
+  expect not tab.is_visible("An early descent")
+}
