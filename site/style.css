@@ -40,7 +40,11 @@
 
 .masthead { display: flex; flex-wrap: wrap; align-items: center; gap: 4px 16px; min-height: 66px }
 .masthead h1 { margin: 0 auto 0 0; font-size: 1.6rem; color: #f6c453 }
-main { display: grid; grid-template-columns: minmax(0, 1fr) var(--panel-width); gap: 16px }
+.camp { padding: 0; display: grid; grid-template-columns: minmax(0, 1fr) var(--panel-width); gap: 16px }
+.nights { gap: 2px; border: 0; box-shadow: none }
+.nights [role=tab] { flex-direction: column; gap: 2px; height: auto; padding: 5px 12px; border: 0; border-radius: 10px }
+.nights [aria-selected=true] { background: var(--accent); box-shadow: none }
+.nights .stars { font-size: 0.7rem }
 .theater { display: grid; grid-template-columns: minmax(0, 1fr); gap: 12px; align-content: start }
 .viewport { position: relative; overflow: clip; border-radius: 16px }
 .stage { display: block; width: 100%; user-select: none }
@@ -100,6 +104,7 @@ main { display: grid; grid-template-columns: minmax(0, 1fr) var(--panel-width); 
 .stars .earned svg { fill: currentColor }
 .goals li { display: flex; align-items: center; gap: 8px; padding: 1px 0 }
 .teapot-news { display: flex; align-items: center; gap: 10px; padding: 6px 10px; border-radius: 12px; background: var(--muted) }
+.summit { padding: 10px; border-radius: 12px; background: #f6c453; color: var(--ink); font-weight: 700; text-align: center }
 .protractor { flex: none; width: 76px }
 .loads { --background: var(--card); flex: none; font-size: 0.85rem }
 .loads :is(td, th) { height: auto; padding: 4px 6px }
@@ -135,7 +140,7 @@ main { display: grid; grid-template-columns: minmax(0, 1fr) var(--panel-width); 
 
 @media (max-width: 940px) {
   .game { padding: 8px 10px 20px; max-width: 760px }
-  main { grid-template-columns: minmax(0, 1fr); gap: 12px }
+  .camp { grid-template-columns: minmax(0, 1fr); gap: 12px }
   .panel { contain: none; padding: 16px }
 }
 
@@ -143,6 +148,8 @@ main { display: grid; grid-template-columns: minmax(0, 1fr) var(--panel-width); 
 @media (max-width: 600px) {
   .stage { width: 124%; max-width: none }
   .caption { position: static; max-width: none; min-height: 3.6rem; padding: 8px 14px; border-radius: 0; background: var(--muted) }
+  .nights { flex-basis: 100%; order: 1; margin-bottom: 8px }
+  .nights [role=tab] { flex: 1; padding: 5px 0 }
   .timeline { flex-wrap: wrap }
   .bedtime { flex: 1 }
   .track { order: 1; flex-basis: 100% }

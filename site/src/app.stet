@@ -1,8 +1,10 @@
 import widgets/shortcuts { Command }
+import widgets/tabs
 import widgets/toasts
 import widgets/tooltips
 import ./panel/bench { Bench, Story }
 import ./panel/caption { Caption }
+import ./panel/masthead { Masthead }
 import ./panel/night_log { NightLog }
 import ./panel/report { Report }
 import ./panel/timeline { Timeline }
@@ -38,13 +40,15 @@ view Page() {
     class="dark game"
     on.keydown={if @listener.press(event, commands) is some(shortcut) { run(shortcut) }}
   >
-    <header class="masthead"><h1>"A Night on the Wall"</h1></header>
+    <Masthead/>
     <main>
-      <div class="theater">
-        <div class="viewport"><Stage/><Caption/></div>
-        <Timeline/>
-      </div>
-      <Panel/>
+      <tabs.Panel id="nights" class="camp">
+        <div class="theater">
+          <div class="viewport"><Stage/><Caption/></div>
+          <Timeline/>
+        </div>
+        <Panel/>
+      </tabs.Panel>
     </main>
     <toasts.ToastList/>
     <tooltips.Tooltips/>

@@ -1,4 +1,5 @@
 import test_tabs { css, open_tab }
+import ../player { go_to_night, sleep_until_dawn, tie }
 
 with test_tabs
 
@@ -45,4 +46,34 @@ test "the hint offers a whole rig, which can be undone" {
   expect tab.texts(css(".ends")).last() == "Nut C to right end"
   tab.click("Undo")
   expect tab.count(css(".ends")) == 3
+}
+
+test "a ring is threaded, tied to and removed, and takes its straps with it" {
+  tab = open_tab("/")
+  go_to_night(tab, 2)
+  tie(tab, "piton A", "piton B")
+  tab.click("Thread a ring")
+  expect tab.attribute(css(".ring"), "transform") == "translate(165.0 210.0)"
+  tie(tab, "ring 1", "Water")
+  expect tab.is_disabled("Thread a ring")
+    and tab.texts(css(".spares")) == ["2 straps and 0 rings left"]
+
+  // Legs of 272 cm in all span 120 cm, so each leans by 26°, and bears 397 N / (2 cos 26°).
+  expect tab.texts(css(".anchor-load"))[..2] == ["0.23 of 0.85 kN", "0.23 of 0.85 kN"]
+
+  tab.press_in("Tie ring 1", "enter")
+  tab.click(css(".ends", text: "Piton A to piton B"))
+  tab.click("Remove the ring")
+  tie(tab, "nut D", "Water")
+  expect tab.texts(css(".ends")) == ["Piton A to piton B", "Nut D to Water"]
+}
+
+test "the page warns of an anchor that's overloaded before the night begins" {
+  tab = open_tab("/")
+  go_to_night(tab, 2)
+  tie(tab, "piton A", "middle")
+  tie(tab, "nut D", "Water")
+  expect tab.is_visible("That's more than piton A can hold.")
+  sleep_until_dawn(tab)
+  expect tab.texts(css(".anchor-table td"))[..4] == ["Piton A", "0.85 kN", "1.57 kN", "ripped out"]
 }

@@ -6,7 +6,11 @@ import ../rules/film { Film }
 import ../rules/frame { Placed }
 import ../rules/night { Night }
 import ../rules/vector { Vector }
+import ../rules/walls { Level }
 import ../rules/words
+import ../state/logbook
+import ../state/playback
+import ../state/workshop
 import ./load_tables { AnchorTable, StrapTable }
 import ./night_log { Replay }
 
@@ -30,9 +34,21 @@ pub view Report(film: Frozen<Film>) {
       />
     </ul>
     <TeapotNews morning={film.morning}/>
+    if film.morning.stars() > 0 { <Onward/> }
   </section>
   <StrapTable film={film}/>
   <AnchorTable film={film}/>
+}
+
+view Onward() {
+  if workshop.level.next() is some(next) {
+    <button class="primary" on.click={playback.move_camp(next)}>
+      "Climb on to {next.wall().title}"
+    </button>
+  } else {
+    stars = Level.all.sum(level => logbook.saved.stars(level))
+    <p class="summit">"You've reached the summit, with {stars} of {3 * Level.all.size} stars!"</p>
+  }
 }
 
 fn loss(morning: Night) -> Text {

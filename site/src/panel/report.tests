@@ -1,16 +1,7 @@
 import test_tabs { BrowserTab, css, open_tab }
+import ../player { sleep_until_dawn, tie }
 
 with test_tabs
-
-fn sleep_until_dawn(tab: BrowserTab) {
-  tab.click("Sleep on it")
-  tab.click("Skip to dawn")
-}
-
-fn tie(tab: BrowserTab, from: Str, to: Str) {
-  tab.press_in("Tie {from}", "enter")
-  tab.press_in("Tie {to}", "enter")
-}
 
 fn stars(tab: BrowserTab) -> Text? { tab.attribute(css(".verdict .stars"), "aria-label") }
 

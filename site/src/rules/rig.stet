@@ -1,5 +1,6 @@
 // A rig is the player's plan: which straps are tied where, and where the rings and bags are.
 // Its measurements are whole centimeters.
+import json { Json }
 
 pub const wall_width = 600
 pub const wall_height = 600
@@ -41,6 +42,14 @@ pub type Rig {
     strap.from != strap.to and is_attached(strap, @kit, @bags.size, @straps)
   }
   claim every number, _ in @straps { 1 <= number <= @kit.straps }
+
+// The claims above are checked as a rig is read, so a damaged save can't get past them.
+pub Rig is Json
+Kit is Json
+Strap is Json
+Point is Json
+Eye is Json
+Spot is Json
 
 fn exists(point: Point, kit: Kit, bag_count: Int, straps: Map<Int, Strap>) -> Bool {
   match point {

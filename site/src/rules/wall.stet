@@ -52,3 +52,8 @@ pub fn Wall.empty_rig(self) -> Rig {
     @bags.map(bag => bag.spot),
   )
 }
+
+// Whether a rig was made with this wall's anchors, bags and gear.
+pub fn Wall.allows(self, rig: Rig) -> Bool {
+  rig.kit == @empty_rig().kit and rig.bags.size == @bags.size and rig.spare_rings() >= 0
+}

@@ -1,8 +1,12 @@
 // A week of walls, from the easiest to the hardest.
+import json { Json }
 import ./rig { Spot }
 import ./wall { Anchor, Bag, Cue, Gear, Happening, Wall }
 
 pub type Level = slab | pitons | seesaw | embrace | pig | goat | summit
+Level is Json
+
+pub fn Level.next(self) -> Level? { Level.all.get(Int(self) + 1) }
 
 pub fn Level.wall(self) -> Wall {
   match self {

@@ -1,7 +1,9 @@
 // The night that's being watched, if any, and how far it has got.
 import ../rules/film { Film }
 import ../rules/night { frames_per_second, last_frame }
+import ../rules/walls { Level }
 import ./hand
+import ./logbook
 import ./workshop
 
 pub var film: Frozen<Film>? = none
@@ -28,6 +30,12 @@ pub fn stop() {
   seek(0)
 }
 
+pub fn move_camp(level: Level) {
+  hand.cancel()
+  stop()
+  workshop.open(level)
+}
+
 pub fn seek(frame: Int) {
   @is_playing = false
   move_to(F64(frame))
@@ -44,9 +52,10 @@ pub fn toggle() {
 
 fn move_to(position: F64) {
   @position = position.clamp(0.0, F64(last_frame))
-  if @frame == last_frame {
+  if @frame == last_frame and @film is some(film) {
     @is_playing = false
     @has_dawned = true
+    logbook.award(workshop.level, film.morning.stars())
   }
 }
 

@@ -1,22 +1,22 @@
 // The wall that's being rigged, the rig so far, and every way to change it.
 import extra/undo
 import widgets/toasts
-import ../rules/guidebook
 import ../rules/layout
 import ../rules/night { Night }
 import ../rules/plan
 import ../rules/rig { Point, Refusal, Rig, Spot, least_slack, most_slack }
 import ../rules/vector { Vector }
 import ../rules/walls { Level }
+import ./logbook
 
-pub var level = Level.slab
-pub var rig = guidebook.first_rig(:slab)
+pub var level = logbook.saved.level
+pub var rig = logbook.saved.rig_for(@level)
 pub var selected: Int? = none
 
 var history = undo.History<Rig>.new()
 
 // The rig after the last finished change. It lags behind during a drag, which is one step to undo.
-var finished = guidebook.first_rig(:slab)
+var finished = @rig
 
 pub live wall = @level.wall()
 pub live dusk = Night(@wall, @rig).picture()
@@ -25,26 +25,36 @@ pub live untied = layout.untied_loads(@rig)
 pub live can_undo = @history.can_undo()
 pub live can_redo = @history.can_redo()
 
+pub fn open(level: Level) {
+  @level = level
+  @rig = logbook.saved.rig_for(level)
+  @finished = @rig
+  @selected = none
+  @history.clear()
+  logbook.note_level(level)
+}
+
 pub fn finish_change() {
   if @rig == @finished { return }
   @history.record(@finished)
-  @finished = @rig
+  keep()
 }
 
 pub fn abandon_change() { @rig = @finished }
 
 pub fn step_back() {
   finish_change()
-  if @history.undo(edit @rig) { resume() }
+  if @history.undo(edit @rig) { keep() }
 }
 
 pub fn step_forward() {
   finish_change()
-  if @history.redo(edit @rig) { resume() }
+  if @history.redo(edit @rig) { keep() }
 }
 
-fn resume() {
+fn keep() {
   @finished = @rig
+  logbook.note_rig(@level, @rig)
   if @selected is some(number) and not @rig.straps.has(number) { @selected = none }
 }
 

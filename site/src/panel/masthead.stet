@@ -1,0 +1,26 @@
+// The title, and a tab for each night of the week.
+import widgets/tabs
+import ../rules/walls { Level }
+import ../state/logbook
+import ../state/playback
+import ../state/workshop
+import ./report { Stars }
+
+pub view Masthead() {
+  <header class="masthead">
+    <h1>"A Night on the Wall"</h1>
+    <tabs.Tabs
+      id="nights"
+      class="nights"
+      aria-label="Nights"
+      items={Level.all}
+      selected={workshop.level}
+      on.select={if value != workshop.level { playback.move_camp(value) }}
+    >
+      view label(level) {
+        <span><span class="wide-only">"Night "</span>{Int(level) + 1}</span>
+        <Stars count={logbook.saved.stars(level)}/>
+      }
+    </tabs.Tabs>
+  </header>
+}

@@ -1,0 +1,21 @@
+// Things that a player does, for the page tests.
+import test_tabs { BrowserTab, css }
+
+pub fn sleep_until_dawn(tab: BrowserTab) {
+  tab.click("Sleep on it")
+  tab.click("Skip to dawn")
+}
+
+pub fn tie(tab: BrowserTab, from: Str, to: Str) {
+  tab.press_in("Tie {from}", "enter")
+  tab.press_in("Tie {to}", "enter")
+}
+
+pub fn go_to_night(tab: BrowserTab, number: Int) {
+  tab.click(css("[role=tab]:nth-child({number})"))
+}
+
+pub fn use_solution(tab: BrowserTab) {
+  tab.click("Need a hint?")
+  tab.click("Show me a rig that holds")
+}

@@ -1,0 +1,30 @@
+// What's remembered between visits: the wall that's open, and each wall's rig and best result.
+import json { Json }
+import ./guidebook
+import ./rig { Rig }
+import ./walls { Level }
+
+pub data Progress {
+  level: Level = :slab,
+  rigs: Map<Level, Rig> = Map(),
+  best_stars: Map<Level, Int> = Map(),
+}
+
+pub Progress is Json
+
+// A saved rig may have been made for an older version of its wall.
+pub fn Progress.rig_for(self, level: Level) -> Rig {
+  if @rigs.get(level) is some(rig) and level.wall().allows(rig) { return rig }
+  guidebook.first_rig(level)
+}
+
+pub fn Progress.stars(self, level: Level) -> Int { @best_stars.get(level) else 0 }
+
+pub fn Progress.award(edit self, level: Level, stars: Int) {
+  claim @stars(level) == max(stars, old @stars(level))
+
+  // A bad night never takes away a star.
+  claim every other: Level { @stars(other) >= (old self).stars(other) }
+
+  @best_stars[level] = max(stars, @stars(level))
+}

@@ -1,0 +1,62 @@
+import test_tabs { css, open_tab }
+import ../player { go_to_night, sleep_until_dawn, tie, use_solution }
+
+with test_tabs
+
+test "each wall keeps its own rig through a reload, and Undo doesn't cross between them" {
+  tab = open_tab("/")
+  tie(tab, "nut C", "right end")
+  tab.press_in("Tie bolt A", "enter")
+  go_to_night(tab, 2)
+  expect tab.count(css(".ends")) == 0 and tab.is_disabled("Undo")
+  tie(tab, "nut D", "Water")
+  tab.reload()
+  expect tab.is_visible("Rusty Twins") and tab.texts(css(".ends")) == ["Nut D to Water"]
+  go_to_night(tab, 1)
+  expect tab.count(css(".ends")) == 4
+}
+
+test "stars come at dawn, and a worse night doesn't take them away" {
+  tab = open_tab("/")
+  tie(tab, "nut C", "right end")
+  tab.click("Sleep on it")
+  expect tab.count(css(".nights .earned")) == 0
+  tab.click("Skip to dawn")
+  tab.click("Change the rig")
+  tab.click("Undo")
+  sleep_until_dawn(tab)
+  tab.reload()
+  expect tab.count(css("[role=tab]:first-child .earned")) == 3
+}
+
+test "the whole week can be climbed" {
+  set_time_limit(120s)
+  tab = open_tab("/")
+  for night in 1..=7 {
+    use_solution(tab)
+    sleep_until_dawn(tab)
+    if night < 7 { tab.click(css(".panel .primary")) }
+  }
+
+  expect tab.is_visible("You've reached the summit, with 21 of 21 stars!")
+}
+
+test "two tabs on different walls don't erase each other's work" {
+  (first, second) = (open_tab("/"), open_tab("/"))
+  go_to_night(second, 2)
+  tie(first, "nut C", "right end")
+  tie(second, "nut D", "Water")
+  go_to_night(first, 2)
+  go_to_night(second, 1)
+  expect (first.count(css(".ends")), second.count(css(".ends"))) == (1, 4)
+}
+
+test "a save with a loose end, or with the wrong gear, is set aside" {
+  tab = open_tab("/")
+  tie(tab, "nut C", "right end")
+  text = tab.stored(:local, "progress") else panic("nothing was saved")
+  (sound, damaged) = each((`"anchor":2`, `"ring":2`), (`"anchors":3`, `"anchors":9`))
+  tab.store(:local, "progress", text.replace(sound, damaged))
+  tab.reload()
+  expect tab.count(css(".ends")) == 3
+}
