@@ -106,7 +106,8 @@
 .teapot-news { display: flex; align-items: center; gap: 10px; padding: 6px 10px; border-radius: 12px; background: var(--muted) }
 .summit { padding: 10px; border-radius: 12px; background: #f6c453; color: var(--ink); font-weight: 700; text-align: center }
 .protractor { flex: none; width: 76px }
-.loads { --background: var(--card); flex: none; font-size: 0.85rem }
+.loads tr { --row-background: var(--card) }
+.loads { flex: none; font-size: 0.85rem }
 .loads :is(td, th) { height: auto; padding: 4px 6px }
 .named { display: flex; align-items: center; gap: 8px; line-height: 1.15; text-align: left }
 .trace { display: block; width: 60px; fill-opacity: 0.35; stroke-linejoin: round }
@@ -147,6 +148,7 @@
 /* On a phone most of the sky is cropped, which leaves more room for fingers. */
 @media (max-width: 600px) {
   .stage { width: 124%; max-width: none }
+  :is(.strap-tag, .anchor-label) > * { scale: 1.15 }
   .caption { position: static; max-width: none; min-height: 3.6rem; padding: 8px 14px; border-radius: 0; background: var(--muted) }
   .nights { flex-basis: 100%; order: 1; margin-bottom: 8px }
   .nights [role=tab] { flex: 1; padding: 5px 0 }

@@ -6,9 +6,11 @@ import ../rules/vector { Vector }
 import ./figures { Parachutist, translation }
 import ./scene { Scene }
 import ./scenery
+import ./tags
 
 pub view NightScene(film: Frozen<Film>, index: Int) {
   live frame = film.frames[index]
+  live perches = tags.perches(film.frames[0])
 
   <radialGradient id="lamplight">
     <stop offset="0" stop-color="#ffc56b" stop-opacity="0.4"/>
@@ -22,7 +24,12 @@ pub view NightScene(film: Frozen<Film>, index: Int) {
     transform={translation(@frame.platform.position)}
   />
   if @frame.wind != 0.0 { <Wind newtons={@frame.wind} index={index}/> }
-  <Scene wall={film.morning.wall} frame={@frame} is_awake={index < 40 or index > last_frame - 60}/>
+  <Scene
+    wall={film.morning.wall}
+    frame={@frame}
+    perches={@perches}
+    is_awake={index < 40 or index > last_frame - 60}
+  />
   if film.morning.sleepers_left is some(left) and index >= left.frame {
     <Escape
       last_aboard={film.frames[left.frame - 1]}

@@ -5,11 +5,12 @@ import ./anchors
 import ./figures
 import ./scenery
 import ./straps
+import ./tags { Perch, Tag }
 
 // The sleepers open their eyes wide at a tilt of this many degrees.
 const alarming_tilt = 9.0
 
-pub view Scene(wall: Wall, frame: Frame, is_awake: Bool, selected: Int? = none) {
+pub view Scene(wall: Wall, frame: Frame, perches: [Perch], is_awake: Bool, selected: Int? = none) {
   <g class="scene" aria-hidden="true">
     for index, anchor in wall.anchors key index { <scenery.Crack anchor={anchor}/> }
     for strap in frame.straps {
@@ -36,9 +37,9 @@ pub view Scene(wall: Wall, frame: Frame, is_awake: Bool, selected: Int? = none) 
     for index, state in frame.anchors key index {
       <anchors.Label wall={wall} index={index} state={state}/>
     }
-    for strap in frame.straps {
+    for index, strap in frame.straps {
       if strap.route is [_, ring, _] { <straps.Ring position={ring}/> }
-      <straps.Tag strap={strap}/>
+      <Tag strap={strap} perch={perches[index]}/>
     }
   </g>
 }

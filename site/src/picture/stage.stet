@@ -7,6 +7,7 @@ import ./handles { Ghosts, Handles }
 import ./night_scene { NightScene }
 import ./scene { Scene }
 import ./scenery { Scenery }
+import ./tags
 
 pub view Stage() {
   <svg
@@ -28,6 +29,7 @@ pub view Stage() {
       <Scene
         wall={workshop.wall}
         frame={workshop.planned}
+        perches={tags.perches(workshop.planned)}
         is_awake={true}
         selected={workshop.selected}
       />

@@ -1,7 +1,6 @@
 // Straps. A taut one is drawn thicker as its load grows, and a slack one droops.
 import ../rules/frame { StrapState }
 import ../rules/vector { Vector }
-import ../rules/words
 import ./figures { coordinates, translation }
 
 pub table color(number: Int) -> Literal {
@@ -58,27 +57,4 @@ pub view Ring(position: Vector) {
     <circle r="10" stroke="#241b38" stroke-width="8"/>
     <circle r="10" stroke="#eef2ff" stroke-width="4"/>
   </g>
-}
-
-// The strap's number and its load, in the middle of its longest leg.
-pub view Tag(strap: StrapState) {
-  <g class="strap-tag" transform={translation(tag_position(strap))}>
-    <rect x="-33" y="-10" width="66" height="20" rx="10" fill="#241b38"/>
-    <circle cx="-23" r="8" fill={color(strap.number)}/>
-    <text x="-23" y="4" font-size="12" fill="#241b38">{strap.number}</text>
-    <text class="strap-load" x="8" y="4.5" font-size="13" fill="white">
-      if strap.webbing.tension > 0.0 { {words.kilonewtons(strap.webbing.tension)} } else { "slack" }
-    </text>
-  </g>
-}
-
-fn tag_position(strap: StrapState) -> Vector {
-  legs = List.filled_by(strap.route.size - 1, index => (strap.route[index], strap.route[index + 1]))
-  (start, end) =
-    legs.max_by(((from, to)) => (to - from).length().to_int_clamped() / 40) else legs[0]
-
-  // A tag would hide a short strap, so it goes to one side. On longer ones, neighbors are
-  // staggered.
-  if (end - start).length() < 110.0 { return start.toward(end, 0.5) + Vector { x: 42.0 } }
-  start.toward(end, 0.4 + 0.13 * F64(strap.number % 3))
 }

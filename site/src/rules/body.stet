@@ -15,6 +15,7 @@ pub data Body {
   inverse_inertia: F64 = 0.0,
   // How far along the axis the center of mass is from the body's middle.
   balance: F64 = 0.0,
+  extra_drag: F64 = 0.0,
 }
 
 // From the center of mass to a point that's `offset` along the axis from the middle.
@@ -32,7 +33,7 @@ pub fn Body.push(edit self, impulse: Vector, offset: F64 = 0.0) {
 // Applies gravity, and takes away the share `drag` of the body's speed each second.
 pub fn Body.fall(edit self, drag: F64, seconds: F64) {
   if @inverse_mass == 0.0 { return }
-  kept = 1.0 - drag * seconds
+  kept = 1.0 - (drag + @extra_drag) * seconds
   @velocity = @velocity * kept + gravity * seconds
   @spin *= kept
 }

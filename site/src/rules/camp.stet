@@ -23,6 +23,10 @@ const platform_weights: List<Weight> = [
 const air_drag = 0.6
 const settling_drag = 5.0
 
+// A loose anchor clatters down the rock. In free fall it would crack its strap like a whip, and
+// that would be the strap's worst load of the night.
+const clatter_drag = 3.0
+
 // The bodies are the anchors, the platform, the bags and the rings, in that order.
 pub type Camp {
   pub readonly bodies: List<Body>,
@@ -123,7 +127,9 @@ pub fn Camp.release_weak_bolt(edit self) {
 // An anchor that has come out stays tied to its straps, and falls with them.
 fn Camp.free_failed_anchors(edit self) {
   for anchor, hold in @holds {
-    if not hold.is_holding() { @bodies[anchor].inverse_mass = 1.0 / hardware_kilograms }
+    if hold.is_holding() { continue }
+    @bodies[anchor].inverse_mass = 1.0 / hardware_kilograms
+    @bodies[anchor].extra_drag = clatter_drag
   }
 }
 

@@ -43,6 +43,11 @@ test "a slack backup costs the teapot, and a bigger shock than a snug one" {
   expect slack.teapot_left is some(left) and left.tilt.is_near(14.5, 1.0)
 }
 
+test "the weak bolt's own fall isn't its strap's worst load" {
+  night = whole_night(sample_wall([bolt_at_one]), backed_up_rig(0))
+  expect night.strap_peaks[1].frame < 720
+}
+
 test "a bolt that has come out still joins its straps, so a bag can dangle from it" {
   night = whole_night(sample_wall([bolt_at_one]), backed_up_rig(0, bag_anchor: 2))
   expect night.lost_bags.is_empty() and night.picture().bags[0].position.y < 900.0

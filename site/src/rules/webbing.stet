@@ -3,8 +3,10 @@
 // A strap grows by 5% under a kilonewton.
 const newtons_per_strain = 20_000.0
 
-// Webbing resists being stretched quickly, which is what makes a bounce die away.
+// Webbing resists being stretched quickly, which is what makes a bounce die away. That builds
+// up over the first 3% of stretch, so that the load doesn't jump as a strap comes taut.
 const damping_seconds = 0.03
+const fully_damped_strain = 0.03
 
 pub type Webbing {
   pub readonly length: F64,
@@ -32,7 +34,8 @@ pub fn Webbing.reach(edit self, distance: F64) {
 pub fn Webbing.respond(edit self, speed: F64, mobility: F64, seconds: F64) {
   if not (@stretch > 0.0) { return }
   stiffness = newtons_per_strain / @length
-  resistance = stiffness * (seconds + damping_seconds)
+  damping = damping_seconds * min(1.0, @stretch / @length / fully_damped_strain)
+  resistance = stiffness * (seconds + damping)
   shortfall = stiffness * @stretch + resistance * speed - @tension
   wanted = @tension + shortfall / (1.0 + resistance * mobility * seconds)
   @tension = if wanted > 0.0 { wanted } else { 0.0 }
