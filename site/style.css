@@ -97,6 +97,13 @@
 .events li { display: flex; align-items: center; gap: 10px; padding: 2px 0; font-variant-numeric: tabular-nums }
 .events time { color: var(--muted-foreground) }
 
+/* The loads during the night. */
+.meters li { display: grid; grid-template-columns: auto 1fr auto; align-items: center; gap: 2px 10px; padding: 4px 0 }
+.meters strong { font-variant-numeric: tabular-nums }
+.meters .strap-chip { grid-row: span 2 }
+.bar { grid-column: span 2; height: 6px; border-radius: 3px; background: var(--background) }
+.bar span { display: block; height: 100%; border-radius: inherit }
+
 /* The morning report. */
 .verdict { display: flex; align-items: center; justify-content: space-between; font-size: 1.5rem }
 .stars, .stars span { display: inline-flex; color: #7772a8 }

@@ -5,6 +5,7 @@ import widgets/tooltips
 import ./panel/bench { Bench, Story }
 import ./panel/caption { Caption }
 import ./panel/masthead { Masthead }
+import ./panel/meters { Meters }
 import ./panel/night_log { NightLog }
 import ./panel/report { Report }
 import ./panel/timeline { Timeline }
@@ -58,7 +59,7 @@ view Page() {
 view Panel() {
   if playback.film is some(film) {
     <aside class="panel">
-      if playback.has_dawned { <Report film={film}/> } else { <Story/> }
+      if playback.has_dawned { <Report film={film}/> } else { <Story/><Meters film={film}/> }
       <NightLog film={film}/>
     </aside>
   } else {
