@@ -38,7 +38,7 @@
   padding: 0 20px 12px;
 }
 
-.masthead { display: flex; flex-wrap: wrap; align-items: center; gap: 4px 16px; min-height: 66px }
+.masthead { display: flex; flex-wrap: wrap; align-items: center; gap: 4px 8px; min-height: 66px }
 .masthead h1 { margin: 0 auto 0 0; font-size: 1.6rem; color: #f6c453 }
 .camp { padding: 0; display: grid; grid-template-columns: minmax(0, 1fr) var(--panel-width); gap: 16px }
 .nights { gap: 2px; border: 0; box-shadow: none }
@@ -119,6 +119,11 @@
 .named { display: flex; align-items: center; gap: 8px; line-height: 1.15; text-align: left }
 .trace { display: block; width: 60px; fill-opacity: 0.35; stroke-linejoin: round }
 
+.help { width: 38rem }
+.help h2 { margin: 0 }
+.help h3 { margin: 16px 0 4px; color: #f6c453 }
+.help :is(ul, p, dl) { margin: 0 }
+
 /* The words on the picture. */
 .caption {
   position: absolute;
@@ -157,6 +162,8 @@
   .stage { width: 124%; max-width: none }
   :is(.strap-tag, .anchor-label) > * { scale: 1.15 }
   .caption { position: static; max-width: none; min-height: 3.6rem; padding: 8px 14px; border-radius: 0; background: var(--muted) }
+  .masthead { column-gap: 6px }
+  .masthead h1 { font-size: 1.35rem }
   .nights { flex-basis: 100%; order: 1; margin-bottom: 8px }
   .nights [role=tab] { flex: 1; padding: 5px 0 }
   .timeline { flex-wrap: wrap }

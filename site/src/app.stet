@@ -1,4 +1,4 @@
-import widgets/shortcuts { Command }
+// A Night on the Wall: a puzzle about hanging a camp from a cliff.
 import widgets/tabs
 import widgets/toasts
 import widgets/tooltips
@@ -10,37 +10,11 @@ import ./panel/night_log { NightLog }
 import ./panel/report { Report }
 import ./panel/timeline { Timeline }
 import ./picture/stage { Stage }
-import ./state/hand
+import ./state/keys
 import ./state/playback
-import ./state/workshop
-
-type Shortcut = drop | untie | undo | redo
-
-const commands: List<Command<Shortcut>> = [
-  Command { id: :drop, label: "Drop what you're holding", keys: "escape" },
-  Command { id: :untie, label: "Untie the selected strap", keys: "delete" },
-  Command { id: :undo, label: "Undo", keys: "mod+z" },
-  Command { id: :redo, label: "Redo", keys: "mod+shift+z" },
-]
-
-var listener = shortcuts.Listener()
-
-fn run(shortcut: Shortcut) {
-  if playback.film is not none { return }
-  hand.cancel()
-  match shortcut {
-    :drop => workshop.select(none)
-    :untie => if workshop.selected is some(number) { workshop.untie(number) }
-    :undo => workshop.step_back()
-    :redo => workshop.step_forward()
-  }
-}
 
 view Page() {
-  <div
-    class="dark game"
-    on.keydown={if @listener.press(event, commands) is some(shortcut) { run(shortcut) }}
-  >
+  <div class="dark game" on.keydown={keys.press(event)}>
     <Masthead/>
     <main>
       <tabs.Panel id="nights" class="camp">

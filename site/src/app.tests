@@ -15,3 +15,11 @@ test "the picture shows where the straps run, and what they and their anchors wi
   expect tab.texts(css(".strap-load")) == ["0.92", "0.96", "0.30"]
   expect tab.texts(css(".anchor-load")) == ["0.92 of 3.00 kN", "0.96 of 3.00 kN", "0.00 of 2.50 kN"]
 }
+
+test "the help opens and closes" {
+  tab = open_tab("/")
+  tab.click("Help")
+  expect tab.is_visible("Straps pull but never push, and a slack one carries nothing.")
+  tab.click("Got it")
+  expect not tab.is_visible("Got it")
+}

@@ -1,0 +1,43 @@
+// How to play.
+import widgets/dialog { Dialog }
+import widgets/shortcuts
+import ../rules/night { steepest_bed }
+import ../rules/wall { Rider }
+import ../rules/words
+import ../state/keys
+
+pub view Help(on.close) {
+  <Dialog class="help" aria-label="How to play" on.close={on.close()}>
+    <header class="verdict">
+      <h2>"How to play"</h2>
+      <button class="primary" on.click={on.close()}>"Got it"</button>
+    </header>
+    <h3>"Rigging"</h3>
+    <ul>
+      <li>"Drag between two white dots to tie a strap, or press one and then the other."</li>
+      <li>
+        "Select a strap to change its length, or to thread a ring onto it. The ring slides freely, and other straps can hang from it."
+      </li>
+      <li>"Move a bag or a ring by its grip, or with the arrow keys on its dot."</li>
+    </ul>
+    <h3>"Forces"</h3>
+    <ul>
+      <li>"Straps pull but never push, and a slack one carries nothing."</li>
+      <li>
+        "The weak bolt goes when the forecast says. Otherwise an anchor fails only when its load exceeds its rating."
+      </li>
+      <li>
+        "1 kN is the weight of about 100 kg. Ada is {Rider.ada.kilograms} kg, and Bo is {Rider.bo.kilograms}."
+      </li>
+      <li>
+        "The teapot starts to slide at about 10°, and the sleepers bail out past {words.degrees(steepest_bed)}."
+      </li>
+    </ul>
+    <h3>"Stars"</h3>
+    <p>
+      "Keep the sleepers and their luggage up until dawn for one star. Then there's another for overloading no anchor, and another for the teapot."
+    </p>
+    <h3>"Keys"</h3>
+    <shortcuts.Sheet commands={keys.commands}/>
+  </Dialog>
+}
