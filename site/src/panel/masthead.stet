@@ -7,6 +7,7 @@ import ../state/playback
 import ../state/workshop
 import ./help { Help }
 import ./report { Stars }
+import ./share { ShareButton }
 
 pub view Masthead() {
   var shows_help = false
@@ -26,6 +27,7 @@ pub view Masthead() {
         <Stars count={logbook.saved.stars(level)}/>
       }
     </tabs.Tabs>
+    <ShareButton/>
     <button class="icon" aria-label="Help" data-tip="How to play" on.click={@shows_help = true}>
       <Icon name={icons.circle_question_mark}/>
     </button>
