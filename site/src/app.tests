@@ -23,3 +23,8 @@ test "the help opens and closes" {
   tab.click("Got it")
   expect not tab.is_visible("Got it")
 }
+
+test "nothing that's pressed at random makes the page panic" {
+  set_time_limit(120s)
+  open_tab("/").run_random_steps(80)
+}

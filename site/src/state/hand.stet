@@ -74,7 +74,12 @@ fn begin_drag(gesture: Gesture, event: PointerEvent) {
 pub fn touch(position: Vector, id: Int) {
   if id != @dragging_id { return }
   @pointer = position
-  if @gesture is :carrying(point, _) { @gesture = :carrying(point, position_of(point) - position) }
+  match @gesture {
+    :carrying(point, _) => @gesture = :carrying(point, position_of(point) - position)
+    // Where two dots' targets overlap, the one on top may not be the nearer.
+    :drawing(from) => @gesture = :drawing(point_near(position) else from)
+    :idle | :picked(_) => {}
+  }
 }
 
 pub fn move(position: Vector, id: Int) {

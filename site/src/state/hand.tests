@@ -1,4 +1,5 @@
 import test_tabs { BrowserTab, css, open_blank_tab, open_tab }
+import ../player { go_to_night, use_solution }
 
 with test_tabs
 
@@ -78,4 +79,21 @@ test "the keyboard moves a bag, and ties straps until they run out" {
 
   expect tab.count(css(".ends")) == 5
   expect tab.is_visible("You're out of straps. Untie one to use it elsewhere.")
+}
+
+test "a click between two close dots picks the nearer, and doesn't tie them together" {
+  tab = open_tab("/")
+  for _ in 0..5 { tab.press_in("Tie Snacks", "up") }
+  start_drag(tab, (300.0, 378.0), (300.0, 378.0))
+  tab.pointer_up()
+  expect tab.count(css(".ends")) == 3 and tab.has_text(css(".advice"), "Tying from middle")
+}
+
+test "a ring is moved by its grip" {
+  tab = open_tab("/")
+  go_to_night(tab, 2)
+  use_solution(tab)
+  start_drag(tab, (130.0, 255.0), (150.0, 205.0))
+  tab.pointer_up()
+  expect tab.attribute(css(".ring"), "transform") == "translate(192.0 205.0)"
 }

@@ -26,6 +26,7 @@ pub live can_undo = @history.can_undo()
 pub live can_redo = @history.can_redo()
 
 pub fn open(level: Level) {
+  finish_change()
   @level = level
   @rig = logbook.saved.rig_for(level)
   @finished = @rig
