@@ -105,7 +105,8 @@
 .bar span { display: block; height: 100%; border-radius: inherit }
 
 /* The morning report. */
-.verdict { display: flex; align-items: center; justify-content: space-between; font-size: 1.5rem }
+.verdict { display: flex; align-items: center; justify-content: space-between }
+.verdict .stars { font-size: 1.5rem }
 .stars, .stars span { display: inline-flex; color: #7772a8 }
 .stars .earned { color: #f6c453 }
 .stars .earned svg { fill: currentColor }
@@ -155,6 +156,10 @@
   .game { padding: 8px 10px 20px; max-width: 760px }
   .camp { grid-template-columns: minmax(0, 1fr); gap: 12px }
   .panel { contain: none; padding: 16px }
+
+  /* The selected strap's controls stay on the screen, so that the picture can be watched. */
+  .game:has(.open) { padding-bottom: 150px }
+  .straps li.open { position: fixed; z-index: 1; inset: auto 8px 8px; margin: 0; padding: 4px; box-shadow: 0 0 0 1px var(--border), 0 0 24px #000a }
 }
 
 /* On a phone most of the sky is cropped, which leaves more room for fingers. */

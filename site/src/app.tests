@@ -1,4 +1,5 @@
 import test_tabs { css, open_tab }
+import ./player { sleep_until_dawn, tie }
 
 with test_tabs
 
@@ -27,4 +28,13 @@ test "the help opens and closes" {
 test "nothing that's pressed at random makes the page panic" {
   set_time_limit(120s)
   open_tab("/").run_random_steps(80)
+}
+
+test "on a phone, the selected strap's slider is in view, and the report fits" {
+  tab = open_tab("/")
+  tab.resize(360, 740)
+  tie(tab, "nut C", "right end")
+  expect tab.bounding_box("Slack").y < 700.0
+  sleep_until_dawn(tab)
+  expect not tab.overflows_horizontally(css("html"))
 }

@@ -10,6 +10,9 @@ pub view Story() {
     <p class="eyebrow">"Night {Int(workshop.level) + 1}"</p>
     <h2>{workshop.wall.title}</h2>
     <p>{workshop.wall.story}</p>
+    <p class="muted">
+      "Get the sleepers, their luggage and the teapot to dawn, and overload no anchor."
+    </p>
   </section>
 }
 

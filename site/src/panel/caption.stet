@@ -30,6 +30,7 @@ fn advice() -> Text {
     return "That's more than {name(:anchor(index))} can hold."
   }
 
+  if workshop.rig.spare_straps() == 0 { return "Every strap is in use. Select one to change it." }
   "Drag between two white dots to tie a strap. Loads are in kN."
 }
 
