@@ -21,3 +21,29 @@ test "a load is tied once a chain of straps, rings and the platform reaches an a
 }
 
 expect spot_near(Vector { x: -80.0, y: 9000.0 }) == Spot { x: 30, y: 510 }
+
+type Edit = tie(u8, u8) | untie(u8) | add_ring(u8) | remove_ring(u8)
+
+// This doesn't use the rig's own idea of which points exist, as the rig's claim has to.
+test "after any edits, each strap end is on exactly one of the points that are drawn" (
+  edits: List<Edit>,
+) {
+  var rig = sample_wall().empty_rig()
+  for change in edits {
+    before = points(rig).reversed()
+    {
+      match change {
+        :tie(from, to) => _ = rig.tie(before[Int(from) % 3], before[Int(to) % before.size])
+        :untie(number) => rig.untie(1 + number % 3)
+        :add_ring(number) => rig.place_ring(1 + number % 3, Spot { x: 0, y: 0 })
+        :remove_ring(number) => rig.remove_ring(1 + number % 3)
+      }
+    } catch _ {
+      continue
+    }
+
+    for _, strap in rig.straps {
+      for end in [strap.from, strap.to] { expect points(rig).count(point => point == end) == 1 }
+    }
+  }
+}

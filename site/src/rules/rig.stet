@@ -130,6 +130,7 @@ pub fn Rig.place_bag(edit self, index: Int, spot: Spot) {
 // A strap that goes may have had a ring of its own, so this repeats until no end is loose.
 fn drop_loose_straps(edit straps: Map<Int, Strap>, kit: Kit, bag_count: Int) {
   while first_loose_strap(straps, kit, bag_count) is some(loose) {
+    invariant every number, strap in straps { (old straps).get(number) == strap }
     invariant every number, strap in old straps {
       straps.get(number) == strap or not is_attached(strap, kit, bag_count, straps)
     }
