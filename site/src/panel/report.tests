@@ -31,6 +31,17 @@ test "the report gives the worst load on each strap and anchor" {
   expect tab.texts(css(".strap-table .strap-chip")) == ["1", "2", "3", "5"]
   expect tab.texts(css(".strap-table strong")) == ["1.03 kN", "1.03 kN", "0.33 kN", "0.00 kN"]
   expect tab.texts(css(".strap-table td")).last() == "slack"
+
+  // The right end's worst comes after Bo's roll at 04:20, and the bag's in the gust from 23:30.
+  times = tab.texts(css(".strap-table td button"))
+  expect "04:20" < times[1] < "06:00" and "00:00" < times[2] < "00:50"
+
+  // The traces share a scale that runs from 22 up to 2, so the bag's 0.29 kN is drawn at 16.3.
+  for (row, start) in [(3, "M0 22L0 16.3"), (4, "M0 22L0 22.0")] {
+    trace = tab.attribute(css(".strap-table tr:nth-child({row}) .trace path"), "d")
+    expect trace?.starts_with(start) == true
+  }
+
   expect tab.texts(css(".anchor-table td")) == [
     "Bolt A", "3.00 kN", "1.03 kN", "held",
     "Weak bolt B", "3.00 kN", "0.00 kN", "let go",

@@ -1,0 +1,33 @@
+import test_tabs { css, open_tab }
+import ../player { tie }
+
+with test_tabs
+
+// On the first wall the two anchors are 40 cm closer together than the platform's ends. So it
+// settles 40 cm to the left, with each strap leaning out by 5°, and stretched by about 11 cm.
+test "an anchor's gauge fills by its share of the rating, and its arrow follows its strap" {
+  tab = open_tab("/")
+  bolt = ".anchor[transform='translate(160.0 140.0)']"
+  expect tab.attribute(css("{bolt} .gauge"), "stroke-dasharray") == "31 100"
+  expect tab.attribute(css("{bolt} .force"), "transform") == "rotate(95)"
+  expect tab.count(css(".force")) == 2
+}
+
+test "an outline shows where the platform will settle" {
+  drawn =
+    open_tab("/").attribute(css(".ghost-platform"), "transform") else panic("there's no outline")
+  numbers =
+    drawn.replace("(", " ").replace(")", " ").words().list().filter_map(word => word.to_float())
+  expect numbers[0].is_near(260.0, 1.0) and numbers[1].is_near(384.0, 1.0)
+  expect numbers[2].is_near(1.8, 0.15)
+}
+
+test "a slack strap droops, and a taut one is thicker" {
+  tab = open_tab("/")
+  tie(tab, "nut C", "right end")
+  tab.type("Slack", "60")
+  (taut, slack) = (css("[data-number='1'] .webbing"), css("[data-number='4'] .webbing"))
+  expect tab.attribute(slack, "d")?.contains("Q") == true
+    and tab.attribute(slack, "stroke-width") == "2.5"
+  expect tab.attribute(taut, "stroke-width")?.starts_with("6.3") == true
+}
