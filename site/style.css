@@ -55,6 +55,7 @@
   flex-direction: column;
   gap: 18px;
   contain: size;
+  min-height: min(100dvh - 84px, 720px);
   overflow-y: auto;
   padding: 18px 20px;
   border-radius: 16px;
@@ -155,7 +156,7 @@
 @media (max-width: 940px) {
   .game { padding: 8px 10px 20px; max-width: 760px }
   .camp { grid-template-columns: minmax(0, 1fr); gap: 12px }
-  .panel { contain: none; padding: 16px }
+  .panel { contain: none; min-height: 0; padding: 16px }
 
   /* The selected strap's controls stay on the screen, so that the picture can be watched. */
   .game:has(.open) { padding-bottom: 150px }
