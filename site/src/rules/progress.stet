@@ -14,6 +14,13 @@ pub Progress is Json
 
 // A saved rig may have been made for an older version of its wall.
 pub fn Progress.rig_for(self, level: Level) -> Rig {
+  spec wall = level.wall()
+  claim if @rigs.get(level) is some(saved) and wall.allows(saved) {
+    identical(result, saved)
+  } else {
+    identical(result, guidebook.first_rig(level))
+  }
+
   if @rigs.get(level) is some(rig) and level.wall().allows(rig) { return rig }
   guidebook.first_rig(level)
 }

@@ -42,6 +42,11 @@ pub type Rig {
     strap.from != strap.to and is_attached(strap, @kit, @bags.size, @straps)
   }
   claim every number, _ in @straps { 1 <= number <= @kit.straps }
+  // No edit adds gear, or uses a ring that isn't there to use.
+  claim every method { @kit == old @kit and @bags.size == old @bags.size }
+  claim every method {
+    if old @spare_rings() >= 0 { @spare_rings() >= 0 }
+  }
 
 // The claims above are checked as a rig is read, so a damaged save can't get past them.
 pub Rig is Json
@@ -70,9 +75,9 @@ pub fn Rig.has(self, point: Point) -> Bool { exists(point, @kit, @bags.size, @st
 
 pub fn Rig.spare_straps(self) -> Int { Int(@kit.straps) - @straps.size }
 
-pub fn Rig.spare_rings(self) -> Int {
-  Int(@kit.rings) - @straps.count((_, strap) => strap.ring is not none)
-}
+pub fn Rig.spare_rings(self) -> Int { Int(@kit.rings) - ring_count(@straps) }
+
+fn ring_count(straps: Map<Int, Strap>) -> Int { straps.count((_, strap) => strap.ring is not none) }
 
 // Ties a strap that just reaches, and returns its number, which is the lowest that was free.
 pub fn Rig.tie(edit self, from: Point, to: Point) -> Int {
@@ -134,6 +139,8 @@ fn drop_loose_straps(edit straps: Map<Int, Strap>, kit: Kit, bag_count: Int) {
     invariant every number, strap in old straps {
       straps.get(number) == strap or not is_attached(strap, kit, bag_count, straps)
     }
+
+    invariant ring_count(straps) <= ring_count(old straps)
 
     straps.retain((number, _) => number != loose)
   }

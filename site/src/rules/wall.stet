@@ -55,5 +55,20 @@ pub fn Wall.empty_rig(self) -> Rig {
 
 // Whether a rig was made with this wall's anchors, bags and gear.
 pub fn Wall.allows(self, rig: Rig) -> Bool {
+  // An allowed rig has no more straps or rings than the wall, and is tied only to what's there.
+  claim if result { rig.straps.size <= @straps }
+  claim if result {
+    rig.straps.count((_, strap) => strap.ring is not none) <= @rings
+  }
+
+  claim if result {
+    every index: Int { rig.has(:anchor(index)) == (0 <= index < @anchors.size) }
+  }
+
+  claim if result {
+    every index: Int { rig.has(:bag(index)) == (0 <= index < @bags.size) }
+  }
+
+  proof pigeonhole_in_range(rig.straps.keys(), number => number, 1, Int(rig.kit.straps) + 1)
   rig.kit == @empty_rig().kit and rig.bags.size == @bags.size and rig.spare_rings() >= 0
 }
