@@ -42,6 +42,7 @@ test "after any edits, each strap end is on exactly one of the points that are d
       continue
     }
 
+    expect sample_wall().allows(rig)
     for _, strap in rig.straps {
       for end in [strap.from, strap.to] { expect points(rig).count(point => point == end) == 1 }
     }

@@ -41,3 +41,23 @@ test "a link is refused if a strap has a loose end, or is numbered or sized beyo
   )
   expect opened(sound_json().replace(sound, forged)) is none
 }
+
+test "a link is refused if a strap is tied to its own ring" {
+  expect opened(sound_json().replace(each(`"anchor":0`, `"anchor":1`), `"ring":1`)) is none
+}
+
+// Last Resort has rings on straps 1 and 3. Either of those may hang from the other, but not both.
+test "a link is refused if two straps hang from each other's rings" {
+  sound = json.encode(Postcard { level: :summit, rig: guidebook.solution(:summit) })
+  chain = sound.replace(`"anchor":3`, `"ring":1`)
+  expect opened(chain) is not none
+  expect opened(chain.replace(`"anchor":0`, `"ring":3`)) is none
+}
+
+test "a link keeps the order of tying, in which a low number may hang from a higher one" {
+  var rig = guidebook.solution(:summit)
+  rig.untie(1)
+  expect rig.tie(:ring(3), :eye(:left)) == 1
+  card = Postcard { level: :summit, rig }
+  expect Postcard.from_code(card.code()) == card
+}

@@ -47,8 +47,13 @@ pub type Rig {
   claim every method {
     if old @spare_rings() >= 0 { @spare_rings() >= 0 }
   }
+  // No edit hangs a strap from its own ring, even by way of other straps. This isn't asked of every
+  // rig that's read, since one such rig in an old save would then cost the player all the others.
+  claim every method {
+    if old @is_tieable() { @is_tieable() }
+  }
 
-// The claims above are checked as a rig is read, so a damaged save can't get past them.
+// The first two claims are checked as a rig is read, so a damaged save can't get past them.
 pub Rig is Json
 Kit is Json
 Strap is Json
@@ -78,6 +83,20 @@ pub fn Rig.spare_straps(self) -> Int { Int(@kit.straps) - @straps.size }
 pub fn Rig.spare_rings(self) -> Int { Int(@kit.rings) - ring_count(@straps) }
 
 fn ring_count(straps: Map<Int, Strap>) -> Int { straps.count((_, strap) => strap.ring is not none) }
+
+// The straps are kept in the order that they were tied, and each can only have been tied to a ring
+// that was already there.
+pub fn Rig.is_tieable(self) -> Bool { is_in_tying_order(@straps) }
+
+fn is_in_tying_order(straps: Map<Int, Strap>) -> Bool {
+  every later in 0..straps.size {
+    every earlier in 0..=later {
+      not straps.value_at(earlier).hangs_from(straps.key_at(later))
+    }
+  }
+}
+
+fn Strap.hangs_from(self, number: Int) -> Bool { @from == :ring(number) or @to == :ring(number) }
 
 // Ties a strap that just reaches, and returns its number, which is the lowest that was free.
 pub fn Rig.tie(edit self, from: Point, to: Point) -> Int {
@@ -141,6 +160,7 @@ fn drop_loose_straps(edit straps: Map<Int, Strap>, kit: Kit, bag_count: Int) {
     }
 
     invariant ring_count(straps) <= ring_count(old straps)
+    invariant if is_in_tying_order(old straps) { is_in_tying_order(straps) }
 
     straps.retain((number, _) => number != loose)
   }

@@ -47,13 +47,16 @@ pub data Wall {
 }
 
 pub fn Wall.empty_rig(self) -> Rig {
+  // Every edit keeps what `allows` asks for, so this covers any rig that a player goes on to tie.
+  claim @allows(result)
+
   Rig(
     Kit { anchors: u8(@anchors.size), straps: @straps, rings: @rings },
     @bags.map(bag => bag.spot),
   )
 }
 
-// Whether a rig was made with this wall's anchors, bags and gear.
+// Whether a player could have tied a rig with this wall's anchors, bags and gear.
 pub fn Wall.allows(self, rig: Rig) -> Bool {
   // An allowed rig has no more straps or rings than the wall, and is tied only to what's there.
   claim if result { rig.straps.size <= @straps }
@@ -69,6 +72,18 @@ pub fn Wall.allows(self, rig: Rig) -> Bool {
     every index: Int { rig.has(:bag(index)) == (0 <= index < @bags.size) }
   }
 
+  // A strap hangs only from the rings of straps that were tied before it, so never from its own.
+  claim if result {
+    every later, number in rig.straps.keys() {
+      every strap in rig.straps.values()[..later + 1] {
+        strap.from != :ring(number) and strap.to != :ring(number)
+      }
+    }
+  }
+
   proof pigeonhole_in_range(rig.straps.keys(), number => number, 1, Int(rig.kit.straps) + 1)
-  rig.kit == @empty_rig().kit and rig.bags.size == @bags.size and rig.spare_rings() >= 0
+  rig.kit == @empty_rig().kit
+    and rig.bags.size == @bags.size
+    and rig.spare_rings() >= 0
+    and rig.is_tieable()
 }

@@ -60,3 +60,17 @@ test "a save with a loose end, or with the wrong gear, is set aside" {
   tab.reload()
   expect tab.count(css(".ends")) == 3
 }
+
+test "a saved strap that's tied to its own ring costs only that wall's rig" {
+  tab = open_tab("/")
+  use_solution(tab)
+  sleep_until_dawn(tab)
+  go_to_night(tab, 2)
+  use_solution(tab)
+  text = tab.stored(:local, "progress") else panic("nothing was saved")
+  tab.store(:local, "progress", text.replace(`"to":{"anchor":1}`, `"to":{"ring":1}`))
+  tab.reload()
+  expect tab.is_visible("Rusty Twins") and tab.count(css(".ends")) == 0
+  go_to_night(tab, 1)
+  expect tab.count(css(".ends")) == 4 and tab.count(css(".nights .earned")) == 3
+}
