@@ -25,14 +25,33 @@ pub fn position(wall: Wall, rig: Rig, point: Point) -> Vector {
 }
 
 pub fn points(rig: Rig) -> List<Point> {
+  // These are what's drawn and simulated, and each point that a strap can be on is here just once.
+  claim every point: Point { result.has(point) == rig.has(point) }
+  claim are_distinct(result)
+
   var found = List.filled_by(Int(rig.kit.anchors), index => Point.anchor(index))
-  for eye in Eye.all { found.push(:eye(eye)) }
-  for index in 0..rig.bags.size { found.push(:bag(index)) }
+  found.extend([:eye(:left), :eye(:middle), :eye(:right)])
+  found.append(List.filled_by(rig.bags.size, index => Point.bag(index)))
+  prove every point: Point {
+    found.has(point) == (rig.has(point) and point is not :ring(_))
+  }
+
   for number, strap in rig.straps {
+    invariant are_distinct(found)
+    invariant every point: Point {
+      found.has(point) == (rig.has(point) and not (point is :ring(ring) and _rest.has(ring)))
+    }
+
     if strap.ring is not none { found.push(:ring(number)) }
   }
 
   found
+}
+
+spec fn are_distinct(points: [Point]) -> Bool {
+  every later in 0..points.size {
+    every earlier in 0..later { points[earlier] != points[later] }
+  }
 }
 
 // A strap's ends, with its ring between them if it has one.

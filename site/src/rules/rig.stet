@@ -42,6 +42,12 @@ pub type Rig {
     strap.from != strap.to and is_attached(strap, @kit, @bags.size, @straps)
   }
   claim every number, _ in @straps { 1 <= number <= @kit.straps }
+  // No edit moves a strap's end to another point.
+  claim every method {
+    every number, strap in @straps {
+      if (old @straps).get(number) is some(was) { strap.from == was.from and strap.to == was.to }
+    }
+  }
   // No edit adds gear, or uses a ring that isn't there to use.
   claim every method { @kit == old @kit and @bags.size == old @bags.size }
   claim every method {
@@ -141,6 +147,9 @@ pub fn Rig.place_ring(edit self, number: Int, spot: Spot) {
 // Takes the ring off a strap, along with whatever hung from it.
 pub fn Rig.remove_ring(edit self, number: Int) {
   claim not @has(:ring(number))
+  claim every other, strap in old @straps {
+    @straps.has(other) or not @has(strap.from) or not @has(strap.to)
+  }
 
   if edit @straps.get(number) is some(strap) { strap.ring = none }
   drop_loose_straps(edit @straps, @kit, @bags.size)
