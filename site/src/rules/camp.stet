@@ -1,6 +1,6 @@
 // The rig with weight on it, moving under gravity. Units are meters, seconds and newtons.
 import ./body { Body, Weight }
-import ./hold { Hold }
+import ./hold { Grip, Hold }
 import ./layout
 import ./line { Fixing, Line }
 import ./rig { Point, Rig }
@@ -34,10 +34,17 @@ pub type Camp {
   pub readonly lines: List<Line>,
   pub readonly bag_count: Int,
 }
+  // Only a step, or the weak bolt's hour, can cost the camp an anchor.
+  claim every method except [step, release_weak_bolt] { identical(@holds, old @holds) }
+  claim every method {
+    @holds.size == old @holds.size and @lines.size == old @lines.size
+  }
 
 pub fn meters(centimeters: Int) -> F64 { F64(centimeters) / 100.0 }
 
 pub fn Camp.new(wall: Wall, rig: Rig, riders: [Weight]) -> Camp {
+  claim result.is_on(wall) and every hold in result.holds { hold.is_holding() }
+
   owners = layout.points(rig).filter(point => point is not :eye(:left | :right))
   var camp = Camp {
     bodies: owners.map(point => body_at(wall, rig, point)),
@@ -53,6 +60,14 @@ pub fn Camp.new(wall: Wall, rig: Rig, riders: [Weight]) -> Camp {
 
   camp.carry(riders)
   camp
+}
+
+// Each anchor has the rating that its wall announces, and only the wall's weak bolt is weak.
+pub spec fn Camp.is_on(self, wall: Wall) -> Bool {
+  @holds.size == wall.anchors.size and every index, anchor in wall.anchors {
+    @holds[index].rating == F64(anchor.rating)
+      and @holds[index].is_weak == (anchor.gear == :weak_bolt)
+  }
 }
 
 fn body_at(wall: Wall, rig: Rig, point: Point) -> Body {
@@ -82,10 +97,12 @@ pub fn Camp.tilt(self) -> F64 { @platform().axis.degrees() }
 
 pub fn Camp.bag_body(self, bag: Int) -> Int { @holds.size + 1 + bag }
 
-// The sum of the straps' pulls on a body.
-pub fn Camp.force_on(self, body: Int) -> Vector {
+// The sum of the straps' pulls on a body, in which two that pull opposite ways cancel out.
+pub fn Camp.force_on(self, body: Int) -> Vector { total_force(@lines, body) }
+
+fn total_force(lines: [Line], body: Int) -> Vector {
   var force = Vector {}
-  for line in @lines { force += line.force_on(body) }
+  for line in lines { force += line.force_on(body) }
   force
 }
 
@@ -110,6 +127,13 @@ pub fn Camp.settle(edit self) {
 }
 
 pub fn Camp.step(edit self) {
+  // An anchor rips out exactly when the force that's shown on it is more than its rating.
+  claim every anchor, was in old @holds {
+    load = @force_on(anchor).length()
+    grip = if was.is_holding() and load > was.rating { Grip.ripped(load) } else { was.grip }
+    @holds[anchor].is_same_anchor(was) and identical(@holds[anchor].grip, grip)
+  }
+
   @move(air_drag)
   for anchor in 0..@holds.size {
     load = @force_on(anchor).length()
@@ -120,6 +144,12 @@ pub fn Camp.step(edit self) {
 }
 
 pub fn Camp.release_weak_bolt(edit self) {
+  claim identical(@lines, old @lines)
+  claim every anchor, was in old @holds {
+    grip = if was.is_holding() and was.is_weak { Grip.let_go } else { was.grip }
+    @holds[anchor].is_same_anchor(was) and identical(@holds[anchor].grip, grip)
+  }
+
   for edit hold in @holds { hold.let_go_if_weak() }
   @free_failed_anchors()
 }

@@ -78,6 +78,18 @@ test "an anchor is judged by the sum of its straps" {
   expect camp.holds[3].is_holding() == holds
 }
 
+test "an anchor that's pulled two ways is judged by what's left over" {
+  // Strap 2 is 5% short of its 1.2 m, so it pulls anchor 3 left with 20 kN × 6 / 114, or 1053 N.
+  // With the bag's weight that makes 1161 N, where adding their sizes would make 1543 N.
+  var rig = rig_of([(:anchor(3), :bag(0)), (:anchor(3), :anchor(0))])
+  rig.set_slack(2, -6)
+  (rating, holds) = each((1155, false), (1170, true))
+  var camp = settled(rig, rating: rating)
+  camp.step()
+  expect camp.force_on(3).length().is_near(1161.3, 2.0)
+  expect camp.holds.map(hold => hold.is_holding()) == [true, true, true, holds]
+}
+
 test "a bag swings with a pendulum's period" {
   var camp = settled(rig_of([(:anchor(3), :bag(0))])), steps = 1
   camp.push_bags(Vector { x: 10.0 })

@@ -20,6 +20,10 @@ pub fn Hold.new(rating: F64, is_weak: Bool = false) -> Hold {
 
 pub fn Hold.is_holding(self) -> Bool { @grip is :holding }
 
+pub spec fn Hold.is_same_anchor(self, other: Hold) -> Bool {
+  identical(@rating, other.rating) and @is_weak == other.is_weak
+}
+
 pub fn Hold.bear(edit self, load: F64) {
   claim @is_holding() == (old @is_holding() and not (load > @rating))
   claim identical(self, Hold { ..old self, grip: @grip })
