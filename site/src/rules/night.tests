@@ -1,19 +1,8 @@
-import ./rig { Point, Slack, Spot }
-import ./samples { rig_of, sample_wall, whole_night }
+import ./rig { Point, Spot }
+import ./samples { Tie, backed_up_rig, sample_wall, tangle, trusting_rig, whole_night }
 import ./wall { Cue }
 
 const bolt_at_one = Cue { minute: 180, happening: :bolt_goes }
-
-// The platform's right end hangs from the weak bolt, and the bag from `bag_anchor`.
-fn trusting_rig(bag_anchor: Int = 3) -> Rig {
-  rig_of([(:anchor(0), :eye(:left)), (:anchor(2), :eye(:right)), (:anchor(bag_anchor), :bag(0))])
-}
-
-fn backed_up_rig(slack: Slack, bag_anchor: Int = 3) -> Rig {
-  var rig = trusting_rig(bag_anchor)
-  rig.set_slack(rig.tie(:anchor(1), :eye(:right)), slack)
-  rig
-}
 
 test "on a quiet night, each strap's worst load is its share of the weight" {
   night = whole_night(sample_wall(), trusting_rig())
@@ -64,22 +53,6 @@ test "when every anchor rips at once, the sleepers go though the platform stays 
   night = whole_night(sample_wall(rating: 600), trusting_rig())
   expect night.failures.keys() == [0, 2] and night.lost_bags.is_empty()
   expect night.sleepers_left?.frame == 1 and night.teapot_left is not none
-}
-
-data Tie { from: u8, to: u8, slack: Slack, ring: Spot? }
-
-fn tangle(ties: [Tie]) -> Rig {
-  var rig = trusting_rig()
-  for tie in ties {
-    points = layout.points(rig)
-    (from, to) = (points[Int(tie.from) % points.size], points[Int(tie.to) % points.size])
-    if from == to or rig.spare_straps() == 0 { continue }
-    number = rig.tie(from, to)
-    rig.set_slack(number, tie.slack)
-    if tie.ring is some(spot) and rig.spare_rings() > 0 { rig.place_ring(number, spot) }
-  }
-
-  rig
 }
 
 test "any tangle keeps the rules, and its numbers stay finite" (ties: List<Tie>, strength: u8) {

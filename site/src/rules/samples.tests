@@ -1,6 +1,7 @@
 // A wall whose measurements make for easy sums. The platform's eyes are at x = 180, 300 and 420.
+import ./layout
 import ./night { Night }
-import ./rig { Point, Rig, Spot }
+import ./rig { Point, Rig, Slack, Spot }
 import ./wall { Anchor, Bag, Cue, Wall }
 
 pub fn sample_wall(take cues: List<Cue> = [], rating: Int = 50_000) -> Wall {
@@ -23,6 +24,33 @@ pub fn sample_wall(take cues: List<Cue> = [], rating: Int = 50_000) -> Wall {
 pub fn rig_of(ties: [(Point, Point)]) -> Rig {
   var rig = sample_wall().empty_rig()
   for (from, to) in ties { _ = rig.tie(from, to) }
+  rig
+}
+
+// The platform's right end hangs from the weak bolt, and the bag from `bag_anchor`.
+pub fn trusting_rig(bag_anchor: Int = 3) -> Rig {
+  rig_of([(:anchor(0), :eye(:left)), (:anchor(2), :eye(:right)), (:anchor(bag_anchor), :bag(0))])
+}
+
+pub fn backed_up_rig(slack: Slack, bag_anchor: Int = 3) -> Rig {
+  var rig = trusting_rig(bag_anchor)
+  rig.set_slack(rig.tie(:anchor(1), :eye(:right)), slack)
+  rig
+}
+
+pub data Tie { from: u8, to: u8, slack: Slack, ring: Spot? }
+
+pub fn tangle(ties: [Tie]) -> Rig {
+  var rig = trusting_rig()
+  for tie in ties {
+    points = layout.points(rig)
+    (from, to) = (points[Int(tie.from) % points.size], points[Int(tie.to) % points.size])
+    if from == to or rig.spare_straps() == 0 { continue }
+    number = rig.tie(from, to)
+    rig.set_slack(number, tie.slack)
+    if tie.ring is some(spot) and rig.spare_rings() > 0 { rig.place_ring(number, spot) }
+  }
+
   rig
 }
 
