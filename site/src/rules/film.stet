@@ -7,14 +7,27 @@ import ./wall { Wall }
 pub data Film { frames: List<Frame>, morning: Night }
 
 pub fn Film.new(wall: Wall, rig: Rig) -> Film {
+  claim result.morning.is_over()
+
+  // No load that's shown on a strap is more than the worst that's reported for it.
+  claim every frame in result.frames { is_within(frame, result.morning) }
+
   var night = Night(wall, rig)
   var frames: List<Frame> = [night.picture()]
   while not night.is_over() {
+    invariant every frame in frames { is_within(frame, night) }
+
     night.advance()
     frames.push(night.picture())
   }
 
   Film { frames, morning: night }
+}
+
+spec fn is_within(frame: Frame, night: Night) -> Bool {
+  frame.straps.size == night.strap_peaks.size and every index, strap in frame.straps {
+    strap.webbing.tension <= night.strap_peaks[index].load
+  }
 }
 
 // How fast to play. It slows down as an anchor goes, and hurries once the camp is deserted.

@@ -38,16 +38,34 @@ pub type Night {
   // A teapot that's tossed up may land again, so its departure is known only afterward.
   teapot_last_touched: Departure,
 }
+  claim @camp.is_on(@wall)
+  // No strap ever bears more than its worst load, and a worst load never goes down.
+  claim @strap_peaks.size == @camp.lines.size
+    and every index, line in @camp.lines { line.webbing.tension <= @strap_peaks[index].load }
+  claim every method {
+    @strap_peaks.size == old @strap_peaks.size
+      and every index, was in old @strap_peaks { was.load <= @strap_peaks[index].load }
+  }
+  // An anchor has been ripped out exactly when its worst load is more than its rating.
+  claim @anchor_peaks.size == @camp.holds.size and every index, hold in @camp.holds {
+    (hold.grip is :ripped(_)) == (@anchor_peaks[index].load > hold.rating)
+  }
 
 // The camp at dusk, hanging still.
 pub fn Night.new(take wall: Wall, take rig: Rig) -> Night {
   var camp = Camp(wall, rig, script.poses_at(wall.cues, 0.0).map(pose => pose.weight()))
   camp.settle()
-  strap_peaks = List.filled(camp.lines.size, Peak())
-  anchor_peaks = List.filled(camp.holds.size, Peak())
+  strap_peaks = camp.lines.map(line => Peak(line.webbing.tension))
+  anchor_peaks = List.filled_by(camp.holds.size, index => peak_at_dusk(camp, index))
   teapot = Teapot(camp.platform())
   teapot_last_touched = Departure { frame: 0, tilt: camp.tilt() }
   Night { wall, rig, camp, strap_peaks, anchor_peaks, teapot, teapot_last_touched }
+}
+
+// An anchor isn't put to the test until the first step, so an overload counts only from then.
+fn peak_at_dusk(camp: Camp, anchor: Int) -> Peak {
+  load = camp.force_on(anchor).length()
+  Peak(if load <= camp.holds[anchor].rating { load } else { 0.0 })
 }
 
 pub fn minute_of(frame: Int) -> F64 { F64(frame) / F64(frames_per_minute) }
@@ -76,12 +94,23 @@ fn Night.is_bolts_hour(self) -> Bool {
 }
 
 fn Night.step(edit self, wind: F64) {
+  // A worst load is one that was really borne, in the frame that's given.
+  claim every index, was in old @strap_peaks {
+    @strap_peaks[index].follows(was, @camp.lines[index].webbing.tension, @frame)
+  }
+
+  claim every index, was in old @anchor_peaks {
+    if (old @camp).holds[index].is_holding() {
+      @anchor_peaks[index].follows(was, @camp.force_on(index).length(), @frame)
+    }
+  }
+
   seconds = 1.0 / F64(steps_per_second)
   @camp.push_bags(Vector { x: wind * seconds })
   @camp.step()
+  note_peaks(edit @strap_peaks, edit @anchor_peaks, @camp, @frame)
   @teapot.step(@camp.platform(), seconds)
 
-  @note_peaks()
   @worst_tilt = max(@worst_tilt, @camp.tilt().abs())
   if @sleepers_left is none and @worst_tilt > steepest_bed { @sleepers_left = @departure() }
   if @teapot.is_touching { @teapot_last_touched = @departure() }
@@ -90,12 +119,12 @@ fn Night.step(edit self, wind: F64) {
 
 // The peaks are taken at every step, since a shock can come and go between two frames. An anchor
 // that's out still gets yanked about, which doesn't count.
-fn Night.note_peaks(edit self) {
-  for index, line in @camp.lines { @strap_peaks[index].note(line.webbing.tension, @frame) }
-  for index, edit peak in @anchor_peaks {
-    match @camp.holds[index].grip {
-      :holding => peak.note(@camp.force_on(index).length(), @frame)
-      :ripped(load) => peak.note(load, @frame)
+fn note_peaks(edit straps: List<Peak>, edit anchors: List<Peak>, camp: Camp, frame: Int) {
+  for index, edit peak in straps { peak.note(camp.lines[index].webbing.tension, frame) }
+  for index, edit peak in anchors {
+    match camp.holds[index].grip {
+      :holding => peak.note(camp.force_on(index).length(), frame)
+      :ripped(load) => peak.note(load, frame)
       :let_go => {}
     }
   }

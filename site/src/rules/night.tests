@@ -32,6 +32,36 @@ test "a slack backup costs the teapot, and a bigger shock than a snug one" {
   expect slack.teapot_left is some(left) and left.tilt.is_near(14.5, 1.0)
 }
 
+// The model takes the camp's steps itself, so it sees the loads that come between two frames.
+test "each worst load is the greatest of any step's, in the frame that it came in" {
+  var night = Night(sample_wall([Cue { minute: 1, happening: :bolt_goes }]), backed_up_rig(60))
+  var camp = copy night.camp
+  var straps = camp.lines.map(line => (line.webbing.tension, 0))
+  var anchors = List.filled_by(4, index => (camp.force_on(index).length(), 0))
+  for frame in 1..=120 {
+    night.advance()
+    if frame == 4 { camp.release_weak_bolt() }
+    camp.carry(night.poses().map(pose => pose.weight()))
+    for _ in 0..8 {
+      camp.step()
+      for index, edit worst in straps {
+        load = camp.lines[index].webbing.tension
+        if load > worst.0 { worst = (load, frame) }
+      }
+
+      for index, edit worst in anchors {
+        load = camp.force_on(index).length()
+        if load > worst.0 and camp.holds[index].is_holding() { worst = (load, frame) }
+      }
+    }
+
+    expect night.strap_peaks.map(peak => (peak.load, peak.frame)) == straps
+    expect night.anchor_peaks.map(peak => (peak.load, peak.frame)) == anchors
+  }
+
+  expect straps[3].0 > 2000.0
+}
+
 test "the weak bolt's own fall isn't its strap's worst load" {
   night = whole_night(sample_wall([bolt_at_one]), backed_up_rig(0))
   expect night.strap_peaks[1].frame < 720

@@ -10,7 +10,7 @@ pub table Gear | label: Str {
 }
 
 // The rating is in newtons.
-pub data Anchor { gear: Gear, spot: Spot, rating: Int }
+pub data Anchor { gear: Gear, spot: Spot, rating: Int } where rating > 0
 pub data Bag { name: Text, kilograms: Int, spot: Spot }
 
 // The creatures that ride on the platform. A bed is so many centimeters right of its middle.
