@@ -50,6 +50,21 @@ pub type Night {
   claim @anchor_peaks.size == @camp.holds.size and every index, hold in @camp.holds {
     (hold.grip is :ripped(_)) == (@anchor_peaks[index].load > hold.rating)
   }
+  // The teapot's departure is the moment that it last touched the platform, and is never revised.
+  claim identical(
+    @teapot_left,
+    if @teapot.has_departed { some(@teapot_last_touched) } else { none },
+  )
+  claim every method {
+    old @teapot_left is none or identical(@teapot_left, old @teapot_left)
+  }
+  claim every method except [advance, step] {
+    identical(@teapot_last_touched, old @teapot_last_touched)
+  }
+  // Nor do the sleepers come back.
+  claim every method {
+    old @sleepers_left is none or identical(@sleepers_left, old @sleepers_left)
+  }
 
 // The camp at dusk, hanging still.
 pub fn Night.new(take wall: Wall, take rig: Rig) -> Night {
@@ -105,15 +120,27 @@ fn Night.step(edit self, wind: F64) {
     }
   }
 
+  claim identical(
+    @teapot_last_touched,
+    if @teapot.is_touching { @departure() } else { old @teapot_last_touched },
+  )
+
+  // The sleepers bail out past 30°, whichever end is the low one.
+  claim if old @sleepers_left is none {
+    now = Departure { frame: @frame, tilt: @camp.tilt() }
+    identical(@sleepers_left, if now.tilt > 30.0 or now.tilt < -30.0 { some(now) } else { none })
+  }
+
   seconds = 1.0 / F64(steps_per_second)
   @camp.push_bags(Vector { x: wind * seconds })
   @camp.step()
   note_peaks(edit @strap_peaks, edit @anchor_peaks, @camp, @frame)
-  @teapot.step(@camp.platform(), seconds)
+  here = @departure()
+  @worst_tilt = max(@worst_tilt, here.tilt.abs())
+  if @sleepers_left is none and here.tilt.abs() > steepest_bed { @sleepers_left = here }
 
-  @worst_tilt = max(@worst_tilt, @camp.tilt().abs())
-  if @sleepers_left is none and @worst_tilt > steepest_bed { @sleepers_left = @departure() }
-  if @teapot.is_touching { @teapot_last_touched = @departure() }
+  @teapot.step(@camp.platform(), seconds)
+  if @teapot.is_touching { @teapot_last_touched = here }
   if @teapot.has_departed { @teapot_left = @teapot_last_touched }
 }
 
@@ -152,6 +179,7 @@ fn Night.note_losses(edit self, anchors: [Int]) {
   if held.has(:eye(:middle)) { return }
   if @sleepers_left is none { @sleepers_left = @departure() }
   @teapot.depart()
+  @teapot_left = @teapot_last_touched
 }
 
 pub fn Night.kept_everyone(self) -> Bool { @sleepers_left is none and @lost_bags.is_empty() }

@@ -1,5 +1,5 @@
 import ./rig { Point, Spot }
-import ./samples { Tie, backed_up_rig, sample_wall, tangle, trusting_rig, whole_night }
+import ./samples { Tie, backed_up_rig, rig_of, sample_wall, tangle, trusting_rig, whole_night }
 import ./wall { Cue }
 
 const bolt_at_one = Cue { minute: 180, happening: :bolt_goes }
@@ -20,6 +20,43 @@ test "without a backup, the sleepers and the teapot follow the weak bolt" {
   expect night.failures.keys() == [2] and night.failures.get(2) == 720
   expect night.sleepers_left is some(left) and 720 < left.frame < 760 and 30.0 < left.tilt < 31.0
   expect night.teapot_left is not none and night.stars() == 0
+}
+
+test "the sleepers bail out when the left end is the low one, too" {
+  var wall = sample_wall([bolt_at_one])
+  wall.anchors[2].spot = Spot { x: 180, y: 100 }
+  rig = rig_of([(:anchor(2), :eye(:left)), (:anchor(1), :eye(:right)), (:anchor(3), :bag(0))])
+  night = whole_night(wall, rig)
+  expect night.sleepers_left is some(left) and 720 < left.frame < 760 and -31.0 < left.tilt < -30.0
+  expect night.worst_tilt > 30.0 and night.stars() == 0
+}
+
+fn is_teapot_on_platform(frame: Frame) -> Bool {
+  axis = Vector.at_angle(frame.platform.angle.to_radians())
+  (frame.teapot.position - frame.platform.position).cross(axis).abs() < 0.001
+}
+
+test "a platform that swings out from under the teapot is measured as they part" {
+  var night = Night(sample_wall([bolt_at_one]), trusting_rig())
+  var frames: List<Frame> = [night.picture()]
+  while night.teapot_left is none {
+    night.advance()
+    frames.push(night.picture())
+  }
+
+  left = night.teapot_left else panic("the loop has ended")
+  last_touch = frames.find_last_where(is_teapot_on_platform) else panic("it began there")
+  expect last_touch <= left.frame <= last_touch + 1
+  expect frames[last_touch].platform.angle <= left.tilt <= frames[last_touch + 1].platform.angle
+
+  // By the time that it's clear the teapot won't land again, the platform has swung much further.
+  expect night.camp.tilt() > left.tilt + 30.0
+}
+
+test "the teapot is gone as soon as the platform is cut loose, so even a last frame reports it" {
+  var night = Night(sample_wall(rating: 600), trusting_rig())
+  night.advance()
+  expect night.sleepers_left?.frame == 1 and night.teapot_left is not none
 }
 
 test "a slack backup costs the teapot, and a bigger shock than a snug one" {

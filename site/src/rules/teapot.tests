@@ -16,3 +16,23 @@ test "on a steeper one it slides downhill, and off the end" {
   expect not teapot_after(1, 15.0).has_departed
   expect teapot_after(2, 15.0).has_departed and teapot_after(2, -15.0).position.x < -1.2
 }
+
+test "a teapot that the platform drops away from isn't touching it, until it lands again" {
+  var platform = Body { center: Vector {} }
+  var teapot = Teapot(platform)
+  platform.center.y = 0.2
+
+  // It falls 20 cm in √(2 × 0.2 / 9.81) = 0.202 s.
+  for step in 1..=150 {
+    teapot.step(platform, 0.002)
+    expect teapot.is_touching == (step >= 101) and not teapot.has_departed
+  }
+}
+
+test "a teapot that has departed falls past the platform" {
+  platform = Body { center: Vector {} }
+  var teapot = Teapot(platform)
+  teapot.depart()
+  for _ in 0..100 { teapot.step(platform, 0.002) }
+  expect teapot.position.y.is_near(0.198, 0.001) and not teapot.is_touching
+}
