@@ -1,5 +1,5 @@
 import test_tabs { BrowserTab, css, open_tab }
-import ../player { sleep_until_dawn, tie }
+import ../player { go_to_night, sleep_until_dawn, tie }
 
 with test_tabs
 
@@ -60,6 +60,23 @@ test "the report gives the angle at which the teapot departed, and draws it" {
   expect tab.texts(css(".teapot-news h3")) == ["The teapot departed at 15°"]
   expect tab.attribute(css(".beam"), "transform") == "rotate(15)"
   expect tab.is_visible("No tea this morning") and stars(tab) == "2 of 3 stars"
+}
+
+test "the report withholds a star for an anchor that ripped out, though nobody fell" {
+  tab = open_tab("/")
+  go_to_night(tab, 3)
+  tie(tab, "nut B", "left end")
+  tie(tab, "nut B", "right end")
+  tie(tab, "right end", "Anvil")
+
+  // This strap spans 391.5 cm. Cut to 361, it pulls with 20 kN × 30.47 / 361, or 1688 N.
+  tie(tab, "shrub A", "weak bolt C")
+  tab.type("Slack", "-30")
+  sleep_until_dawn(tab)
+  expect tab.texts(css(".anchor-table td"))[..4] == ["Shrub A", "0.90 kN", "1.69 kN", "ripped out"]
+  expect tab.texts(css(".goals li"))
+    == ["The sleepers and their luggage are still up", "An anchor was overloaded"]
+  expect tab.is_visible("Alive, at least") and stars(tab) == "1 of 3 stars"
 }
 
 test "the report waits for dawn, stays for a replay, and goes with the next night" {

@@ -1,4 +1,4 @@
-import ./samples { rig_of, sample_wall, whole_night }
+import ./samples { backed_up_rig, rig_of, sample_wall, whole_night }
 
 test "a weak bolt that's ripped out early isn't said to let go, and nobody is left to make tea" {
   cues: List<Cue> = [
@@ -15,4 +15,21 @@ test "a weak bolt that's ripped out early isn't said to let go, and nobody is le
     "Ada and Bo take to their parachutes",
     "The teapot departs at 1°",
   ]
+}
+
+test "the headline names what was lost" {
+  (rating, slack, bag_anchor, expected) = each(
+    (600, 0, 0, "Slept like logs"),
+    (600, 60, 0, "No tea this morning"),
+    (400, 0, 0, "A close shave"),
+    (400, 60, 0, "Alive, at least"),
+    (400, 0, 3, "Traveling light"),
+  )
+  var wall = sample_wall([Cue { minute: 180, happening: :bolt_goes }])
+  wall.anchors[3].rating = rating
+
+  // The bag's 491 N are on anchor 3, and this strap is its backup.
+  var rig = backed_up_rig(slack)
+  rig.set_slack(rig.tie(:anchor(bag_anchor), :bag(0)), 10)
+  expect headline(whole_night(wall, rig)) == expected
 }

@@ -39,6 +39,15 @@ pub type Night {
   teapot_last_touched: Departure,
 }
   claim @camp.is_on(@wall)
+  // The weak bolt doesn't let go before its hour, and doesn't hold after it.
+  claim every hold in @camp.holds {
+    is_due = @frame > 0 and any cue in @wall.cues {
+      cue.happening == :bolt_goes and cue.minute * frames_per_minute <= @frame
+    }
+
+    if is_due { not (hold.is_weak and hold.is_holding()) } else { hold.grip is not :let_go }
+  }
+  claim @frame >= 0
   // No strap ever bears more than its worst load, and a worst load never goes down.
   claim @strap_peaks.size == @camp.lines.size
     and every index, line in @camp.lines { line.webbing.tension <= @strap_peaks[index].load }
@@ -97,15 +106,15 @@ fn Night.wind(self) -> F64 { script.wind_at(@wall.cues, minute_of(@frame)) }
 
 pub fn Night.advance(edit self) {
   @frame += 1
-  if @is_bolts_hour() { @camp.release_weak_bolt() }
+  if has_bolts_hour_come(@wall, @frame) { @camp.release_weak_bolt() }
   @camp.carry(@poses().map(pose => pose.weight()))
   wind = @wind()
   for _ in 0..steps_per_second / frames_per_second { @step(wind) }
   @note_failures()
 }
 
-fn Night.is_bolts_hour(self) -> Bool {
-  @wall.cues.any(cue => cue.happening == :bolt_goes and cue.minute * frames_per_minute == @frame)
+fn has_bolts_hour_come(wall: Wall, frame: Int) -> Bool {
+  wall.cues.any(cue => cue.happening == :bolt_goes and cue.minute * frames_per_minute <= frame)
 }
 
 fn Night.step(edit self, wind: F64) {
@@ -190,6 +199,14 @@ pub fn Night.spared_the_anchors(self) -> Bool {
 
 // The anchors and the teapot count only if the sleepers and their luggage are still there.
 pub fn Night.stars(self) -> Int {
+  spec has_fallen = @sleepers_left is not none or @lost_bags.size > 0
+  spec was_overloaded = any index, anchor in @wall.anchors {
+    @anchor_peaks[index].load > F64(anchor.rating)
+  }
+
+  spec missed = (if was_overloaded { 1 } else { 0 }) + (if @teapot.has_departed { 1 } else { 0 })
+  claim result == if has_fallen { 0 } else { 3 - missed }
+
   if not @kept_everyone() { return 0 }
   1 + [@spared_the_anchors(), @teapot_left is none].count(is_met => is_met)
 }

@@ -116,6 +116,25 @@ test "a bag that has the weak bolt to itself is lost, and the stars with it" {
   expect night.lost_bags.get(0) == 720 and night.sleepers_left is none and night.stars() == 0
 }
 
+test "the weak bolt goes in the first frame of its minute, even the night's first minute" {
+  (minute, frame) = each((0, 1), (1, 4), (479, 1916))
+  night = whole_night(sample_wall([Cue { minute, happening: :bolt_goes }]), backed_up_rig(0))
+  expect night.failures.keys() == [2] and night.failures.get(2) == frame
+}
+
+test "a ripped anchor costs a star of its own, though everything stays up" {
+  (rating, slack, stars) = each((600, 0, 3), (400, 0, 2), (600, 60, 2), (400, 60, 1))
+  var wall = sample_wall([bolt_at_one])
+  wall.anchors[3].rating = rating
+
+  // The bag's 491 N are on anchor 3, and anchor 0 is there to catch it.
+  var rig = backed_up_rig(slack)
+  rig.set_slack(rig.tie(:anchor(0), :bag(0)), 10)
+  night = whole_night(wall, rig)
+  expect night.kept_everyone() and night.spared_the_anchors() == (rating > 491)
+  expect night.stars() == stars
+}
+
 test "when every anchor rips at once, the sleepers go though the platform stays level" {
   night = whole_night(sample_wall(rating: 600), trusting_rig())
   expect night.failures.keys() == [0, 2] and night.lost_bags.is_empty()
