@@ -1,4 +1,4 @@
-import ./samples { sample_wall }
+import ./samples { Tie, sample_wall, tangle }
 
 test "a strap's length is the gap that it crosses, by way of its ring, plus its slack" {
   wall = sample_wall()
@@ -46,5 +46,33 @@ test "after any edits, each strap end is on exactly one of the points that are d
     for _, strap in rig.straps {
       for end in [strap.from, strap.to] { expect points(rig).count(point => point == end) == 1 }
     }
+  }
+}
+
+fn are_joined(rig: Rig, one: Point, other: Point) -> Bool {
+  (one is :eye(_) and other is :eye(_)) or rig.straps.any((number, strap) => {
+    on_strap = [strap.from, strap.to, Point.ring(number)]
+    on_strap.has(one) and on_strap.has(other)
+  })
+}
+
+test "what hangs from some anchors is what a plain search reaches from them" (
+  ties: List<Tie>,
+  untied: u8,
+) {
+  var rig = tangle(ties)
+  for number in 1..=8 {
+    if (untied >> (number - 1)) & 1 == 1 { rig.untie(number) }
+  }
+
+  all = points(rig)
+  for anchor in 0..4 {
+    var reached: List<Point> = [:anchor(anchor)]
+    for _ in all {
+      reached = all.filter(point => reached.any(it => it == point or are_joined(rig, it, point)))
+    }
+
+    held = hanging_from(rig, [anchor])
+    expect all.filter(point => held.has(point)) == reached
   }
 }
