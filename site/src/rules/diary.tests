@@ -1,4 +1,4 @@
-import ./samples { backed_up_rig, rig_of, sample_wall, whole_night }
+import ./samples { backed_up_rig, rig_of, sample_wall, trusting_rig, whole_night }
 
 test "a weak bolt that's ripped out early isn't said to let go, and nobody is left to make tea" {
   cues: List<Cue> = [
@@ -15,6 +15,20 @@ test "a weak bolt that's ripped out early isn't said to let go, and nobody is le
     "Ada and Bo take to their parachutes",
     "The teapot departs at 1°",
   ]
+}
+
+test "the log is in order of time, and gives the teapot's own angle" {
+  cues: List<Cue> = [
+    Cue { minute: 60, happening: :bolt_goes },
+    Cue { minute: 120, happening: :roll(:ada, -40) },
+  ]
+  expect entries(whole_night(sample_wall(cues), backed_up_rig(0)))
+      .map(entry => (entry.frame, copy entry.text))
+    == [(240, "Weak bolt C lets go"), (480, "Ada rolls to the left")]
+
+  // With no backup the sleepers go at 30°. The teapot's 45° was read from the simulation.
+  expect entries(whole_night(sample_wall(cues), trusting_rig())).map(entry => entry.text)
+    == ["Weak bolt C lets go", "Ada and Bo take to their parachutes", "The teapot departs at 45°"]
 }
 
 test "the headline names what was lost" {

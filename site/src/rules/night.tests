@@ -1,6 +1,6 @@
 import ./rig { Point, Spot }
 import ./samples { Tie, backed_up_rig, rig_of, sample_wall, tangle, trusting_rig, whole_night }
-import ./wall { Cue }
+import ./wall { Bag, Cue }
 
 const bolt_at_one = Cue { minute: 180, happening: :bolt_goes }
 
@@ -133,6 +133,40 @@ test "a ripped anchor costs a star of its own, though everything stays up" {
   night = whole_night(wall, rig)
   expect night.kept_everyone() and night.spared_the_anchors() == (rating > 491)
   expect night.stars() == stars
+}
+
+// The second bag weighs 196 N, and hangs straight below the weak bolt.
+fn two_bag_wall(cues: [Cue]) -> Wall {
+  var wall = sample_wall(cues)
+  wall.bags.push(Bag { name: "Cake", kilograms: 20, spot: Spot { x: 420, y: 400 } })
+  wall
+}
+
+fn rig_for_the_first_bag() -> Rig {
+  var rig = two_bag_wall([]).empty_rig()
+  _ = rig.tie(:anchor(0), :eye(:left))
+  _ = rig.tie(:anchor(1), :eye(:right))
+  _ = rig.tie(:anchor(3), :bag(0))
+  rig
+}
+
+test "a second bag has its own weight, is blown by the wind, and can be lost by itself" {
+  var rig = rig_for_the_first_bag()
+  _ = rig.tie(:anchor(2), :bag(1))
+  var night = Night(two_bag_wall([Cue { minute: 0, happening: :gust(60) }, bolt_at_one]), rig)
+  expect night.picture().straps[3].webbing.tension.is_near(196.2, 1.0)
+  for _ in 0..70 { night.advance() }
+  expect night.picture().bags[1].position.x > 425.0
+
+  while not night.is_over() { night.advance() }
+  expect night.lost_bags.keys() == [1] and night.lost_bags.get(1) == 720 and night.stars() == 0
+}
+
+test "a bag that was never tied is named at dusk, and is lost at once" {
+  rig = rig_for_the_first_bag()
+  expect layout.untied_loads(rig) == [:bag(1)]
+  night = whole_night(two_bag_wall([]), rig)
+  expect night.lost_bags.keys() == [1] and night.lost_bags.get(1) == 1 and night.stars() == 0
 }
 
 test "when every anchor rips at once, the sleepers go though the platform stays level" {

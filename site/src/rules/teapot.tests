@@ -36,3 +36,13 @@ test "a teapot that has departed falls past the platform" {
   for _ in 0..100 { teapot.step(platform, 0.002) }
   expect teapot.position.y.is_near(0.198, 0.001) and not teapot.is_touching
 }
+
+test "a teapot doesn't stay on a platform that's upside down" {
+  expect teapot_after(1, each(100.0, 180.0, -100.0)).has_departed
+}
+
+test "an end of the platform that's swung upward throws the teapot" {
+  var teapot = Teapot(Body { center: Vector { x: 1.0 } })
+  teapot.step(Body { center: Vector {}, spin: -2.0 }, 0.002)
+  expect teapot.velocity.y.is_near(-2.0, 0.001)
+}
