@@ -77,3 +77,17 @@ test "the page warns of an anchor that's overloaded before the night begins" {
   sleep_until_dawn(tab)
   expect tab.texts(css(".anchor-table td"))[..4] == ["Piton A", "0.85 kN", "1.57 kN", "ripped out"]
 }
+
+test "an anchor that's only a little overloaded is marked too" {
+  tab = open_tab("/")
+  go_to_night(tab, 6)
+  tie(tab, "nut A", "left end")
+  tie(tab, "piton D", "right end")
+  expect tab.count(css(".anchor.overloaded")) == 0
+
+  // The cabbages weigh 294 N, and the shrub is rated for 250.
+  tie(tab, "shrub B", "Cabbages")
+  expect tab.is_visible("That's more than shrub B can hold.")
+  expect tab.texts(css(".anchor-load.overloaded")) == ["0.30 of 0.25 kN"]
+  expect tab.count(css(".anchor.overloaded")) == 1
+}

@@ -1,5 +1,5 @@
 import test_tabs { BrowserTab, css, open_tab }
-import ../player { go_to_night, sleep_until_dawn, tie }
+import ../player { go_to_night, sleep_until_dawn, tie, use_solution }
 
 with test_tabs
 
@@ -29,6 +29,8 @@ test "the report gives the worst load on each strap and anchor" {
   // 103.8 kg. A lean of 8° makes those 0.99 kN and 1.03 kN. The swinging bag adds 0.03 kN to
   // its own weight of 0.30, and to the left end's, but is still by the time that Bo rolls right.
   expect tab.texts(css(".strap-table .strap-chip")) == ["1", "2", "3", "5"]
+  expect tab.texts(css(".strap-table .named"))
+    == ["1 Left end to bolt A", "2 Nut C to right end", "3 Middle to Snacks", "5 Bolt A to middle"]
   expect tab.texts(css(".strap-table strong")) == ["1.03 kN", "1.03 kN", "0.33 kN", "0.00 kN"]
   expect tab.texts(css(".strap-table td")).last() == "slack"
 
@@ -60,6 +62,36 @@ test "the report gives the angle at which the teapot departed, and draws it" {
   expect tab.texts(css(".teapot-news h3")) == ["The teapot departed at 15°"]
   expect tab.attribute(css(".beam"), "transform") == "rotate(15)"
   expect tab.is_visible("No tea this morning") and stars(tab) == "2 of 3 stars"
+}
+
+// The figures in these two tests were read from the simulation, and they check the report's choice.
+test "the teapot's angle and time are its own, and not the sleepers' 30° at 02:35" {
+  tab = open_tab("/")
+  sleep_until_dawn(tab)
+  expect tab.texts(css(".teapot-news h3, .teapot-news button"))
+    == ["The teapot departed at 36°", "02:36"]
+}
+
+test "if the teapot stays, the report gives the worst tilt, and not the one at dawn" {
+  tab = open_tab("/")
+  go_to_night(tab, 3)
+  use_solution(tab)
+  sleep_until_dawn(tab)
+  expect tab.texts(css(".teapot-news p, .tilt"))
+    == ["Tilt 8°", "The platform's worst tilt was 12°."]
+}
+
+test "the report blames the luggage only if the sleepers stayed up" {
+  (left, right, fallen) =
+    each(("bolt A", "nut C", "Luggage"), ("weak bolt B", "weak bolt B", "The sleepers"))
+  tab = open_tab("/")
+  tab.click("Untie everything")
+  tie(tab, left, "left end")
+  tie(tab, right, "right end")
+  tie(tab, "weak bolt B", "Snacks")
+  sleep_until_dawn(tab)
+  expect tab.has_text(css(".log"), "Farewell, Snacks")
+  expect tab.is_visible("{fallen} fell, so there are no stars") and stars(tab) == "0 of 3 stars"
 }
 
 test "the report withholds a star for an anchor that ripped out, though nobody fell" {

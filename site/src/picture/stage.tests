@@ -31,3 +31,11 @@ test "a slack strap droops, and a taut one is thicker" {
     and tab.attribute(slack, "stroke-width") == "2.5"
   expect tab.attribute(taut, "stroke-width")?.starts_with("6.3") == true
 }
+
+test "a slack strap's tag says so, and its anchor bears nothing" {
+  tab = open_tab("/")
+  tie(tab, "nut C", "right end")
+  tab.type("Slack", "60")
+  expect tab.texts(css(".strap-load")) == ["0.92", "0.96", "0.30", "slack"]
+  expect tab.texts(css(".anchor-load")).last() == "0.00 of 2.50 kN"
+}

@@ -25,6 +25,9 @@ pub live untied = layout.untied_loads(@rig)
 pub live can_undo = @history.can_undo()
 pub live can_redo = @history.can_redo()
 
+// Whatever the player does, the rig is one that can be saved, shared and opened again.
+tested claim @wall.allows(@rig)
+
 pub fn open(level: Level) {
   finish_change()
   @level = level
