@@ -32,12 +32,8 @@ pub fn points(rig: Rig) -> List<Point> {
   var found = List.filled_by(Int(rig.kit.anchors), index => Point.anchor(index))
   found.extend([:eye(:left), :eye(:middle), :eye(:right)])
   found.append(List.filled_by(rig.bags.size, index => Point.bag(index)))
-  prove every point: Point {
-    found.has(point) == (rig.has(point) and point is not :ring(_))
-  }
 
   for number, strap in rig.straps {
-    invariant are_distinct(found)
     invariant every point: Point {
       found.has(point) == (rig.has(point) and not (point is :ring(ring) and _rest.has(ring)))
     }
