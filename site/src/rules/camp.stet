@@ -36,6 +36,7 @@ pub type Camp {
 }
   // Only a step, or the weak bolt's hour, can cost the camp an anchor.
   claim every method except [step, release_weak_bolt] { identical(@holds, old @holds) }
+  // Anchors and straps keep their indexes all night.
   claim every method {
     @holds.size == old @holds.size and @lines.size == old @lines.size
   }

@@ -38,7 +38,9 @@ pub type Night {
   // A teapot that's tossed up may land again, so its departure is known only afterward.
   teapot_last_touched: Departure,
 }
-  claim @camp.is_on(@wall)
+  // The night is judged by the ratings and the forecast that the player was shown.
+  claim @camp.is_on(@wall) and @frame >= 0
+  claim every method { identical(@wall, old @wall) and identical(@rig, old @rig) }
   // The weak bolt doesn't let go before its hour, and doesn't hold after it.
   claim every hold in @camp.holds {
     is_due = @frame > 0 and any cue in @wall.cues {
@@ -47,7 +49,6 @@ pub type Night {
 
     if is_due { not (hold.is_weak and hold.is_holding()) } else { hold.grip is not :let_go }
   }
-  claim @frame >= 0
   // No strap ever bears more than its worst load, and a worst load never goes down.
   claim @strap_peaks.size == @camp.lines.size
     and every index, line in @camp.lines { line.webbing.tension <= @strap_peaks[index].load }
@@ -67,12 +68,15 @@ pub type Night {
   claim every method {
     old @teapot_left is none or identical(@teapot_left, old @teapot_left)
   }
-  claim every method except [advance, step] {
-    identical(@teapot_last_touched, old @teapot_last_touched)
-  }
   // Nor do the sleepers come back.
   claim every method {
     old @sleepers_left is none or identical(@sleepers_left, old @sleepers_left)
+  }
+  // The report's figures come only from the steps.
+  claim every method except [advance, step] {
+    identical(@strap_peaks, old @strap_peaks)
+      and identical(@anchor_peaks, old @anchor_peaks)
+      and identical(@teapot_last_touched, old @teapot_last_touched)
   }
 
 // The camp at dusk, hanging still.
@@ -129,6 +133,7 @@ fn Night.step(edit self, wind: F64) {
     }
   }
 
+  // A teapot that's in the air keeps the tilt that it last felt.
   claim identical(
     @teapot_last_touched,
     if @teapot.is_touching { @departure() } else { old @teapot_last_touched },

@@ -48,6 +48,10 @@ pub type Rig {
       if (old @straps).get(number) is some(was) { strap.from == was.from and strap.to == was.to }
     }
   }
+  // Only two edits take straps off.
+  claim every method except [untie, remove_ring] {
+    every number, _ in old @straps { @straps.has(number) }
+  }
   // No edit adds gear, or uses a ring that isn't there to use.
   claim every method { @kit == old @kit and @bags.size == old @bags.size }
   claim every method {
