@@ -20,12 +20,16 @@ Keeping the sleepers and their luggage up earns a star. Then there's one for ove
 | Rule | Proved | Only tested |
 |-|-|-|
 | Straps can pull but never push, and a slack one carries nothing. | A strap's tension is never negative, and is zero unless it's stretched (`webbing.stet`). The direction that's worked out for a pull never points away from the far end of its leg (`line.stet`). | Measuring how far a strap reaches, and applying its pull to what it's tied to. |
-| Apart from the weak bolt, an anchor fails only when its load exceeds its rating. | An anchor that's holding rips out exactly when it's given a load above its rating, and only one that's marked weak can go otherwise (`hold.stet`). | Adding up that load, marking the right bolt, letting it go on time, and keeping an anchor still while it holds. |
-| Every strap end belongs to exactly one attachment point. | In every rig, each end names one point that exists, and a strap's two points differ. Tying leaves the other straps alone, and untying changes another strap only if a point that it was on has gone (`rig.stet`). | That the points which count as existing are the ones that are drawn and simulated. |
+| Apart from the weak bolt, an anchor fails only when its load exceeds its rating. | At each step, an anchor that's holding rips out exactly when the force on it is more than the rating that its wall gives. Otherwise only the wall's weak bolt can go, and it lets go at its forecast minute and no sooner (`hold.stet`, `camp.stet`, `night.stet`). | Adding up the straps' pulls into that force, keeping an anchor still while it holds, and letting it fall once it doesn't. |
+| Every strap end belongs to exactly one attachment point. | In every rig, each end names one point that exists, and a strap's two points differ. The list of points to draw and simulate has each point that exists just once, and no others. No edit moves an end, and a strap goes only if it's untied or a point that it was on has gone (`rig.stet`, `layout.stet`). | That the simulation and the picture put each end on the point that it names. |
+| The report gives each strap's worst load. | No load that a strap bears, at dusk or at any step, is more than its worst, and nor is any in the night's recording. A step raises the worst only to that step's load. An anchor is ripped out exactly when its own worst load is more than its rating (`night.stet`, `film.stet`). | Putting each figure in the right row, and rounding it. |
+| The report gives the teapot's angle. | Once the teapot has gone, its angle is the platform's tilt at the last step in which they touched, and it's never revised (`night.stet`). | How the teapot slides, when it's touching or gone, and measuring the tilt. |
+| Stars are earned as described above. | The sleepers bail out at the first step past 30° either way, and don't come back. There are no stars if they or a bag fell. Otherwise there are three, less one if any anchor's worst load passed its rating, and less one if the teapot went (`night.stet`). Awarding stars never takes one away (`progress.stet`). | Finding the bags, and the platform, that no longer hang from the cliff. Awarding the night's stars at dawn. |
+| A link or a save can't bring in a rig that the wall doesn't allow. | Each is used only if its wall allows it. An allowed rig has no more straps or rings than the wall, is tied only to that wall's points, and hangs each strap only from the rings of earlier straps, so never from its own. A wall's empty rig is allowed, and each edit keeps what that asks for (`postcard.stet`, `progress.stet`, `wall.stet`, `rig.stet`). | That a sound link or save reads back the same, and that the page pairs each rig with its own wall. |
 
-It's also proved that noting a load never lowers the worst so far, or leaves it below that load, and that awarding stars never takes one away. Noting every step's load, and counting a night's stars, are only tested.
+The proofs say nothing about a call that panics, or about what a view draws. A rig from a link or a save is checked at run time, as it's read, and what's proved is that it isn't used without passing.
 
-The rest is only tested too. The physics is compared with sums done by hand, for a lever, a wide V, a sliding ring, a pendulum and a sliding teapot, and is run on generated tangles. Each wall has a rig that earns three stars, and a likely mistake that doesn't. Page tests cover the gestures, undo, playback, the report's figures, saving and links.
+The rest is only tested. The physics is compared with sums done by hand, for a lever, a wide V, a sliding ring, an anchor that's pulled two ways, a pendulum and a sliding teapot. On generated tangles, every step is checked against Newton's laws by sums of the test's own (`mechanics.tests`). Each wall has a rig that earns three stars, and a likely mistake that doesn't. Page tests cover the gestures, undo, playback, the report's figures, saving and links. A few figures that depend on a swing were read from the simulation, so their tests show only that those haven't changed.
 
 ## Where the brief was silent
 - The teapot's angle is the platform's tilt when the teapot last touched it. It slides from about 10°, so it can survive a steeper tilt that's brief.
@@ -33,7 +37,8 @@ The rest is only tested too. The physics is compared with sums done by hand, for
 - The weak bolt has a rating too, and can be ripped out early. An anchor that comes out stays tied to its straps.
 - Straps never break, and stretch by 5% under a kilonewton. One can be up to 30 cm shorter than the gap that it crosses, or 60 cm longer, and is at least 20 cm.
 - Loads are rounded up, so one reads as more than a rating only if it is.
-- The camp is lowered gently at dusk. The world is flat, rings have no friction, and bags and straps pass through each other and the platform.
+- A strap can hang only from a ring that was there when it was tied. A link that breaks this is refused, and a saved rig that does is set aside, at no cost to the stars or the other walls.
+- The camp is lowered gently at dusk, and no anchor rips out until the night's first step. The world is flat, rings have no friction, and bags and straps pass through each other and the platform.
 - If two tabs rig the same wall, the later change is the one that's kept.
 
 ## The code
