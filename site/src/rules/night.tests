@@ -31,6 +31,25 @@ test "the sleepers bail out when the left end is the low one, too" {
   expect night.worst_tilt > 30.0 and night.stars() == 0
 }
 
+// Both sleepers are by the end that drops, so the platform's balance moves by 88 cm as they go.
+test "the sleepers don't jerk the last strap as they bail out" {
+  var wall = sample_wall([
+    Cue { minute: 0, happening: :roll(:ada, 100) },
+    Cue { minute: 0, happening: :roll(:bo, 100) },
+    Cue { minute: 60, happening: :bolt_goes },
+  ])
+  wall.anchors[0].rating = 1000
+  var night = Night(wall, trusting_rig())
+  while night.sleepers_left is none { night.advance() }
+  load = night.camp.lines[0].webbing.tension
+  night.advance()
+  expect night.camp.lines[0].webbing.tension.is_near(load, 20.0)
+
+  // The simulation has the empty platform's swing put 0.94 kN on this anchor.
+  while not night.is_over() { night.advance() }
+  expect night.spared_the_anchors()
+}
+
 fn is_teapot_on_platform(frame: Frame) -> Bool {
   axis = Vector.at_angle(frame.platform.angle.to_radians())
   (frame.teapot.position - frame.platform.position).cross(axis).abs() < 0.001
