@@ -131,3 +131,34 @@ test "the same goes for a bridle, a ring on a ring, and a ring that slides into 
   ])
   check_drop(rig, each(1000, 2500, 50_000))
 }
+
+type Kilograms = Int where 1 <= it <= 100
+type Place = Int where -120 <= it <= 120
+
+// Where an eye is after a step in which nothing pushes or pulls the platform.
+fn coast(camp: Camp, offset: F64) -> Vector {
+  body = camp.platform()
+  angle = body.angle + body.spin * seconds
+  body.center + body.velocity * seconds + Vector.at_angle(angle) * (offset - body.balance)
+}
+
+test "whoever comes, goes or rolls over, the platform's eyes stay on their course" (
+  ties: List<Tie>,
+  steps: u8,
+  riders: List<(Kilograms, Place)>,
+) {
+  var camp = Camp(sample_wall(), tangle(ties), [rider])
+  camp.release_weak_bolt()
+  for _ in 0..60 + Int(steps) { camp.step() }
+  before = copy camp
+  camp.carry(riders.map(((kilograms, place)) => Weight {
+    kilograms: F64(kilograms),
+    offset: F64(place) / 100.0,
+  }))
+
+  // A step's turn bends each path a little, by less than this many meters.
+  bend = (camp.platform().spin * seconds).powi(2) + 1e-9
+  for offset in [-1.2, 0.0, 1.2] {
+    expect (coast(camp, offset) - coast(before, offset)).length() < bend
+  }
+}
