@@ -48,11 +48,12 @@ pub fn Body.move(edit self, seconds: F64) {
 
 pub data Weight { kilograms: F64, offset: F64 }
 
-// Makes the body consist of these weights, without moving its middle.
+// Makes the body consist of these weights. Each of its points keeps its place and its velocity.
 pub fn Body.weigh(edit self, weights: [Weight]) {
   mass = weights.sum(weight => weight.kilograms)
   balance = weights.sum(weight => weight.kilograms * weight.offset) / mass
   @center = @point(balance)
+  @velocity = @velocity_at(balance)
   @balance = balance
   @inverse_mass = 1.0 / mass
   @inverse_inertia =
