@@ -26,6 +26,13 @@ test "a strap can't prop up a bag that's above its anchor" {
   expect camp.bodies[camp.bag_body(0)].center.y.is_near(1.4 + 1.0245, 0.002)
 }
 
+// The balance is 2.5 cm off center, so the platform turns slowly, and stops only when it's on end.
+test "a platform that hangs by its middle has finished tipping by dusk" {
+  sleepers = [Weight { kilograms: 60.0, offset: -0.6 }, Weight { kilograms: 80.0, offset: 0.5 }]
+  camp = settled(rig_of([(:anchor(3), :eye(:middle))]), sleepers)
+  expect camp.tilt().is_near(90.0, 2.0)
+}
+
 test "the platform shares a rider between its ends as a lever does" {
   rig = rig_of([(:anchor(0), :eye(:left)), (:anchor(1), :eye(:right))])
   camp = settled(rig, [Weight { kilograms: 80.0, offset: 0.6 }])
