@@ -132,6 +132,28 @@ test "the same goes for a bridle, a ring on a ring, and a ring that slides into 
   check_drop(rig, each(1000, 2500, 50_000))
 }
 
+test "whatever hangs at dusk stays as it's shown, for as long as it's left alone" (
+  ties: List<Tie>,
+  untied: u8,
+) {
+  set_time_limit(120s)
+  var rig = tangle(ties)
+  for number in 1..=3 {
+    if (untied >> (number - 1)) & 1 == 1 { rig.untie(number) }
+  }
+
+  var camp = Camp(sample_wall(rating: 1_000_000), rig, [rider])
+  camp.settle()
+  dusk = copy camp
+  for _ in 0..3 * 480 { camp.step() }
+  for point in layout.hanging_from(rig, [0, 1, 2, 3]) {
+    if not rig.has(point) { continue }
+    body = body_of(rig, point)
+    expect (place_of(camp, rig, point) - place_of(dusk, rig, point)).length() < 0.03
+    expect (camp.force_on(body) - dusk.force_on(body)).length() < 20.0
+  }
+}
+
 type Kilograms = Int where 1 <= it <= 100
 type Place = Int where -120 <= it <= 120
 
