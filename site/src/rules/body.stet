@@ -25,6 +25,8 @@ pub fn Body.point(self, offset: F64) -> Vector { @center + @arm(offset) }
 
 pub fn Body.velocity_at(self, offset: F64) -> Vector { @velocity + @arm(offset).turned() * @spin }
 
+pub fn Body.is_still(self) -> Bool { @velocity.length() + @spin.abs() < 0.002 }
+
 pub fn Body.push(edit self, impulse: Vector, offset: F64 = 0.0) {
   @velocity += impulse * @inverse_mass
   @spin += @arm(offset).cross(impulse) * @inverse_inertia

@@ -21,7 +21,10 @@ const platform_weights: List<Weight> = [
 ]
 
 const air_drag = 0.6
-const settling_drag = 5.0
+
+// Heavy drag lowers the camp gently, but leaves it creeping. A lighter one lets it finish.
+const lowering_drag = 5.0
+const resting_drag = 1.5
 
 // A loose anchor clatters down the rock. In free fall it would crack its strap like a whip, and
 // that would be the strap's worst load of the night.
@@ -33,6 +36,8 @@ pub type Camp {
   pub readonly holds: List<Hold>,
   pub readonly lines: List<Line>,
   pub readonly bag_count: Int,
+  // The bodies that are tied to the cliff at dusk. The others just fall, and never come to rest.
+  tied_bodies: List<Int>,
 }
   // Only a step, or the weak bolt's hour, can cost the camp an anchor.
   claim every method except [step, release_weak_bolt] { identical(@holds, old @holds) }
@@ -47,11 +52,13 @@ pub fn Camp.new(wall: Wall, rig: Rig, riders: [Weight]) -> Camp {
   claim result.is_on(wall) and every hold in result.holds { hold.is_holding() }
 
   owners = layout.points(rig).filter(point => point is not :eye(:left | :right))
+  tied = layout.tied_points(rig)
   var camp = Camp {
     bodies: owners.map(point => body_at(wall, rig, point)),
     holds: wall.anchors.map(anchor => Hold(F64(anchor.rating), anchor.gear == :weak_bolt)),
     lines: [],
     bag_count: rig.bags.size,
+    tied_bodies: List.filled_by(owners.size, body => body).filter(body => tied.has(owners[body])),
   }
 
   for number, strap in rig.straps {
@@ -119,11 +126,20 @@ pub fn Camp.push_bags(edit self, impulse: Vector) {
   for bag in 0..@bag_count { @bodies[@bag_body(bag)].push(impulse) }
 }
 
-// Lowers the camp gently onto its straps. No anchor is put to the test until the first `step`.
+// Lowers the camp gently onto its straps, and waits up to two minutes for it to hang still. No
+// anchor is put to the test until the first `step`.
 pub fn Camp.settle(edit self) {
-  for _ in 0..16 {
-    for _ in 0..steps_per_second / 2 { @move(settling_drag) }
-    if @bodies.all(body => body.velocity.length() + body.spin.abs() < 0.002) { return }
+  for half_second in 0..240 {
+    drag = if half_second < 16 { lowering_drag } else { resting_drag }
+
+    // One still moment isn't enough, since it may be the turn of a bounce.
+    var has_stayed_still = true
+    for _ in 0..steps_per_second / 2 {
+      @move(drag)
+      has_stayed_still = has_stayed_still and @tied_bodies.all(body => @bodies[body].is_still())
+    }
+
+    if has_stayed_still { return }
   }
 }
 

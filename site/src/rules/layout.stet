@@ -81,8 +81,13 @@ pub fn hanging_from(rig: Rig, anchors: [Int]) -> Set<Point> {
   held
 }
 
+// The points that are tied to the cliff while every anchor holds.
+pub fn tied_points(rig: Rig) -> Set<Point> {
+  hanging_from(rig, List.filled_by(Int(rig.kit.anchors), index => index))
+}
+
 // What isn't tied to the cliff yet. The middle eye stands for the platform.
 pub fn untied_loads(rig: Rig) -> List<Point> {
-  held = hanging_from(rig, List.filled_by(Int(rig.kit.anchors), index => index))
+  held = tied_points(rig)
   points(rig).filter(point => (point is :eye(:middle) | :bag(_)) and not held.has(point))
 }

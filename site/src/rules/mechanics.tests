@@ -137,6 +137,21 @@ test "whatever hangs at dusk stays as it's shown, for as long as it's left alone
   untied: u8,
 ) {
   set_time_limit(120s)
+  check_rest(ties, untied)
+}
+
+test "the same goes for a bag that creeps along five meters of strap for most of a minute" {
+  ties: List<Tie> = [
+    Tie { from: 7, to: 4, slack: 0, ring: Spot { x: 171, y: 3 } },
+    Tie { from: 0, to: 8, slack: 0, ring: Spot { x: 0, y: 0 } },
+    Tie { from: 6, to: 1, slack: 59, ring: none },
+    Tie { from: 2, to: 8, slack: 0, ring: none },
+  ]
+  check_rest(ties, 7)
+}
+
+// The low three bits of `untied` take off the straps that every tangle begins with.
+fn check_rest(ties: [Tie], untied: u8) {
   var rig = tangle(ties)
   for number in 1..=3 {
     if (untied >> (number - 1)) & 1 == 1 { rig.untie(number) }
