@@ -31,6 +31,17 @@ test "the log is in order of time, and gives the teapot's own angle" {
     == ["Weak bolt C lets go", "Ada and Bo take to their parachutes", "The teapot departs at 45°"]
 }
 
+test "a gust isn't said to swing luggage that has already fallen" {
+  cues: List<Cue> = [
+    Cue { minute: 60, happening: :bolt_goes },
+    Cue { minute: 120, happening: :gust(60) },
+  ]
+  var rig = backed_up_rig(0, bag_anchor: 2)
+  rig.untie(2)
+  expect entries(whole_night(sample_wall(cues), rig)).map(entry => entry.text)
+    == ["Weak bolt C lets go", "Farewell, Bag"]
+}
+
 test "the headline names what was lost" {
   (rating, slack, bag_anchor, expected) = each(
     (600, 0, 0, "Slept like logs"),
