@@ -1,4 +1,5 @@
 import ./samples { backed_up_rig, rig_of, sample_wall, trusting_rig, whole_night }
+import ./wall { Happening }
 
 test "a weak bolt that's ripped out early isn't said to let go, and nobody is left to make tea" {
   cues: List<Cue> = [
@@ -40,6 +41,22 @@ test "a gust isn't said to swing luggage that has already fallen" {
   rig.untie(2)
   expect entries(whole_night(sample_wall(cues), rig)).map(entry => entry.text)
     == ["Weak bolt C lets go", "Farewell, Bag"]
+}
+
+test "something that was forecast is logged exactly when it makes a difference to the camp" {
+  happening = each(Happening.gust(60), :roll(:ada, -98), :tea(:bo, -48), :goat_arrives(98))
+  var rig = backed_up_rig(0, bag_anchor: each(2, 3))
+
+  // These leave the platform's right end on the weak bolt, on its backup, or on both.
+  for number in each([2], [4], List<Int>()) { rig.untie(number) }
+  cues: List<Cue> = [Cue { minute: 60, happening: :bolt_goes }, Cue { minute: 400, happening }]
+  (with_it, without) =
+    (whole_night(sample_wall(cues), rig), whole_night(sample_wall(cues[..1]), rig))
+
+  // Whatever has fallen is more than 20 m down by then.
+  in_sight = with_it.camp.bodies.filter(body => body.center.y < 20.0)
+  has_mattered = in_sight != without.camp.bodies.filter(body => body.center.y < 20.0)
+  expect entries(with_it).any(entry => entry.text == words.forecast(happening)) == has_mattered
 }
 
 test "the headline names what was lost" {
