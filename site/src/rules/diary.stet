@@ -29,11 +29,18 @@ pub fn entries(morning: Night) -> List<Entry> {
   found.sorted_by(entry => entry.frame)
 }
 
-// The forecast comes true only while there's someone aboard. The bolt is listed as a failure.
+// The forecast comes true only for whoever, or whatever, is still up.
 fn routine_entry(morning: Night, cue: Cue) -> Entry? {
   frame = cue.minute * frames_per_minute
-  is_deserted = morning.sleepers_left is some(left) and left.frame <= frame
-  if is_deserted or cue.happening == :bolt_goes { return none }
+  comes_true = match cue.happening {
+    // The bolt is listed as a failure.
+    :bolt_goes => false
+    :gust(_) => morning.lost_bags.count((_, lost) => lost <= frame) < morning.wall.bags.size
+    :roll(_, _) | :tea(_, _) | :goat_arrives(_) | :goat_leaves =>
+      not (morning.sleepers_left is some(left) and left.frame <= frame)
+  }
+
+  if not comes_true { return none }
   Entry { frame, text: words.forecast(cue.happening), is_mishap: false }
 }
 
