@@ -51,6 +51,14 @@ test "two tabs on different walls don't erase each other's work" {
   expect (first.count(css(".ends")), second.count(css(".ends"))) == (1, 4)
 }
 
+test "a tab that was left open on the same wall doesn't erase the other's work" {
+  (first, second) = (open_tab("/"), open_tab("/"))
+  tie(first, "nut C", "right end")
+  second.press_in("Tie Snacks", "down")
+  first.reload()
+  expect first.texts(css(".length")) == ["231 cm", "228 cm", "90 cm", "280 cm"]
+}
+
 test "a save with a loose end, or with the wrong gear, is set aside" {
   tab = open_tab("/")
   tie(tab, "nut C", "right end")
