@@ -1,4 +1,4 @@
-import test_tabs { css, open_tab }
+import test_tabs { BrowserTab, css, open_tab }
 import ../player { go_to_night, sleep_until_dawn, tie, use_solution }
 
 with test_tabs
@@ -57,6 +57,43 @@ test "a tab that was left open on the same wall doesn't erase the other's work" 
   second.press_in("Tie Snacks", "down")
   first.reload()
   expect first.texts(css(".length")) == ["231 cm", "228 cm", "90 cm", "280 cm"]
+}
+
+type Move = nudge | undo | go_to_night(is_first: Bool) | reload
+type Moves = List<(Bool, Move)> where it.size <= 10
+
+fn wall_in(tab: BrowserTab) -> Int {
+  if tab.is_visible("Nursery Slab") { 0 } else { 1 }
+}
+
+// Each nudge takes a bag 10 cm to the left, so its place shows how many of them have been kept.
+test "however two tabs take turns, both show every change that hasn't been undone" (moves: Moves) {
+  set_time_limit(120s)
+  tabs = [open_tab("/"), open_tab("/")]
+  bags = [("Tie Snacks", 450), ("Tie Water", 460)]
+  var nudges = [0, 0]
+  for (is_first_tab, move) in moves + [(true, :nudge), (false, :nudge), (true, :undo)] {
+    tab = tabs[if is_first_tab { 0 } else { 1 }]
+    wall = wall_in(tab)
+    match move {
+      :nudge => {
+        tab.press_in(bags[wall].0, "left")
+        nudges[wall] += 1
+      }
+      :undo => if not tab.is_disabled("Undo") {
+        tab.click("Undo")
+        nudges[wall] -= 1
+      }
+      :go_to_night(is_first) => go_to_night(tab, if is_first { 1 } else { 2 })
+      :reload => tab.reload()
+    }
+
+    for seen in tabs {
+      (bag, y) = bags[wall_in(seen)]
+      x = 300 - 10 * nudges[wall_in(seen)]
+      expect seen.attribute(bag, "transform") == "translate({x}.0 {y}.0)"
+    }
+  }
 }
 
 test "a save with a loose end, or with the wrong gear, is set aside" {
