@@ -39,7 +39,7 @@ The rest is only tested. The physics is compared with sums done by hand, for a l
 - Loads are rounded up, so one reads as more than a rating only if it is.
 - A strap can hang only from a ring that was there when it was tied. A link that breaks this is refused, and a saved rig that does is set aside, at no cost to the stars or the other walls.
 - The camp is lowered gently at dusk, and no anchor rips out until the night's first step. The world is flat, rings have no friction, and bags and straps pass through each other and the platform.
-- If two tabs rig the same wall, the later change is the one that's kept.
+- Two tabs on the same wall show the same rig. A change in one clears the other's Undo, and waits if a night is being watched there.
 
 ## The code
 In site/src, `rules/` has the rig, the physics and the walls, with no vars or views. `state/` has the vars, `picture/` draws the cliff, and `panel/` draws what's around it.

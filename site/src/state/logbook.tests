@@ -1,3 +1,4 @@
+import random
 import test_tabs { BrowserTab, css, open_tab }
 import ../player { go_to_night, sleep_until_dawn, tie, use_solution }
 
@@ -59,23 +60,51 @@ test "a tab that was left open on the same wall doesn't erase the other's work" 
   expect first.texts(css(".length")) == ["231 cm", "228 cm", "90 cm", "280 cm"]
 }
 
-type Move = nudge | undo | go_to_night(is_first: Bool) | reload
-type Moves = List<(Bool, Move)> where it.size <= 10
+test "a night plays on while another tab changes its rig, which is there when it's over" {
+  (first, second) = (open_tab("/"), open_tab("/"))
+  sleep_until_dawn(first)
+  second.click("Untie everything")
+  expect first.count(css(".strap-table .named")) == 3
+  first.click("Change the rig")
+  expect first.count(css(".ends")) == 0
+}
+
+test "another tab's stars, and its work on other walls, leave this tab's Undo alone" {
+  (first, second) = (open_tab("/"), open_tab("/"))
+  tie(first, "nut C", "right end")
+  sleep_until_dawn(second)
+  go_to_night(second, 2)
+  tie(second, "nut D", "Water")
+  first.click("Undo")
+  expect first.count(css(".ends")) == 3 and first.count(css(".nights .earned")) == 3
+}
+
+test "a rig that can't be saved isn't mistaken for a stale one" {
+  tab = open_tab("/")
+  tab.set_storage_full(true)
+  tie(tab, "nut C", "right end")
+  tie(tab, "nut C", "middle")
+  expect tab.count(css(".ends")) == 5 and not tab.is_disabled("Undo")
+}
+
+type Move = nudge | undo | change_walls | reload
+
+const moves: List<Move> = [:nudge, :nudge, :nudge, :undo, :undo, :change_walls, :reload]
 
 fn wall_in(tab: BrowserTab) -> Int {
   if tab.is_visible("Nursery Slab") { 0 } else { 1 }
 }
 
 // Each nudge takes a bag 10 cm to the left, so its place shows how many of them have been kept.
-test "however two tabs take turns, both show every change that hasn't been undone" (moves: Moves) {
+test "however two tabs take turns, both show every change that hasn't been undone" {
   set_time_limit(120s)
+  var rng = random.new(each(1, 2, 3, 4, 5, 6)), nudges = [0, 0]
   tabs = [open_tab("/"), open_tab("/")]
   bags = [("Tie Snacks", 450), ("Tie Water", 460)]
-  var nudges = [0, 0]
-  for (is_first_tab, move) in moves + [(true, :nudge), (false, :nudge), (true, :undo)] {
-    tab = tabs[if is_first_tab { 0 } else { 1 }]
+  for _ in 0..25 {
+    tab = tabs[rng.below(2)]
     wall = wall_in(tab)
-    match move {
+    match moves[rng.below(moves.size)] {
       :nudge => {
         tab.press_in(bags[wall].0, "left")
         nudges[wall] += 1
@@ -84,7 +113,7 @@ test "however two tabs take turns, both show every change that hasn't been undon
         tab.click("Undo")
         nudges[wall] -= 1
       }
-      :go_to_night(is_first) => go_to_night(tab, if is_first { 1 } else { 2 })
+      :change_walls => go_to_night(tab, 2 - wall)
       :reload => tab.reload()
     }
 

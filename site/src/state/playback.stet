@@ -73,3 +73,12 @@ task play {
     move_to(@position + seconds * pace * F64(frames_per_second))
   }
 }
+
+// A change to a stale rig would erase the other tab's work. None can be made during a night, which
+// is left to play out with the rig that it began with.
+task follow_other_tabs {
+  run while workshop.is_stale and @film is none
+
+  hand.cancel()
+  workshop.load_saved_rig()
+}

@@ -25,17 +25,24 @@ pub live untied = layout.untied_loads(@rig)
 pub live can_undo = @history.can_undo()
 pub live can_redo = @history.can_redo()
 
+// Whether another tab has changed this wall's rig.
+pub live is_stale = logbook.saved.rig_for(@level) != @finished
+
 // Whatever the player does, the rig is one that can be saved, shared and opened again.
 tested claim @wall.allows(@rig)
 
 pub fn open(level: Level) {
   finish_change()
   @level = level
-  @rig = logbook.saved.rig_for(level)
+  load_saved_rig()
+  logbook.note_level(level)
+}
+
+pub fn load_saved_rig() {
+  @rig = logbook.saved.rig_for(@level)
   @finished = @rig
   @selected = none
   @history.clear()
-  logbook.note_level(level)
 }
 
 pub fn finish_change() {
