@@ -1,6 +1,8 @@
 import codec
 import test_tabs { css, open_tab }
-import ../player { go_to_night, use_solution }
+import ../player { go_to_night, sleep_until_dawn, tie, use_solution }
+import ../rules/guidebook
+import ../rules/walls { Level }
 
 with test_tabs
 
@@ -17,6 +19,21 @@ test "a link opens the same rig in a friend's browser, where it can be undone fo
   friend.click("Undo")
   friend.reload()
   expect friend.count(css(".strap-row")) == 0
+}
+
+fn link_to_solution(level: Level) -> Text {
+  "/?rig={Postcard { level, rig: guidebook.solution(level) }.code()}"
+}
+
+test "watching a friend's rig and climbing on doesn't cost the player their own" {
+  tab = open_tab("/")
+  tie(tab, "bolt A", "middle")
+  tab.visit(link_to_solution(:slab))
+  expect tab.texts(css(".ends")).last() == "Nut C to right end"
+  sleep_until_dawn(tab)
+  tab.click("Climb on to Rusty Twins")
+  go_to_night(tab, 1)
+  expect tab.texts(css(".ends")).last() == "Bolt A to middle"
 }
 
 test "a damaged link says so, and changes nothing" {
