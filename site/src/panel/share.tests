@@ -1,7 +1,10 @@
 import codec
-import test_tabs { css, open_tab }
+import json
+import test_tabs { BrowserTab, css, open_tab }
 import ../player { go_to_night, sleep_until_dawn, tie, use_solution }
 import ../rules/guidebook
+import ../rules/progress { Progress }
+import ../rules/rig { Rig }
 import ../rules/walls { Level }
 
 with test_tabs
@@ -34,6 +37,35 @@ test "watching a friend's rig and climbing on doesn't cost the player their own"
   tab.click("Climb on to Rusty Twins")
   go_to_night(tab, 1)
   expect tab.texts(css(".ends")).last() == "Bolt A to middle"
+}
+
+fn saved_rigs(tab: BrowserTab) -> Map<Level, Rig> {
+  json.decode<Progress>(tab.stored(:local, "progress") else panic("nothing was saved")).rigs
+}
+
+type Look = select | pick_up | sleep | share | change_walls | reload | open_another
+
+test "no amount of looking at a link's rig changes what's saved, in this tab or another" {
+  set_time_limit(120s)
+  own = open_tab("/")
+  tie(own, "bolt A", "middle")
+  before = saved_rigs(own)
+  tab = open_tab(link_to_solution(each(Level.slab, :pitons)))
+  match each(Look.all) {
+    :select => tab.click(css(".straps li:first-child .strap-row"))
+    :pick_up => {
+      tab.press_in("Tie middle", "enter")
+      tab.press("escape")
+    }
+    :sleep => sleep_until_dawn(tab)
+    :share => tab.click("Share")
+    :change_walls => go_to_night(tab, 3)
+    :reload => tab.reload()
+    :open_another => tab.visit(link_to_solution(:goat))
+  }
+
+  expect saved_rigs(tab) == before
+  expect own.texts(css(".ends")).last() == "Bolt A to middle" and not own.is_disabled("Undo")
 }
 
 test "a damaged link says so, and changes nothing" {
