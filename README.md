@@ -39,6 +39,7 @@ The rest is only tested. The physics is compared with sums done by hand, for a l
 - Loads are rounded up, so one reads as more than a rating only if it is.
 - A strap can hang only from a ring that was there when it was tied. A link that breaks this is refused, and a saved rig that does is set aside, at no cost to the stars or the other walls.
 - The camp is lowered gently at dusk, and no anchor rips out until the night's first step. The world is flat, rings have no friction, and bags and straps pass through each other and the platform.
+- A rig that comes from a link isn't saved until it's changed. Until then, a reload or another wall brings back the player's own.
 - Two tabs on the same wall show the same rig. A change in one clears the other's Undo, and waits if a night is being watched there.
 
 ## The code

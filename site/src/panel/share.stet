@@ -13,10 +13,11 @@ task open_shared_rig {
   router.replace("?")
   card = Postcard.from_code(code)
     else return toasts.show("That link's rig couldn't be read.", kind: :warning)
-  workshop.open(card.level)
-  if card.rig == workshop.rig { return }
-  workshop.replace_rig(card.rig)
-  toasts.show("This rig came from a link. Undo brings back your own.", duration: 10s)
+  if not workshop.visit(card.level, card.rig) { return }
+  toasts.show(
+    "This rig came from a link. It replaces your own only if you change it, and Undo brings yours back.",
+    duration: 10s,
+  )
 }
 
 action copy_link() {

@@ -68,6 +68,17 @@ test "no amount of looking at a link's rig changes what's saved, in this tab or 
   expect own.texts(css(".ends")).last() == "Bolt A to middle" and not own.is_disabled("Undo")
 }
 
+test "a link's rig is saved once it's changed, and Undo still leads back to the player's own" {
+  tab = open_tab("/")
+  tie(tab, "bolt A", "middle")
+  tab.visit(link_to_solution(:slab))
+  tab.press_in("Tie Snacks", "down")
+  (undos, lengths) = each((0, "90 cm, 280 cm"), (2, "80 cm, 269 cm"))
+  for _ in 0..undos { tab.click("Undo") }
+  tab.reload()
+  expect tab.texts(css(".length"))[2..].join(", ") == lengths
+}
+
 test "a damaged link says so, and changes nothing" {
   tab = open_tab("/?rig=eyJsZXZlbCI6")
   expect tab.is_visible("That link's rig couldn't be read.") and tab.count(css(".strap-row")) == 3

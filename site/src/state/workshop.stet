@@ -18,6 +18,9 @@ var history = undo.History<Rig>.new()
 // The rig after the last finished change. It lags behind during a drag, which is one step to undo.
 var finished = @rig
 
+// The wall's saved rig, as this tab last saw it. It differs while a link's rig is being shown.
+var last_saved = @rig
+
 pub live wall = @level.wall()
 pub live dusk = Night(@wall, @rig).picture()
 pub live planned = plan.picture(@wall, @rig, @dusk)
@@ -26,7 +29,7 @@ pub live can_undo = @history.can_undo()
 pub live can_redo = @history.can_redo()
 
 // Whether another tab has changed this wall's rig.
-pub live is_stale = logbook.saved.rig_for(@level) != @finished
+pub live is_stale = logbook.saved.rig_for(@level) != @last_saved
 
 // Whatever the player does, the rig is one that can be saved, shared and opened again.
 tested claim @wall.allows(@rig)
@@ -41,8 +44,20 @@ pub fn open(level: Level) {
 pub fn load_saved_rig() {
   @rig = logbook.saved.rig_for(@level)
   @finished = @rig
+  @last_saved = @rig
   @selected = none
   @history.clear()
+}
+
+// Shows someone else's rig, which isn't saved until the player changes it. Returns false if it's
+// the same as their own.
+pub fn visit(level: Level, take shared: Rig) -> Bool {
+  open(level)
+  if shared == @rig { return false }
+  @history.record(@rig)
+  @rig = shared
+  @finished = @rig
+  true
 }
 
 pub fn finish_change() {
@@ -65,6 +80,7 @@ pub fn step_forward() {
 
 fn keep() {
   @finished = @rig
+  @last_saved = @rig
   logbook.note_rig(@level, @rig)
   if @selected is some(number) and not @rig.straps.has(number) { @selected = none }
 }
