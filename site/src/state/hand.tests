@@ -12,6 +12,12 @@ fn start_drag(tab: BrowserTab, from: (F64, F64), to: (F64, F64)) {
   point_at(tab, to.0, to.1)
 }
 
+fn click_at(tab: BrowserTab, x: F64, y: F64) {
+  point_at(tab, x, y)
+  tab.pointer_down()
+  tab.pointer_up()
+}
+
 test "a strap is tied by dragging to somewhere near a point" {
   tab = open_tab("/")
   start_drag(tab, (470.0, 95.0), (440.0, 380.0))
@@ -87,6 +93,14 @@ test "a click between two close dots picks the nearer, and doesn't tie them toge
   start_drag(tab, (300.0, 378.0), (300.0, 378.0))
   tab.pointer_up()
   expect tab.count(css(".ends")) == 3 and tab.has_text(css(".advice"), "Tying from middle")
+}
+
+test "a second click on a dot ties the strap to it, though another dot is close by" {
+  tab = open_tab("/")
+  for _ in 0..6 { tab.press_in("Tie Snacks", "up") }
+  click_at(tab, 470.0, 95.0)
+  click_at(tab, 300.0, 370.0)
+  expect tab.texts(css(".ends"))[3..] == ["Nut C to middle"]
 }
 
 test "a ring is moved by its grip" {
