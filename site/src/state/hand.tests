@@ -103,6 +103,33 @@ test "a second click on a dot ties the strap to it, though another dot is close 
   expect tab.texts(css(".ends"))[3..] == ["Nut C to middle"]
 }
 
+// The middle eye is at y = 370, and the bag is moved up to 390. A strap snaps from 34 cm away.
+test "wherever a strap's end is put, by a drag or a click, it's tied to the dot that it's shown on" {
+  set_time_limit(120s)
+  tab = open_tab("/")
+  for _ in 0..6 { tab.press_in("Tie Snacks", "up") }
+  is_drag = each(true, false)
+  for y in 329..=433 by 8 {
+    if is_drag {
+      start_drag(tab, (470.0, 95.0), (300.0, F64(y)))
+    } else {
+      click_at(tab, 470.0, 95.0)
+      point_at(tab, 300.0, F64(y))
+    }
+
+    (name, dot) = if y < 380 { ("middle", 370) } else { ("Snacks", 390) }
+    is_in_reach = (y - dot).abs() <= 34
+    expect tab.count(css(".aimed")) == if is_in_reach { 1 } else { 0 }
+    expect not is_in_reach or tab.attribute(css(".aimed"), "aria-label") == "Tie {name}"
+
+    if not is_drag { tab.pointer_down() }
+    tab.pointer_up()
+    expect tab.texts(css(".ends"))[3..].join("") == if is_in_reach { "Nut C to {name}" } else { "" }
+    expect tab.count(css(".loose-strap")) == 0
+    if is_in_reach { tab.press("ctrl+z") }
+  }
+}
+
 test "a ring is moved by its grip" {
   tab = open_tab("/")
   go_to_night(tab, 2)
