@@ -6,13 +6,15 @@ import ../rules/vector { Vector }
 import ./workshop
 
 // A strap's end jumps to a point that's within this many centimeters.
-const snap_distance = 34.0
+pub const snap_distance = 34.0
 
+// The press that follows a pick is `placing`, which ends as a drag does, on the nearest point.
 // `grip` is from the pointer to the ring or the bag that it's carrying.
 type Gesture =
   | idle
   | drawing(from: Point)
   | picked(from: Point)
+  | placing(from: Point)
   | carrying(point: Point, grip: Vector)
 
 var gesture = Gesture.idle
@@ -21,11 +23,15 @@ var pointer: Vector? = none
 // Only the finger that began a drag can go on with it.
 var dragging_id = 0
 
-live is_dragging = @gesture is :drawing(_) | :carrying(_, _)
+live is_dragging = @gesture is :drawing(_) | :placing(_) | :carrying(_, _)
 
 // The point that a strap is being tied from. It may be a ring that has since been taken off.
 pub live origin: Point? = match @gesture {
-  :drawing(from) | :picked(from) => if workshop.rig.has(from) { from } else { none }
+  :drawing(from) | :picked(from) | :placing(from) => if workshop.rig.has(from) {
+    from
+  } else {
+    none
+  }
   :idle | :carrying(_, _) => none
 }
 
@@ -57,8 +63,7 @@ pub fn pick(point: Point) {
 
 pub fn press(point: Point, event: PointerEvent) {
   if event.button != 0 or @is_dragging { return }
-  if @origin is not none { return pick(point) }
-  begin_drag(:drawing(point), event)
+  begin_drag(if @origin is some(from) { :placing(from) } else { :drawing(point) }, event)
 }
 
 pub fn grab(point: Point, event: PointerEvent) {
@@ -78,7 +83,7 @@ pub fn touch(position: Vector, id: Int) {
     :carrying(point, _) => @gesture = :carrying(point, position_of(point) - position)
     // Where two dots' targets overlap, the one on top may not be the nearer.
     :drawing(from) => @gesture = :drawing(point_near(position) else from)
-    :idle | :picked(_) => {}
+    :idle | :picked(_) | :placing(_) => {}
   }
 }
 
@@ -91,10 +96,11 @@ pub fn move(position: Vector, id: Int) {
 pub fn release(id: Int) {
   if not @is_dragging or id != @dragging_id { return }
   ends = (@origin, @target)
+  is_first_press = @gesture is :drawing(_)
   @gesture = :idle
   workshop.finish_change()
   (some(from), some(to)) = ends else return
-  if from == to { @gesture = :picked(from) } else { workshop.tie(from, to) }
+  if from != to { workshop.tie(from, to) } else if is_first_press { @gesture = :picked(from) }
 }
 
 // Drops a strap that's half tied, and puts back whatever is being carried.
