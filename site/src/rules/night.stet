@@ -81,6 +81,11 @@ pub type Night {
 
 // The camp at dusk, hanging still.
 pub fn Night.new(take wall: Wall, take rig: Rig) -> Night {
+  // A strap's worst load starts as the one that it really bears.
+  claim every index, line in result.camp.lines {
+    result.strap_peaks[index].load == line.webbing.tension
+  }
+
   var camp = Camp(wall, rig, script.poses_at(wall.cues, 0.0).map(pose => pose.weight()))
   camp.settle()
   strap_peaks = camp.lines.map(line => Peak(line.webbing.tension))

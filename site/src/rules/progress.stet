@@ -30,6 +30,10 @@ pub fn Progress.stars(self, level: Level) -> Int { @best_stars.get(level) else 0
 pub fn Progress.award(edit self, level: Level, stars: Int) {
   claim @stars(level) == max(stars, old @stars(level))
 
+  // It earns nothing on another wall, and costs no rig.
+  claim every other: Level { other == level or @stars(other) == (old self).stars(other) }
+  claim identical(self, Progress { ..old self, best_stars: @best_stars })
+
   // A bad night never takes away a star.
   claim every other: Level { @stars(other) >= (old self).stars(other) }
 

@@ -138,11 +138,20 @@ pub fn Rig.untie(edit self, number: Int) {
 }
 
 pub fn Rig.set_slack(edit self, number: Int, slack: Slack) {
+  claim every other, strap in old @straps {
+    @straps.get(other) == if other == number { Strap { ..strap, slack } } else { strap }
+  }
+
   if edit @straps.get(number) is some(strap) { strap.slack = slack }
 }
 
 // Threads a ring onto a strap, or moves the one that it has.
 pub fn Rig.place_ring(edit self, number: Int, spot: Spot) {
+  claim every other, strap in old @straps {
+    is_placed = other == number and succeeds
+    @straps.get(other) == if is_placed { Strap { ..strap, ring: spot } } else { strap }
+  }
+
   strap = @straps.get(number) else fail Refusal.no_such_strap
   if strap.ring is none and @spare_rings() <= 0 { fail Refusal.out_of_rings }
   @straps[number] = Strap { ..strap, ring: spot }
@@ -155,11 +164,16 @@ pub fn Rig.remove_ring(edit self, number: Int) {
     @straps.has(other) or not @has(strap.from) or not @has(strap.to)
   }
 
+  // The other straps that stay keep their own rings.
+  claim every other, strap in @straps { other == number or (old @straps).get(other) == strap }
+
   if edit @straps.get(number) is some(strap) { strap.ring = none }
   drop_loose_straps(edit @straps, @kit, @bags.size)
 }
 
 pub fn Rig.place_bag(edit self, index: Int, spot: Spot) {
+  claim identical(@straps, old @straps)
+
   if not @has(:bag(index)) { fail Refusal.no_such_point }
   @bags[index] = spot
 }

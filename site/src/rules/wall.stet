@@ -87,3 +87,14 @@ pub fn Wall.allows(self, rig: Rig) -> Bool {
     and rig.spare_rings() >= 0
     and rig.is_tieable()
 }
+
+// A rig that isn't allowed is set aside when it's next read, so no edit may lead to one.
+pub proof fn edits_keep_a_rig_allowed(wall: Wall, before: Rig, after: Rig) {
+  require wall.allows(before)
+
+  // This is what Rig claims of every edit.
+  require after.kit == before.kit and after.bags.size == before.bags.size
+  require if before.spare_rings() >= 0 { after.spare_rings() >= 0 }
+  require if before.is_tieable() { after.is_tieable() }
+  claim if wall.allows(after) returns is_allowed { is_allowed }
+}

@@ -17,12 +17,18 @@ pub type Webbing {
   claim @tension >= 0.0
   // A slack one carries nothing.
   claim @stretch > 0.0 or @tension == 0.0
+  // Only measuring it can make a slack strap taut, and its length never changes.
+  claim every method except [reach] { identical(@stretch, old @stretch) }
+  claim every method { identical(@length, old @length) }
 
 pub fn Webbing.new(length: F64) -> Webbing { Webbing { length } }
 
 // Tells the strap how far it now has to reach, by way of its ring if it has one.
 pub fn Webbing.reach(edit self, distance: F64) {
   claim if distance <= @length { @tension == 0.0 }
+
+  // Nor does a slack strap count as stretched, or it could take up a load later in the step.
+  claim if distance <= @length { not (@stretch > 0.0) }
 
   @stretch = distance - @length
   if not (@stretch > 0.0) { @tension = 0.0 }
