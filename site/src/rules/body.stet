@@ -27,10 +27,7 @@ pub fn Body.velocity_at(self, offset: F64) -> Vector { @velocity + @arm(offset).
 
 pub fn Body.is_still(self) -> Bool { @velocity.length() + @spin.abs() < 0.002 }
 
-pub fn Body.push(edit self, impulse: Vector, offset: F64 = 0.0) {
-  @velocity += impulse * @inverse_mass
-  @spin += @arm(offset).cross(impulse) * @inverse_inertia
-}
+pub fn Body.push(edit self, impulse: Vector) { @velocity += impulse * @inverse_mass }
 
 // Applies gravity, and takes away the share `drag` of the body's speed each second.
 pub fn Body.fall(edit self, drag: F64, seconds: F64) {

@@ -118,10 +118,6 @@ pub fn Camp.carry(edit self, riders: [Weight]) {
   @bodies[@holds.size].weigh(platform_weights + riders)
 }
 
-pub fn Camp.push_platform(edit self, impulse: Vector, offset: F64) {
-  @bodies[@holds.size].push(impulse, offset)
-}
-
 pub fn Camp.push_bags(edit self, impulse: Vector) {
   for bag in 0..@bag_count { @bodies[@bag_body(bag)].push(impulse) }
 }
