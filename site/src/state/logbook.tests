@@ -148,3 +148,13 @@ test "a saved strap that's tied to its own ring costs only that wall's rig" {
   go_to_night(tab, 1)
   expect tab.count(css(".ends")) == 4 and tab.count(css(".nights .earned")) == 3
 }
+
+test "a saved count of stars that no night could earn is set aside, and the others are kept" {
+  tab = open_tab("/")
+  stars = `[["slab",9223372036854775807],["pig",2],["goat",99],["summit",-1]]`
+  tab.store(:local, "progress", `{"level":"summit","best_stars":` + stars + "}")
+  tab.reload()
+  use_solution(tab)
+  sleep_until_dawn(tab)
+  expect tab.is_visible("You've reached the summit, with 5 of 21 stars!")
+}
