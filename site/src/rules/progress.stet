@@ -25,7 +25,12 @@ pub fn Progress.rig_for(self, level: Level) -> Rig {
   guidebook.first_rig(level)
 }
 
-pub fn Progress.stars(self, level: Level) -> Int { @best_stars.get(level) else 0 }
+pub fn Progress.stars(self, level: Level) -> Int {
+  // Whatever the save says, a wall has from none to three.
+  claim 0 <= result <= 3
+
+  @best_stars.get(level) else 0
+}
 
 pub fn Progress.award(edit self, level: Level, stars: Int) {
   claim @stars(level) == max(stars, old @stars(level))
