@@ -4,6 +4,8 @@ import ./guidebook
 import ./rig { Rig }
 import ./walls { Level }
 
+pub type StarCount = Int where 0 <= it <= 3
+
 pub data Progress {
   level: Level = :slab,
   rigs: Map<Level, Rig> = Map(),
@@ -29,10 +31,10 @@ pub fn Progress.stars(self, level: Level) -> Int {
   // Whatever the save says, a wall has from none to three.
   claim 0 <= result <= 3
 
-  @best_stars.get(level) else 0
+  StarCount.of(@best_stars.get(level) else 0) else 0
 }
 
-pub fn Progress.award(edit self, level: Level, stars: Int) {
+pub fn Progress.award(edit self, level: Level, stars: StarCount) {
   claim @stars(level) == max(stars, old @stars(level))
 
   // It earns nothing on another wall, and costs no rig.
