@@ -1,5 +1,8 @@
 // Things that a player does, for the page tests.
 import test_tabs { BrowserTab, css }
+import ./rules/postcard { Postcard }
+import ./rules/rig { Rig }
+import ./rules/walls { Level }
 
 pub fn sleep_until_dawn(tab: BrowserTab) {
   tab.click("Sleep on it")
@@ -19,3 +22,5 @@ pub fn use_solution(tab: BrowserTab) {
   tab.click("Need a hint?")
   tab.click("Show me a rig that holds")
 }
+
+pub fn link_to(level: Level, take rig: Rig) -> Text { "/?rig={Postcard { level, rig }.code()}" }

@@ -1,7 +1,7 @@
 import codec
 import json
 import test_tabs { BrowserTab, css, open_tab }
-import ../player { go_to_night, sleep_until_dawn, tie, use_solution }
+import ../player { go_to_night, link_to, sleep_until_dawn, tie, use_solution }
 import ../rules/guidebook
 import ../rules/progress { Progress }
 import ../rules/rig { Rig }
@@ -24,9 +24,7 @@ test "a link opens the same rig in a friend's browser, where it can be undone fo
   expect friend.count(css(".strap-row")) == 0
 }
 
-fn link_to_solution(level: Level) -> Text {
-  "/?rig={Postcard { level, rig: guidebook.solution(level) }.code()}"
-}
+fn link_to_solution(level: Level) -> Text { link_to(level, guidebook.solution(level)) }
 
 test "watching a friend's rig and climbing on doesn't cost the player their own" {
   tab = open_tab("/")
