@@ -1,7 +1,13 @@
 // Rigs from the hint and from links, which the player can look at without losing their own.
+import json
+import random
 import test_tabs { BrowserTab, css, open_tab }
 import ../player { go_to_night, link_to, sleep_until_dawn, tie, use_solution }
 import ../rules/guidebook
+import ../rules/progress { Progress }
+import ../rules/rig { Rig, Spot }
+import ../rules/walls { Level }
+import ../rules/words
 
 with test_tabs
 
@@ -37,4 +43,101 @@ test "comparing a friend's rig by Undo and Redo doesn't cost the player their ow
   expect (last_strap(tab), last_strap(other)) == (guidebooks, mine)
   tab.reload()
   expect (last_strap(tab), last_strap(other)) == (mine, mine)
+}
+
+// A plain model of one wall: every rig that has been shown since it was opened, and how it came.
+type Arrival = tied | from_hint | from_link
+data Shown { rig: Rig, arrival: Arrival }
+data Model { trail: List<Shown>, at: Int = 0 }
+
+fn Model.new(take own: Rig) -> Model { Model { trail: [Shown { rig: own, arrival: :tied }] } }
+
+fn Model.now(self) -> Shown { @trail[@at] }
+
+// The player's own rig is the last one that they tied, of those that haven't been undone.
+fn Model.own(self) -> Rig {
+  (@trail[..@at + 1].last_where(it => it.arrival == :tied) else panic("the first is tied")).rig
+}
+
+fn Model.show(edit self, take rig: Rig, arrival: Arrival) {
+  next = Shown { arrival: if rig == @own() { :tied } else { arrival }, rig }
+  if next == @now() { return }
+  @trail.truncate(@at + 1)
+  @trail.push(next)
+  @at += 1
+}
+
+type Move = left | right | untie_all | hint | link | undo | redo | change_walls | reload
+
+const moves: List<Move> = [
+  :left, :right, :right, :untie_all, :hint, :hint, :hint, :link, :link,
+  :undo, :undo, :undo, :undo, :redo, :redo, :redo, :change_walls, :reload,
+]
+
+// Makes a move on the page and in the model. A link's rig may well be the player's own.
+fn play(tab: BrowserTab, edit model: Model, move: Move, linked: Rig) {
+  match move {
+    :left | :right => {
+      tab.press_in("Tie Snacks", move.name)
+      var rig = model.now().rig
+      rig.place_bag(0, Spot {
+        ..rig.bags[0],
+        x: rig.bags[0].x + if move == :left { -10 } else { 10 },
+      })
+
+      model.show(rig, :tied)
+    }
+    :untie_all => if not model.now().rig.straps.is_empty() {
+      tab.click("Untie everything")
+      model.show(Level.slab.wall().empty_rig(), :tied)
+    }
+    :hint => {
+      use_solution(tab)
+      tab.click("Need a hint?")
+      model.show(guidebook.solution(:slab), :from_hint)
+    }
+    :link => {
+      tab.visit(link_to(:slab, linked))
+      model = Model(model.own())
+      model.show(linked, :from_link)
+    }
+    :undo => {
+      tab.press("ctrl+z")
+      model.at = max(model.at - 1, 0)
+    }
+    :redo => {
+      tab.press("ctrl+shift+z")
+      model.at = min(model.at + 1, model.trail.size - 1)
+    }
+    :change_walls => {
+      for night in [2, 1] { go_to_night(tab, night) }
+      model = Model(model.own())
+    }
+    :reload => {
+      tab.reload()
+      model = Model(model.own())
+    }
+  }
+}
+
+fn saved(tab: BrowserTab) -> Progress {
+  json.decode<Progress>(tab.stored(:local, "progress") else return Progress {})
+}
+
+fn expect_shown(tab: BrowserTab, shown: Shown) {
+  (wall, bag) = (Level.slab.wall(), shown.rig.bags[0])
+  expect tab.texts(css(".ends")) == shown.rig.straps.values().map(it => words.strap_ends(wall, it))
+  expect tab.attribute("Tie Snacks", "transform") == "translate({bag.x}.0 {bag.y}.0)"
+}
+
+test "whatever is looked at, changed or undone, the rig that's saved is the player's own" {
+  set_time_limit(120s)
+  var rng = random.new(each(0..8)), model = Model(guidebook.first_rig(:slab))
+  links = [guidebook.first_rig(:slab), guidebook.solution(:slab)]
+  tab = open_tab("/")
+  for _ in 0..30 {
+    play(tab, edit model, moves[rng.below(moves.size)], links[rng.below(links.size)])
+    expect_shown(tab, model.now())
+    expect saved(tab).rig_for(:slab) == model.own()
+  }
 }
