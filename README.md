@@ -23,6 +23,11 @@ It's HTML and SVG, written in Stet. **Stet's pages are experimental,** and this 
 
 Keeping the sleepers and their luggage up earns a star. Then there's one for overloading no anchor, and one for the teapot. Rigs and stars are kept in the browser, and a rig can be shared as a link.
 
+## Borrowed rigs
+A rig from the hint or from a link is borrowed, unless it's the same as the player's own.
+- It's never saved, even if it's reached by Undo or Redo. A reload or another wall brings back the player's own, and other tabs go on showing that.
+- Any change makes the result the player's own, which is saved. One small change is enough. Undoing it shows the borrowed rig again, and their earlier rig is once more the saved one.
+
 ## The rules, and what's proved
 | Rule | Proved | Only tested |
 |-|-|-|
@@ -46,7 +51,6 @@ The rest is only tested. The physics is compared with sums done by hand, for a l
 - Loads are rounded up, so one reads as more than a rating only if it is.
 - A strap can hang only from a ring that was there when it was tied. A link that breaks this is refused, and a saved rig that does is set aside, at no cost to the stars or the other walls.
 - The camp is lowered gently at dusk, and given two minutes of simulated time to come to rest. No anchor rips out until the night's first step. The world is flat, rings have no friction, and bags and straps pass through each other and the platform.
-- A rig that comes from a link isn't saved until it's changed. Until then, a reload or another wall brings back the player's own.
 - Two tabs on the same wall show the same rig. A change in one clears the other's Undo, and waits if a night is being watched there.
 
 ## The code

@@ -23,4 +23,12 @@ pub fn use_solution(tab: BrowserTab) {
   tab.click("Show me a rig that holds")
 }
 
+// Makes the guidebook's rig the player's own, by letting out a strap and taking it in again.
+pub fn adopt_solution(tab: BrowserTab) {
+  use_solution(tab)
+  tab.click(css(".straps li:first-child .strap-row"))
+  tab.click("Lengthen")
+  tab.click("Shorten")
+}
+
 pub fn link_to(level: Level, take rig: Rig) -> Text { "/?rig={Postcard { level, rig }.code()}" }

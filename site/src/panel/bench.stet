@@ -25,7 +25,10 @@ pub view Bench() {
   <details key={workshop.level}>
     <summary>"Need a hint?"</summary>
     <p>{workshop.wall.hint}</p>
-    <button class="small" on.click={workshop.replace_rig(guidebook.solution(workshop.level))}>
+    <button
+      class="small"
+      on.click={workshop.borrow(guidebook.solution(workshop.level), :guidebook)}
+    >
       "Show me a rig that holds"
     </button>
   </details>
@@ -64,7 +67,7 @@ view RigHeading() {
       aria-label="Untie everything"
       data-tip="Untie everything"
       disabled={workshop.rig.straps.is_empty()}
-      on.click={workshop.replace_rig(workshop.wall.empty_rig())}
+      on.click={workshop.untie_everything()}
     >
       <Icon name={icons.trash_2}/>
     </button>

@@ -13,7 +13,9 @@ task open_shared_rig {
   router.replace("?")
   card = Postcard.from_code(code)
     else return toasts.show("That link's rig couldn't be read.", kind: :warning)
-  if not workshop.visit(card.level, card.rig) { return }
+  workshop.open(card.level)
+  workshop.borrow(card.rig, :friend)
+  if workshop.finished.lender() is none { return }
   toasts.show(
     "This rig came from a link. It replaces your own only if you change it, and Undo brings yours back.",
     duration: 10s,

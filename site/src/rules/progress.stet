@@ -1,5 +1,6 @@
 // What's remembered between visits: the wall that's open, and each wall's rig and best result.
 import json { Json }
+import ./draft { Draft }
 import ./guidebook
 import ./rig { Rig }
 import ./walls { Level }
@@ -25,6 +26,18 @@ pub fn Progress.rig_for(self, level: Level) -> Rig {
 
   if @rigs.get(level) is some(rig) and level.wall().allows(rig) { return rig }
   guidebook.first_rig(level)
+}
+
+pub fn Progress.keep_rig(edit self, level: Level, draft: Draft) {
+  // It's the player's own rig that's saved, whichever is being shown, and nothing else changes.
+  claim identical(@rigs.get(level), some(draft.own))
+  claim every other: Level {
+    other == level or identical(@rigs.get(other), (old @rigs).get(other))
+  }
+
+  claim identical(self, Progress { ..old self, rigs: @rigs })
+
+  @rigs[level] = draft.own
 }
 
 pub fn Progress.stars(self, level: Level) -> Int {

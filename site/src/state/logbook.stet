@@ -1,7 +1,7 @@
 // The player's progress, kept in the browser.
 import storage
+import ../rules/draft { Draft }
 import ../rules/progress { Progress, StarCount }
-import ../rules/rig { Rig }
 import ../rules/walls { Level }
 
 live slot = storage.slot("progress", Progress {})
@@ -10,6 +10,6 @@ pub live saved = @slot.value
 
 pub fn note_level(level: Level) { @slot.change(it => it.level = level) }
 
-pub fn note_rig(level: Level, rig: Rig) { @slot.change(it => it.rigs[level] = copy rig) }
+pub fn note_rig(level: Level, draft: Draft) { @slot.change(it => it.keep_rig(level, draft)) }
 
 pub fn award(level: Level, stars: StarCount) { @slot.change(it => it.award(level, stars)) }

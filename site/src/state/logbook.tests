@@ -1,6 +1,6 @@
 import random
 import test_tabs { BrowserTab, css, open_tab }
-import ../player { go_to_night, sleep_until_dawn, tie, use_solution }
+import ../player { adopt_solution, go_to_night, sleep_until_dawn, tie, use_solution }
 
 with test_tabs
 
@@ -137,10 +137,10 @@ test "a save with a loose end, or with the wrong gear, is set aside" {
 
 test "a saved strap that's tied to its own ring costs only that wall's rig" {
   tab = open_tab("/")
-  use_solution(tab)
+  adopt_solution(tab)
   sleep_until_dawn(tab)
   go_to_night(tab, 2)
-  use_solution(tab)
+  adopt_solution(tab)
   text = tab.stored(:local, "progress") else panic("nothing was saved")
   tab.store(:local, "progress", text.replace(`"to":{"anchor":1}`, `"to":{"ring":1}`))
   tab.reload()

@@ -1,6 +1,7 @@
 // The wall that's being rigged, the rig so far, and every way to change it.
 import extra/undo
 import widgets/toasts
+import ../rules/draft { Draft, Lender }
 import ../rules/layout
 import ../rules/night { Night }
 import ../rules/plan
@@ -13,13 +14,11 @@ pub var level = logbook.saved.level
 pub var rig = logbook.saved.rig_for(@level)
 pub var selected: Int? = none
 
-var history = undo.History<Rig>.new()
+// How things stood after the last finished step. It lags behind during a drag, which is one step to
+// undo. Its own rig is the wall's saved one, as this tab last saw it.
+pub var finished = Draft(@rig)
 
-// The rig after the last finished change. It lags behind during a drag, which is one step to undo.
-var finished = @rig
-
-// The wall's saved rig, as this tab last saw it. It differs while a link's rig is being shown.
-var last_saved = @rig
+var history = undo.History<Draft>.new()
 
 pub live wall = @level.wall()
 pub live dusk = Night(@wall, @rig).picture()
@@ -29,7 +28,7 @@ pub live can_undo = @history.can_undo()
 pub live can_redo = @history.can_redo()
 
 // Whether another tab has changed this wall's rig.
-pub live is_stale = logbook.saved.rig_for(@level) != @last_saved
+pub live is_stale = logbook.saved.rig_for(@level) != @finished.own
 
 // Whatever the player does, the rig is one that can be saved, shared and opened again.
 tested claim @wall.allows(@rig)
@@ -43,52 +42,57 @@ pub fn open(level: Level) {
 
 pub fn load_saved_rig() {
   @rig = logbook.saved.rig_for(@level)
-  @finished = @rig
-  @last_saved = @rig
+  @finished = Draft(@rig)
   @selected = none
   @history.clear()
 }
 
-// Shows someone else's rig, which isn't saved until the player changes it. Returns false if it's
-// the same as their own.
-pub fn visit(level: Level, take shared: Rig) -> Bool {
-  open(level)
-  if shared == @rig { return false }
-  @history.record(@rig)
-  @rig = shared
-  @finished = @rig
-  true
+// Shows someone else's rig, which isn't saved unless the player changes it.
+pub fn borrow(take rig: Rig, lender: Lender) {
+  finish_change()
+  @selected = none
+  var next = @finished
+  next.borrow(rig, lender)
+  take_step(next)
 }
 
 pub fn finish_change() {
-  if @rig == @finished { return }
-  @history.record(@finished)
-  keep()
+  var next = @finished
+  next.change(@rig)
+  take_step(next)
 }
 
-pub fn abandon_change() { @rig = @finished }
+pub fn abandon_change() { @rig = @finished.shown() }
+
+fn take_step(take next: Draft) {
+  if next == @finished { return }
+  @history.record(@finished)
+  keep(next)
+}
 
 pub fn step_back() {
   finish_change()
-  if @history.undo(edit @rig) { keep() }
+  var earlier = @finished
+  if @history.undo(edit earlier) { keep(earlier) }
 }
 
 pub fn step_forward() {
   finish_change()
-  if @history.redo(edit @rig) { keep() }
+  var later = @finished
+  if @history.redo(edit later) { keep(later) }
 }
 
-fn keep() {
-  @finished = @rig
-  @last_saved = @rig
-  logbook.note_rig(@level, @rig)
+fn keep(take next: Draft) {
+  if next.own != @finished.own { logbook.note_rig(@level, next) }
+  @rig = next.shown()
+  @finished = next
   if @selected is some(number) and not @rig.straps.has(number) { @selected = none }
 }
 
 pub fn select(number: Int?) { @selected = number }
 
-pub fn replace_rig(take replacement: Rig) {
-  @rig = replacement
+pub fn untie_everything() {
+  @rig = @wall.empty_rig()
   @selected = none
   finish_change()
 }
