@@ -25,6 +25,7 @@ Keeping the sleepers and their luggage up earns a star. Then there's one for ove
 
 ## Borrowed rigs
 A rig from the hint or from a link is borrowed, unless it's the same as the player's own.
+- The panel's heading says whose it is. "Back to my rig" brings back the player's own, and Undo reverses that.
 - It's never saved, even if it's reached by Undo or Redo. A reload or another wall brings back the player's own, and other tabs go on showing that.
 - Any change makes the result the player's own, which is saved. One small change is enough. Undoing it shows the borrowed rig again, and their earlier rig is once more the saved one.
 

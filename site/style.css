@@ -72,7 +72,11 @@
 
 /* The list of straps. */
 .rig-heading { display: flex; align-items: center; gap: 2px }
-.spares { margin: 0 auto 0 8px; font-size: 0.85rem }
+.rig-heading h3 { flex: 1 }
+
+/* Its height is fixed, so the controls below stay under the pointer as "Back to my rig" goes. */
+.rig-status { display: flex; align-items: center; justify-content: space-between; height: 1.5rem }
+.spares { font-size: 0.85rem }
 .straps li { margin: 0 -8px; border-radius: 10px }
 .straps li:is(.open, :hover) { background: var(--muted) }
 .strap-row { display: flex; align-items: center; gap: 10px; width: 100%; padding: 6px 8px }

@@ -1,5 +1,6 @@
 // The panel beside the picture while the camp is being rigged.
 import icons { Icon }
+import ../rules/draft { Lender }
 import ../rules/guidebook
 import ../state/workshop
 import ./night_log { Forecast }
@@ -35,15 +36,18 @@ pub view Bench() {
   <Forecast/>
 }
 
+table rig_title(lender: Lender?) -> Str {
+  none             => "Your rig"
+  some(:guidebook) => "The guidebook's rig"
+  some(:friend)    => "A friend's rig"
+}
+
 view RigHeading() {
   live straps = workshop.rig.spare_straps().with_noun("strap", "straps")
   live rings = workshop.rig.spare_rings().with_noun("ring", "rings")
 
   <header class="rig-heading">
-    <h3>"Your rig"</h3>
-    <span class="spares muted">
-      if workshop.wall.rings > 0 { "{@straps} and {@rings} left" } else { "{@straps} left" }
-    </span>
+    <h3>{rig_title(workshop.finished.lender())}</h3>
     <button
       class="ghost icon small"
       aria-label="Undo"
@@ -72,4 +76,12 @@ view RigHeading() {
       <Icon name={icons.trash_2}/>
     </button>
   </header>
+  <div class="rig-status">
+    <span class="spares muted">
+      if workshop.wall.rings > 0 { "{@straps} and {@rings} left" } else { "{@straps} left" }
+    </span>
+    if workshop.finished.lender() is not none {
+      <button class="small" on.click={workshop.give_back()}>"Back to my rig"</button>
+    }
+  </div>
 }

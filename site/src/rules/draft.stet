@@ -32,6 +32,12 @@ pub fn Draft.borrow(edit self, take rig: Rig, lender: Lender) {
   @loan = if rig == @own { none } else { Loan { rig, lender } }
 }
 
+pub fn Draft.give_back(edit self) {
+  claim @lender() is none
+
+  @loan = none
+}
+
 // Takes the rig as the player has left it. If that's any different from what was shown, it's theirs.
 pub fn Draft.change(edit self, take rig: Rig) {
   claim if rig == old @shown() {

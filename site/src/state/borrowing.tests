@@ -23,19 +23,22 @@ fn open_with_mine() -> BrowserTab {
 
 fn last_strap(tab: BrowserTab) -> Text { tab.texts(css(".ends")).last() else "" }
 
+fn heading(tab: BrowserTab) -> Text { tab.texts(css(".rig-heading h3")).join("") }
+
 test "watching the guidebook's rig and climbing on doesn't cost the player their own" {
   tab = open_with_mine()
   use_solution(tab)
   sleep_until_dawn(tab)
   tab.click("Climb on to Rusty Twins")
   go_to_night(tab, 1)
-  expect last_strap(tab) == mine
+  expect (heading(tab), last_strap(tab)) == ("Your rig", mine)
 }
 
 test "comparing a friend's rig by Undo and Redo doesn't cost the player their own" {
   tab = open_with_mine()
   other = open_tab("/")
   tab.visit(link_to(:slab, guidebook.solution(:slab)))
+  expect heading(tab) == "A friend's rig"
   expect (last_strap(tab), last_strap(other)) == (guidebooks, mine)
   tab.click("Undo")
   expect (last_strap(tab), last_strap(other)) == (mine, mine)
@@ -45,8 +48,72 @@ test "comparing a friend's rig by Undo and Redo doesn't cost the player their ow
   expect (last_strap(tab), last_strap(other)) == (mine, mine)
 }
 
+test "a change makes the guidebook's rig the player's own, until it's undone" {
+  tab = open_with_mine()
+  use_solution(tab)
+  tab.press_in("Tie Snacks", "down")
+  expect heading(tab) == "Your rig"
+  is_undone = each(false, true)
+  if is_undone {
+    tab.click("Undo")
+    expect heading(tab) == "The guidebook's rig"
+  }
+
+  tab.reload()
+  expect (last_strap(tab), tab.texts(css(".length"))[2][..])
+    == if is_undone { (mine, "80 cm") } else { (guidebooks, "90 cm") }
+}
+
+test "the player's own rig is one press away after two borrowed ones, and that can be undone" {
+  tab = open_with_mine()
+  tab.visit(link_to(:slab, guidebook.first_rig(:slab)))
+  use_solution(tab)
+  tab.click("Back to my rig")
+  expect (heading(tab), last_strap(tab)) == ("Your rig", mine)
+  tab.click("Undo")
+  expect (heading(tab), last_strap(tab)) == ("The guidebook's rig", guidebooks)
+  tab.reload()
+  expect last_strap(tab) == mine
+}
+
+test "a drag that's dropped, or that ends where it began, leaves a rig borrowed" {
+  tab = open_with_mine()
+  use_solution(tab)
+  tab.point_at(css(".stage"), 300.0, 500.0)
+  tab.pointer_down()
+  tab.point_at(css(".stage"), 300.0, 540.0)
+  expect tab.texts(css(".length"))[2] == "120 cm"
+  if each(true, false) { tab.press("escape") } else { tab.point_at(css(".stage"), 300.0, 500.0) }
+  tab.pointer_up()
+  expect (heading(tab), last_strap(tab)) == ("The guidebook's rig", guidebooks)
+  tab.reload()
+  expect last_strap(tab) == mine
+}
+
+test "a strap's controls stay where they are as a borrowed rig becomes the player's own" {
+  tab = open_tab("/")
+  use_solution(tab)
+  tab.click(css(".ends", text: guidebooks))
+  before = tab.bounding_box("Lengthen")
+  tab.click("Lengthen")
+  expect heading(tab) == "Your rig" and tab.bounding_box("Lengthen") == before
+}
+
+test "a change in another tab takes the place of a borrowed rig, and can't be undone from there" {
+  (tab, other) = (open_with_mine(), open_tab("/"))
+  use_solution(tab)
+  other.press_in("Tie Snacks", "down")
+  expect (heading(tab), last_strap(tab)) == ("Your rig", mine)
+  expect tab.texts(css(".length"))[2] == "90 cm" and tab.is_disabled("Undo")
+}
+
 // A plain model of one wall: every rig that has been shown since it was opened, and how it came.
-type Arrival = tied | from_hint | from_link
+table Arrival | heading: Str {
+  tied        | "Your rig"
+  from_hint   | "The guidebook's rig"
+  from_link   | "A friend's rig"
+}
+
 data Shown { rig: Rig, arrival: Arrival }
 data Model { trail: List<Shown>, at: Int = 0 }
 
@@ -67,10 +134,10 @@ fn Model.show(edit self, take rig: Rig, arrival: Arrival) {
   @at += 1
 }
 
-type Move = left | right | untie_all | hint | link | undo | redo | change_walls | reload
+type Move = left | right | untie_all | hint | link | back | undo | redo | change_walls | reload
 
 const moves: List<Move> = [
-  :left, :right, :right, :untie_all, :hint, :hint, :hint, :link, :link,
+  :left, :right, :right, :untie_all, :hint, :hint, :hint, :link, :link, :back, :back,
   :undo, :undo, :undo, :undo, :redo, :redo, :redo, :change_walls, :reload,
 ]
 
@@ -101,6 +168,10 @@ fn play(tab: BrowserTab, edit model: Model, move: Move, linked: Rig) {
       model = Model(model.own())
       model.show(linked, :from_link)
     }
+    :back => if model.now().arrival != :tied {
+      tab.click("Back to my rig")
+      model.show(model.own(), :tied)
+    }
     :undo => {
       tab.press("ctrl+z")
       model.at = max(model.at - 1, 0)
@@ -128,6 +199,8 @@ fn expect_shown(tab: BrowserTab, shown: Shown) {
   (wall, bag) = (Level.slab.wall(), shown.rig.bags[0])
   expect tab.texts(css(".ends")) == shown.rig.straps.values().map(it => words.strap_ends(wall, it))
   expect tab.attribute("Tie Snacks", "transform") == "translate({bag.x}.0 {bag.y}.0)"
+  expect heading(tab) == shown.arrival.heading
+  expect tab.is_visible("Back to my rig") == (shown.arrival != :tied)
 }
 
 test "whatever is looked at, changed or undone, the rig that's saved is the player's own" {

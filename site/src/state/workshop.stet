@@ -56,6 +56,14 @@ pub fn borrow(take rig: Rig, lender: Lender) {
   take_step(next)
 }
 
+pub fn give_back() {
+  finish_change()
+  @selected = none
+  var next = @finished
+  next.give_back()
+  take_step(next)
+}
+
 pub fn finish_change() {
   var next = @finished
   next.change(@rig)
