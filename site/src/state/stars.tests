@@ -1,6 +1,9 @@
 // Which nights add to the player's stars, and how many they add.
 import test_tabs { BrowserTab, css, open_tab }
-import ../player { sleep_until_dawn, tie, use_solution }
+import ../player { link_to, sleep_until_dawn, tie, use_solution }
+import ../rules/guidebook
+import ../rules/rig { Rig }
+import ../rules/walls { Level }
 
 with test_tabs
 
@@ -14,4 +17,42 @@ test "a night on the guidebook's rig shows its stars, and adds none" {
   use_solution(tab)
   sleep_until_dawn(tab)
   expect (stars_in_report(tab), stars_on_tabs(tab)) == (3, 0)
+}
+
+// The report's tests have these rigs too. A slack backup costs the teapot, and on the third wall a
+// short strap rips out the shrub as well.
+fn rig_that_earns(stars: Int) -> (Level, Rig) {
+  if stars > 1 {
+    var backed_up = guidebook.solution(:slab)
+    backed_up.set_slack(4, if stars == 2 { 50 } else { 0 })
+    return (:slab, backed_up)
+  }
+
+  var rig = guidebook.solution(:seesaw)
+  rig.untie(3)
+  rig.set_slack(rig.tie(:anchor(0), :anchor(2)), -30)
+  (:seesaw, rig)
+}
+
+// What's pressed after a link has been opened, and whether its rig is then the player's own.
+const ways: List<(List<Text>, Bool)> = [
+  ([], false),
+  (["Undo", "Redo"], false),
+  (["Back to my rig", "Undo"], false),
+  (["Untie everything", "Undo"], false),
+  (["Lengthen", "Shorten"], true),
+  (["Lengthen", "Shorten", "Undo", "Undo"], false),
+  (["Lengthen", "Shorten", "Undo", "Undo", "Redo", "Redo"], true),
+]
+
+test "a night adds just the stars that it earned, and only if the rig is the player's own" {
+  set_time_limit(120s)
+  earned = each(1, 2, 3)
+  (level, rig) = rig_that_earns(earned)
+  (buttons, is_own) = ways[each(0..ways.size)]
+  tab = open_tab(link_to(level, rig))
+  tab.click(css(".straps li:first-child .strap-row"))
+  for button in buttons { tab.click(button) }
+  sleep_until_dawn(tab)
+  expect (stars_in_report(tab), stars_on_tabs(tab)) == (earned, if is_own { earned } else { 0 })
 }
