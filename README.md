@@ -28,6 +28,7 @@ A rig from the hint or from a link is borrowed, unless it's the same as the play
 - The panel's heading says whose it is. "Back to my rig" brings back the player's own, and Undo reverses that.
 - It's never saved, even if it's reached by Undo or Redo. A reload or another wall brings back the player's own, and other tabs go on showing that.
 - Any change makes the result the player's own, which is saved. One small change is enough. Undoing it shows the borrowed rig again, and their earlier rig is once more the saved one.
+- Its morning report shows its stars, but they aren't added to the player's. A rig that the player tied or changed earns stars, even if it matches the guidebook's.
 
 ## The rules, and what's proved
 | Rule | Proved | Only tested |

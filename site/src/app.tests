@@ -21,6 +21,7 @@ test "the help opens and closes" {
   tab = open_tab("/")
   tab.click("Help")
   expect tab.is_visible("Straps pull but never push, and a slack one carries nothing.")
+  expect tab.has_text(css(".help"), "A rig that you tied or changed earns stars")
   tab.click("Got it")
   expect not tab.is_visible("Got it")
 }

@@ -80,7 +80,7 @@ view RigHeading() {
     <span class="spares muted">
       if workshop.wall.rings > 0 { "{@straps} and {@rings} left" } else { "{@straps} left" }
     </span>
-    if workshop.finished.lender() is not none {
+    if workshop.is_borrowed {
       <button class="small" on.click={workshop.give_back()}>"Back to my rig"</button>
     }
   </div>

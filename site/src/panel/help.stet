@@ -37,6 +37,10 @@ pub view Help(on.close) {
     <p>
       "Keep the sleepers and their luggage up until dawn for one star. Then there's another for overloading no anchor, and another for the teapot."
     </p>
+    <h3>"Borrowed rigs"</h3>
+    <p>
+      "A rig from the hint or a link is borrowed. It isn't saved, and its stars aren't added to yours. Change it, and it becomes your own. A rig that you tied or changed earns stars, even if it matches the guidebook's."
+    </p>
     <h3>"Keys"</h3>
     <shortcuts.Sheet commands={keys.commands}/>
   </Dialog>

@@ -21,6 +21,9 @@ pub view Report(film: Frozen<Film>) {
       <h2>{diary.headline(film.morning)}</h2>
       <Stars count={film.morning.stars()}/>
     </header>
+    if workshop.is_borrowed {
+      <p class="muted">"This rig is borrowed, so its stars aren't added to yours."</p>
+    }
     <ul class="goals">
       <Goal
         is_met={film.morning.kept_everyone()}

@@ -15,7 +15,7 @@ task open_shared_rig {
     else return toasts.show("That link's rig couldn't be read.", kind: :warning)
   workshop.open(card.level)
   workshop.borrow(card.rig, :friend)
-  if workshop.finished.lender() is none { return }
+  if not workshop.is_borrowed { return }
   toasts.show(
     "This rig came from a link. It replaces your own only if you change it, and Undo brings yours back.",
     duration: 10s,

@@ -1,6 +1,6 @@
 import random
 import test_tabs { BrowserTab, css, open_tab }
-import ../player { adopt_solution, go_to_night, sleep_until_dawn, tie, use_solution }
+import ../player { adopt_solution, go_to_night, sleep_until_dawn, tie }
 
 with test_tabs
 
@@ -34,7 +34,7 @@ test "the whole week can be climbed" {
   set_time_limit(120s)
   tab = open_tab("/")
   for night in 1..=7 {
-    use_solution(tab)
+    adopt_solution(tab)
     sleep_until_dawn(tab)
     if night < 7 { tab.click(css(".panel .primary")) }
   }
@@ -154,7 +154,7 @@ test "a saved count of stars that no night could earn is set aside, and the othe
   stars = `[["slab",9223372036854775807],["pig",2],["goat",99],["summit",-1]]`
   tab.store(:local, "progress", `{"level":"summit","best_stars":` + stars + "}")
   tab.reload()
-  use_solution(tab)
+  adopt_solution(tab)
   sleep_until_dawn(tab)
   expect tab.is_visible("You've reached the summit, with 5 of 21 stars!")
 }

@@ -1,11 +1,13 @@
 // Which nights add to the player's stars, and how many they add.
 import test_tabs { BrowserTab, css, open_tab }
-import ../player { link_to, sleep_until_dawn, tie, use_solution }
+import ../player { go_to_night, link_to, sleep_until_dawn, tie, use_solution }
 import ../rules/guidebook
 import ../rules/rig { Rig }
 import ../rules/walls { Level }
 
 with test_tabs
+
+const notice = "This rig is borrowed, so its stars aren't added to yours."
 
 fn stars_in_report(tab: BrowserTab) -> Int { tab.count(css(".verdict .earned")) }
 
@@ -16,7 +18,34 @@ test "a night on the guidebook's rig shows its stars, and adds none" {
   tie(tab, "bolt A", "middle")
   use_solution(tab)
   sleep_until_dawn(tab)
-  expect (stars_in_report(tab), stars_on_tabs(tab)) == (3, 0)
+  expect (stars_in_report(tab), stars_on_tabs(tab)) == (3, 0) and tab.is_visible(notice)
+}
+
+test "a friend's rig earns stars after one small change" {
+  tab = open_tab("/")
+  tie(tab, "bolt A", "middle")
+  tab.visit(link_to(:slab, guidebook.solution(:slab)))
+  tab.press_in("Tie Snacks", "down")
+  sleep_until_dawn(tab)
+  expect stars_on_tabs(tab) == 3 and not tab.is_visible(notice)
+}
+
+test "the hint doesn't take away a rig that the player has already tied" {
+  tab = open_tab("/")
+  tie(tab, "nut C", "right end")
+  use_solution(tab)
+  expect tab.is_visible("Your rig") and not tab.is_visible("Back to my rig")
+  sleep_until_dawn(tab)
+  expect stars_on_tabs(tab) == 3
+}
+
+test "the summit's total keeps the stars that were saved, and leaves out a borrowed rig's" {
+  tab = open_tab("/")
+  tab.store(:local, "progress", `{"best_stars":[["slab",3],["summit",1]]}`)
+  go_to_night(tab, 7)
+  use_solution(tab)
+  sleep_until_dawn(tab)
+  expect tab.is_visible("You've reached the summit, with 4 of 21 stars!")
 }
 
 // The report's tests have these rigs too. A slack backup costs the teapot, and on the third wall a
@@ -55,4 +84,5 @@ test "a night adds just the stars that it earned, and only if the rig is the pla
   for button in buttons { tab.click(button) }
   sleep_until_dawn(tab)
   expect (stars_in_report(tab), stars_on_tabs(tab)) == (earned, if is_own { earned } else { 0 })
+  expect tab.is_visible(notice) == not is_own
 }

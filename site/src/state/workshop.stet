@@ -24,6 +24,7 @@ pub live wall = @level.wall()
 pub live dusk = Night(@wall, @rig).picture()
 pub live planned = plan.picture(@wall, @rig, @dusk)
 pub live untied = layout.untied_loads(@rig)
+pub live is_borrowed = @finished.lender() is not none
 pub live can_undo = @history.can_undo()
 pub live can_redo = @history.can_redo()
 
