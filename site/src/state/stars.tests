@@ -39,6 +39,24 @@ test "the hint doesn't take away a rig that the player has already tied" {
   expect stars_on_tabs(tab) == 3
 }
 
+test "a night that loses the teapot leaves two stars, after a reload and the guidebook's night" {
+  tab = open_tab("/")
+  tie(tab, "nut C", "right end")
+  tab.type("Slack", "40")
+  sleep_until_dawn(tab)
+  expect tab.texts(css(".goals li, .teapot-news h3")) == [
+    "The sleepers and their luggage are still up",
+    "No anchor was overloaded",
+    "The teapot departed at 12°",
+  ]
+  expect (stars_in_report(tab), stars_on_tabs(tab)) == (2, 2)
+  tab.reload()
+  expect stars_on_tabs(tab) == 2
+  use_solution(tab)
+  sleep_until_dawn(tab)
+  expect (stars_in_report(tab), stars_on_tabs(tab)) == (3, 2)
+}
+
 test "the summit's total keeps the stars that were saved, and leaves out a borrowed rig's" {
   tab = open_tab("/")
   tab.store(:local, "progress", `{"best_stars":[["slab",3],["summit",1]]}`)
