@@ -2,10 +2,11 @@
 import json { Json }
 import ./draft { Draft }
 import ./guidebook
+import ./night { Night }
 import ./rig { Rig }
 import ./walls { Level }
 
-pub type StarCount = Int where 0 <= it <= 3
+type StarCount = Int where 0 <= it <= 3
 
 pub data Progress {
   level: Level = :slab,
@@ -47,8 +48,13 @@ pub fn Progress.stars(self, level: Level) -> Int {
   StarCount.of(@best_stars.get(level) else 0) else 0
 }
 
-pub fn Progress.award(edit self, level: Level, stars: StarCount) {
-  claim @stars(level) == max(stars, old @stars(level))
+pub fn Progress.award(edit self, level: Level, draft: Draft, morning: Night) {
+  // A wall keeps the most stars that a night on the player's own rig has earned.
+  spec earned = if morning.rig == draft.own { morning.stars() } else { 0 }
+  claim @stars(level) == max(earned, old @stars(level))
+
+  // Watching a borrowed rig changes nothing at all.
+  claim if draft.lender() is not none and morning.rig == draft.shown() { identical(self, old self) }
 
   // It earns nothing on another wall, and costs no rig.
   claim every other: Level { other == level or @stars(other) == (old self).stars(other) }
@@ -57,5 +63,5 @@ pub fn Progress.award(edit self, level: Level, stars: StarCount) {
   // A bad night never takes away a star.
   claim every other: Level { @stars(other) >= (old self).stars(other) }
 
-  @best_stars[level] = max(stars, @stars(level))
+  if morning.rig == draft.own { @best_stars[level] = max(morning.stars(), @stars(level)) }
 }

@@ -55,7 +55,7 @@ fn move_to(position: F64) {
   if @frame == last_frame and @film is some(film) {
     @is_playing = false
     @has_dawned = true
-    if not workshop.is_borrowed { logbook.award(workshop.level, film.morning.stars()) }
+    logbook.award(workshop.level, workshop.finished, film.morning)
   }
 }
 
