@@ -52,6 +52,15 @@ test "the report gives the worst load on each strap and anchor" {
   expect tab.is_visible("The teapot never departed") and stars(tab) == "3 of 3 stars"
 }
 
+test "a strap that never bears noticeably more than at dusk has its worst at 22:00" {
+  tab = open_tab("/")
+  go_to_night(tab, 5)
+  use_solution(tab)
+  sleep_until_dawn(tab)
+  expect tab.texts(css(".strap-table :is(strong, td button)"))[..4]
+    == ["0.77 kN", "22:00", "0.94 kN", "01:40"]
+}
+
 test "the report gives the angle at which the teapot departed, and draws it" {
   tab = open_tab("/")
   tie(tab, "nut C", "right end")
