@@ -1,5 +1,7 @@
 import test_tabs { BrowserTab, css, open_tab }
 import ../player { go_to_night, sleep_until_dawn, tie, use_solution }
+import ../rules/guidebook
+import ../rules/samples { whole_night }
 
 with test_tabs
 
@@ -59,6 +61,21 @@ test "a strap that never bears noticeably more than at dusk has its worst at 22:
   sleep_until_dawn(tab)
   expect tab.texts(css(".strap-table :is(strong, td button)"))[..4]
     == ["0.77 kN", "22:00", "0.94 kN", "01:40"]
+}
+
+test "on every wall, a worst load is dated to dusk if it reads as it did then, or else to its peak" {
+  set_time_limit(120s)
+  level = each(Level.all)
+  tab = open_tab("/")
+  go_to_night(tab, Int(level) + 1)
+  use_solution(tab)
+  at_dusk = tab.texts(css(".strap-load"))
+  sleep_until_dawn(tab)
+  (worst, times) = (tab.texts(css(".strap-table strong")), tab.texts(css(".strap-table td button")))
+  for index, peak in whole_night(level.wall(), guidebook.solution(level)).strap_peaks {
+    has_risen = worst[index] != "{at_dusk[index]} kN"
+    expect times[index] == if has_risen { words.clock_at(peak.frame) } else { "22:00" }
+  }
 }
 
 test "the report gives the angle at which the teapot departed, and draws it" {
