@@ -29,12 +29,19 @@ fn strap_rows(film: Film) -> List<StrapRow> {
       number: line.number,
       ends: words.strap_ends(morning.wall, strap),
       load: morning.strap_peaks[index].load,
-      frame: morning.strap_peaks[index].frame,
+      frame: worst_frame(film, index),
       trace: trace_path(film.load_history(index, 60), scale),
     })
   }
 
   rows
+}
+
+// A rise that's too small to read isn't worth watching again, so such a load is dated to dusk.
+fn worst_frame(film: Film, strap: Int) -> Int {
+  peak = film.morning.strap_peaks[strap]
+  at_dusk = film.frames[0].straps[strap].webbing.tension
+  if words.kilonewtons(peak.load) == words.kilonewtons(at_dusk) { 0 } else { peak.frame }
 }
 
 // All the traces share a scale, so that they can be compared.
