@@ -117,10 +117,13 @@ pub view Teapot(placed: Placed, is_steaming: Bool = false) {
 }
 
 // A heavier bag is drawn larger.
-pub view Luggage(bag: Bag) {
-  live size = 0.85 + F64(bag.kilograms) / 220.0
+fn bag_scale(bag: Bag) -> F64 { 0.85 + F64(bag.kilograms) / 220.0 }
 
-  <g class="inked" transform="scale({@size})">
+// How far a bag's outline reaches to each side of its dot.
+pub fn half_width(bag: Bag) -> F64 { 29.0 * bag_scale(bag) }
+
+pub view Luggage(bag: Bag) {
+  <g class="inked" transform="scale({bag_scale(bag)})">
     <path d="M-18 20L0 0 18 20" fill="none" stroke-width="4"/>
     <rect
       x="-28"

@@ -5,7 +5,7 @@ import ../rules/vector { Vector }
 import ../rules/words
 import ../state/hand
 import ../state/workshop
-import ./figures { coordinates, placement, translation }
+import ./figures { coordinates, half_width, placement, translation }
 import ./scenery
 import ./straps
 
@@ -70,6 +70,14 @@ fn press_key(point: Point, event: KeyEvent) {
   event.prevent_default()
 }
 
+const grip_radius = 12.0
+
+// A bag's grip stands just clear of its side, so that it hides none of the label.
+fn grip_offset(point: Point) -> Vector {
+  :bag(index) = point else return Vector { x: -42.0 }
+  Vector { x: -(half_width(workshop.wall.bags[index]) + grip_radius + 1.0), y: 68.0 }
+}
+
 // A bag is moved by its body. Dragging a ring ties a strap to it, so it's moved by a grip.
 view Mover(point: Point, position: Vector) {
   <g
@@ -81,12 +89,9 @@ view Mover(point: Point, position: Vector) {
     if point is :bag(_) {
       <rect x="-34" y="16" width="68" height="70" fill="transparent"/>
     }
-    <g
-      class="grip"
-      transform={if point is :bag(_) { "translate(-40 68)" } else { "translate(-42 0)" }}
-    >
+    <g class="grip" transform={translation(grip_offset(point))}>
       <circle r="22" fill="transparent"/>
-      <circle r="12" fill="#241b38"/>
+      <circle r={grip_radius} fill="#241b38"/>
       <path d="M-8 0H8M0 -8V8M-5 -3l-3 3 3 3M5 -3l3 3 -3 3M-3 -5l3 -3 3 3M-3 5l3 3 3 -3"/>
     </g>
   </g>
