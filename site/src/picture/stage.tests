@@ -1,5 +1,5 @@
-import test_tabs { css, open_tab }
-import ../player { tie }
+import test_tabs { BoundingBox, BrowserTab, css, open_tab }
+import ../player { sleep_until_dawn, tie }
 
 with test_tabs
 
@@ -38,4 +38,23 @@ test "a slack strap's tag says so, and its anchor bears nothing" {
   tab.type("Slack", "60")
   expect tab.texts(css(".strap-load")) == ["0.92", "0.96", "0.30", "slack"]
   expect tab.texts(css(".anchor-load")).last() == "0.00 of 2.50 kN"
+}
+
+// On a phone the stage is wider than the viewport that crops it.
+fn is_in_picture(tab: BrowserTab, box: BoundingBox) -> Bool {
+  [".stage", ".viewport"]
+    .map(name => tab.bounding_box(css(name)))
+    .all(
+      picture => picture.x <= box.x
+        and box.x + box.width <= picture.x + picture.width
+        and picture.y <= box.y
+        and box.y + box.height <= picture.y + picture.height
+    )
+}
+
+test "Bo's own night ends with the platform and the Snacks in the picture" {
+  tab = open_tab("/")
+  tab.resize(each(1280, 390), 800)
+  sleep_until_dawn(tab)
+  for name in [".platform", ".bag"] { expect is_in_picture(tab, tab.bounding_box(css(name))) }
 }
