@@ -1,5 +1,8 @@
+import random
 import test_tabs { BoundingBox, BrowserTab, css, open_tab }
-import ../player { sleep_until_dawn, tie }
+import ../player { link_to, sleep_until_dawn, tie }
+import ../rules/samples { any_hung_rig, whole_night }
+import ../rules/walls { Level }
 
 with test_tabs
 
@@ -57,4 +60,27 @@ test "Bo's own night ends with the platform and the Snacks in the picture" {
   tab.resize(each(1280, 390), 800)
   sleep_until_dawn(tab)
   for name in [".platform", ".bag"] { expect is_in_picture(tab, tab.bounding_box(css(name))) }
+}
+
+test "whatever the rig, all that still hangs at dawn is in the picture, on a desktop and a phone" {
+  set_time_limit(120s)
+  level = each(Level.all)
+  var rng = random.new(Int(level))
+  tab = open_tab("/")
+  for _ in 0..3 {
+    rig = any_hung_rig(level.wall(), edit rng)
+    morning = whole_night(level.wall(), rig)
+    tab.visit(link_to(level, rig))
+    sleep_until_dawn(tab)
+    for width in [1280, 390] {
+      tab.resize(width, 800)
+
+      // A platform that has been falling for even an hour is over 40 m down.
+      expect morning.camp.platform().center.y > 40.0
+        or is_in_picture(tab, tab.bounding_box(css(".platform")))
+      for index, bag in tab.bounding_boxes(css(".bag")) {
+        expect morning.lost_bags.has(index) or is_in_picture(tab, bag)
+      }
+    }
+  }
 }

@@ -1,4 +1,5 @@
 // A wall whose measurements make for easy sums. The platform's eyes are at x = 180, 300 and 420.
+import random
 import ./layout
 import ./night { Night }
 import ./rig { Point, Rig, Slack, Spot }
@@ -53,6 +54,26 @@ pub fn tangle(ties: [Tie]) -> Rig {
 
   rig
 }
+
+// A rig that uses all of a wall's straps, and holds everything up at dusk.
+pub fn any_hung_rig(wall: Wall, edit rng: random.Rng) -> Rig {
+  loop {
+    var rig = wall.empty_rig()
+    for bag in 0..rig.bags.size { rig.place_bag(bag, any_spot(edit rng)) }
+    while rig.spare_straps() > 0 {
+      points = layout.points(rig)
+      (from, to) = (points[rng.below(points.size)], points[rng.below(points.size)])
+      if from == to { continue }
+      number = rig.tie(from, to)
+      rig.set_slack(number, rng.below(91) - 30)
+      if rig.spare_rings() > 0 and rng.below(3) == 0 { rig.place_ring(number, any_spot(edit rng)) }
+    }
+
+    if layout.untied_loads(rig).is_empty() { return rig }
+  }
+}
+
+fn any_spot(edit rng: random.Rng) -> Spot { Spot { x: rng.below(601), y: rng.below(601) } }
 
 pub fn whole_night(wall: Wall, rig: Rig) -> Night {
   var night = Night(wall, rig)
