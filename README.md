@@ -53,6 +53,7 @@ The rest is only tested. The physics is compared with sums done by hand, for a l
 - Loads are rounded up, so one reads as more than a rating only if it is. If a strap's worst load reads the same as its load at dusk, its time is given as 22:00.
 - A strap can hang only from a ring that was there when it was tied. A link that breaks this is refused, and a saved rig that does is set aside, at no cost to the stars or the other walls.
 - The camp is lowered gently at dusk, and given two minutes of simulated time to come to rest. No anchor rips out until the night's first step. The world is flat, rings have no friction, and bags and straps pass through each other and the platform.
+- If the platform or a bag still hangs at dawn, but outside the picture, the view pulls back to show it, starting just before it would first leave. A night that ends inside the picture keeps its view throughout.
 - Two tabs on the same wall show the same rig. A change in one clears the other's Undo, and waits if a night is being watched there.
 
 ## The code

@@ -12,6 +12,19 @@ pub fn placement(placed: Placed) -> Text {
   "{translation(placed.position)} rotate({placed.angle.to_fixed(1)})"
 }
 
+// The corners of a box in a figure's own coordinates, once the figure has been placed.
+fn box_corners(placed: Placed, left: F64, right: F64, top: F64, bottom: F64) -> List<Vector> {
+  axis = Vector.at_angle(placed.angle.to_radians())
+  [(left, top), (right, top), (left, bottom), (right, bottom)]
+    .map(((x, y)) => placed.position + axis * x + axis.turned() * y)
+}
+
+// All that's drawn of the platform, and of the sleepers lying on it, is within these.
+pub fn platform_corners(placed: Placed, poses: [Pose]) -> List<Vector> {
+  box_corners(placed, -125.0, 125.0, -6.0, 17.0)
+    + poses.flat_map(pose => box_corners(placed, pose.place - 26.0, pose.place + 26.0, -67.0, 0.0))
+}
+
 pub view Platform(placed: Placed, poses: [Pose], is_awake: Bool, is_alarmed: Bool) {
   <g class="platform inked" transform={placement(placed)}>
     for pose in poses {
@@ -121,6 +134,10 @@ fn bag_scale(bag: Bag) -> F64 { 0.85 + F64(bag.kilograms) / 220.0 }
 
 // How far a bag's outline reaches to each side of its dot.
 pub fn half_width(bag: Bag) -> F64 { 29.0 * bag_scale(bag) }
+
+pub fn bag_corners(placed: Placed, bag: Bag) -> List<Vector> {
+  box_corners(placed, -half_width(bag), half_width(bag), -3.0, 75.0 * bag_scale(bag))
+}
 
 pub view Luggage(bag: Bag) {
   <g class="inked" transform="scale({bag_scale(bag)})">

@@ -3,12 +3,13 @@ import ../rules/film { Film }
 import ../rules/frame { Frame, Placed }
 import ../rules/night { frames_per_second, last_frame }
 import ../rules/vector { Vector }
+import ./camera { Camera }
 import ./figures { Parachutist, translation }
 import ./scene { Scene }
 import ./scenery
 import ./tags
 
-pub view NightScene(film: Frozen<Film>, index: Int) {
+pub view NightScene(film: Frozen<Film>, index: Int, camera: Camera) {
   live frame = film.frames[index]
   live perches = tags.perches(film.frames[0])
 
@@ -16,26 +17,28 @@ pub view NightScene(film: Frozen<Film>, index: Int) {
     <stop offset="0" stop-color="#ffc56b" stop-opacity="0.4"/>
     <stop offset="1" stop-color="#ffc56b" stop-opacity="0"/>
   </radialGradient>
-  <circle
-    cy="-20"
-    r="230"
-    fill="url(#lamplight)"
-    opacity={scenery.darkness(night.minute_of(index))}
-    transform={translation(@frame.platform.position)}
-  />
   if @frame.wind != 0.0 { <Wind newtons={@frame.wind} index={index}/> }
-  <Scene
-    wall={film.morning.wall}
-    frame={@frame}
-    perches={@perches}
-    is_awake={index < 40 or index > last_frame - 60}
-  />
-  if film.morning.sleepers_left is some(left) and index >= left.frame {
-    <Escape
-      last_aboard={film.frames[left.frame - 1]}
-      seconds={F64(index - left.frame) / F64(frames_per_second)}
+  <g class="camera" transform={camera.transform()}>
+    <circle
+      cy="-20"
+      r="230"
+      fill="url(#lamplight)"
+      opacity={scenery.darkness(night.minute_of(index))}
+      transform={translation(@frame.platform.position)}
     />
-  }
+    <Scene
+      wall={film.morning.wall}
+      frame={@frame}
+      perches={@perches}
+      is_awake={index < 40 or index > last_frame - 60}
+    />
+    if film.morning.sleepers_left is some(left) and index >= left.frame {
+      <Escape
+        last_aboard={film.frames[left.frame - 1]}
+        seconds={F64(index - left.frame) / F64(frames_per_second)}
+      />
+    }
+  </g>
 }
 
 view Wind(newtons: F64, index: Int) {

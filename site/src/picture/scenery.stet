@@ -1,19 +1,21 @@
 // The backdrop: the sky, the far mountains and the cliff, lit for the time of night.
 import math { pi }
 import ../rules/wall { Anchor, night_minutes }
+import ./camera { Camera }
 
 pub const width = 780.0
 pub const height = 600.0
 
+// The rock runs far off to the left, for a view that's pulled back.
 const cliff =
-  "M0 0H612L596 48 618 96 600 170 612 214 588 290 604 352 580 430 592 492 566 552 574 600H0Z"
+  "M-20000 0H612L596 48 618 96 600 170 612 214 588 290 604 352 580 430 592 492 566 552 574 600H-20000Z"
 
 // How deep the night is, from 0 at dusk and at dawn to 1 in between.
 pub fn darkness(minute: F64) -> F64 {
   (min(minute, F64(night_minutes) - minute) / 60.0).clamp(0.0, 1.0)
 }
 
-pub view Scenery(minute: F64) {
+pub view Scenery(minute: F64, camera: Camera) {
   live is_morning = minute > F64(night_minutes) / 2.0
 
   <g aria-hidden="true">
@@ -22,14 +24,29 @@ pub view Scenery(minute: F64) {
       <stop offset="0.45" stop-color={if @is_morning { "#ffc3a6" } else { "#a04f8c" }}/>
       <stop offset="0.75" stop-color={if @is_morning { "#ffeaa7" } else { "#ffa066" }}/>
     </linearGradient>
-    <rect x="550" width="230" height={height} fill="url(#twilight)"/>
-    <rect x="550" width="230" height={height} fill="#141a45" opacity={darkness(minute)}/>
+    <rect width={width} height={height} fill="url(#twilight)"/>
+    <rect width={width} height={height} fill="#141a45" opacity={darkness(minute)}/>
     <Heavens minute={minute}/>
     <Mountains/>
-    <Cliff/>
-    <path d="{cliff}" fill="#10153c" opacity={0.5 * darkness(minute)}/>
+    <Stretches camera={camera}><Cliff/></Stretches>
+    <Stretches camera={camera} opacity={0.5 * darkness(minute)}><path d="{cliff}" fill="#10153c"/></Stretches>
     if @is_morning {
-      <path d="{cliff}" fill="#ffae6b" opacity={0.2 * (1.0 - darkness(minute))}/>
+      <Stretches camera={camera} opacity={0.2 * (1.0 - darkness(minute))}><path d="{cliff}" fill="#ffae6b"/></Stretches>
+    }
+  </g>
+}
+
+// Repeats a layer of the cliff up and down as far as the camera sees. Every other stretch is flipped
+// so that they join up, and they overlap a little so that no sky shows between them.
+view Stretches(camera: Camera, children: view(), opacity: F64 = 1.0) {
+  pitch = height - 2.0
+  (top, bottom) = (-camera.shift.y / camera.zoom, (height - camera.shift.y) / camera.zoom)
+  first = (top / pitch).floor().to_int_clamped()
+  last = ((bottom - height) / pitch).ceil().to_int_clamped()
+  <g transform={camera.transform()} opacity={opacity}>
+    for stretch in first..=last {
+      flip = if stretch % 2 == 0 { "" } else { "translate(0 {height}) scale(1 -1)" }
+      <g transform="translate(0 {F64(stretch) * pitch}) {flip}">children()</g>
     }
   </g>
 }
@@ -60,13 +77,13 @@ view Heavens(minute: F64) {
 }
 
 view Mountains() {
-  <path d="M560 480L634 402 668 440 690 424 716 456 752 410 780 440V600H560Z" fill="#5b4c8c"/>
+  <path d="M0 480H560L634 402 668 440 690 424 716 456 752 410 780 440V600H0Z" fill="#5b4c8c"/>
   <path
     d="M634 402L654 424 640 421 632 432 624 420 614 423ZM752 410L768 427 756 425 749 433 738 428Z"
     fill="#d9cdf0"
   />
-  <path d="M560 530L612 484 664 522 722 478 780 526V600H560Z" fill="#3f386f"/>
-  <path d="M560 574Q640 540 700 562T780 556V600H560Z" fill="#27264f"/>
+  <path d="M0 530H560L612 484 664 522 722 478 780 526V600H0Z" fill="#3f386f"/>
+  <path d="M0 574H560Q640 540 700 562T780 556V600H0Z" fill="#27264f"/>
   for tree in 0..9 {
     <path d="M{590 + tree * 22} {538 + tree * 7 % 16}l9 34h-18z" fill="#27264f"/>
   }
@@ -74,7 +91,7 @@ view Mountains() {
 
 view Cliff() {
   <path d="{cliff}" fill="#6d5470"/>
-  <path d="M0 0H128L92 130 126 262 70 388 104 510 62 600H0Z" fill="#5e4966"/>
+  <path d="M-20000 0H128L92 130 126 262 70 388 104 510 62 600H-20000Z" fill="#5e4966"/>
   <path
     d="M262 0H420L384 118 428 246 372 372 410 486 366 600H214L246 470 208 330 258 190 232 84Z"
     fill="#765b75"

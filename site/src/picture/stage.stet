@@ -1,8 +1,10 @@
 // The picture, with its backdrop, its camp and its controls.
+import viewport
 import ../rules/vector { Vector }
 import ../state/hand
 import ../state/playback
 import ../state/workshop
+import ./camera { Camera, Pullback }
 import ./handles { Ghosts, Handles }
 import ./night_scene { NightScene }
 import ./scene { Scene }
@@ -10,6 +12,11 @@ import ./scenery { Scenery }
 import ./tags
 
 pub view Stage() {
+  // On a phone, style.css crops most of the sky.
+  live shown_width = if viewport.width <= 600 { scenery.width / 1.24 } else { scenery.width }
+  live pullback = if playback.film is some(film) { Pullback.of(film, @shown_width) } else { none }
+  live camera = @pullback?.camera_at(playback.frame) else Camera {}
+
   <svg
     class="stage"
     class.rigging={playback.film is none}
@@ -21,9 +28,9 @@ pub view Stage() {
     on.pointerup={hand.release(event.id)}
     on.pointercancel={hand.cancel()}
   >
-    <Scenery minute={playback.minute}/>
+    <Scenery minute={playback.minute} camera={@camera}/>
     if playback.film is some(film) {
-      <NightScene film={film} index={playback.frame}/>
+      <NightScene film={film} index={playback.frame} camera={@camera}/>
     } else {
       <Ghosts/>
       <Scene

@@ -1,6 +1,7 @@
 import random
 import test_tabs { BoundingBox, BrowserTab, css, open_tab }
 import ../player { link_to, sleep_until_dawn, tie }
+import ../rules/rig { Spot }
 import ../rules/samples { any_hung_rig, whole_night }
 import ../rules/walls { Level }
 
@@ -60,6 +61,21 @@ test "Bo's own night ends with the platform and the Snacks in the picture" {
   tab.resize(each(1280, 390), 800)
   sleep_until_dawn(tab)
   for name in [".platform", ".bag"] { expect is_in_picture(tab, tab.bounding_box(css(name))) }
+}
+
+// This was found among random rigs. It leaves the platform sticking out over the sky.
+test "a night that fits on a desktop keeps its view there, and is pulled back on a phone" {
+  var rig = Level.embrace.wall().empty_rig()
+  rig.place_bag(0, Spot { x: 464, y: 281 })
+  _ = rig.tie(:anchor(2), :anchor(0))
+  rig.set_slack(rig.tie(:bag(0), :anchor(1)), 57)
+  _ = rig.tie(:eye(:middle), :anchor(3))
+  rig.set_slack(rig.tie(:anchor(2), :eye(:right)), 57)
+  tab = open_tab(link_to(:embrace, rig))
+  sleep_until_dawn(tab)
+  expect tab.attribute(css(".camera"), "transform") == "translate(0.0 0.0) scale(1.0000)"
+  tab.resize(390, 800)
+  expect is_in_picture(tab, tab.bounding_box(css(".platform")))
 }
 
 test "whatever the rig, all that still hangs at dawn is in the picture, on a desktop and a phone" {
