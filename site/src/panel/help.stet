@@ -30,7 +30,7 @@ pub view Help(on.close) {
         "1 kN is the weight of about 100 kg. Ada is {Rider.ada.kilograms} kg, and Bo is {Rider.bo.kilograms}."
       </li>
       <li>
-        "The teapot starts to slide at about 10°, and the sleepers bail out past {words.degrees(steepest_bed)}."
+        "The teapot starts to slide at about 10°, but a swaying platform can lose it at less. The sleepers bail out past {words.degrees(steepest_bed)}."
       </li>
     </ul>
     <h3>"Stars"</h3>

@@ -17,6 +17,20 @@ test "on a steeper one it slides downhill, and off the end" {
   expect teapot_after(2, 15.0).has_departed and teapot_after(2, -15.0).position.x < -1.2
 }
 
+// At 8° friction has 0.4 m/s² to spare, and this sway of 30 cm each way needs 1.2.
+test "a swaying platform loses the teapot on a slope that would otherwise keep it" {
+  angle = 8.0.to_radians()
+  var platform = Body { center: Vector {}, angle, axis: Vector.at_angle(angle) }
+  var teapot = Teapot(platform)
+  for step in 0..30 * 500 {
+    platform.velocity.x = 0.6 * (2.0 * 0.002 * F64(step)).sin()
+    platform.move(0.002)
+    teapot.step(platform, 0.002)
+  }
+
+  expect teapot.has_departed and not teapot_after(30, 8.0).has_departed
+}
+
 test "a teapot that the platform drops away from isn't touching it, until it lands again" {
   var platform = Body { center: Vector {} }
   var teapot = Teapot(platform)
