@@ -8,13 +8,6 @@ It's HTML and SVG, written in Stet. **Stet's pages are experimental,** and this 
     stet prove --thorough
     stet test --thorough --scripts
 
-## Questions for the owner
-- **Should Undo outlast a reload, or a move to another wall?** It doesn't, so "Show me a rig that holds" and "Untie everything" then replace the player's rig for good. Each wall could keep its last rig aside.
-- **Should the hint's rig, or a friend's, earn stars?** Both do.
-- **Should a damaged save be read piece by piece?** One that can't be read, as when a strap has a loose end, starts every wall afresh with no stars and no message. Its text is copied to `progress.unread` at the next save. The page never writes such a save, and salvaging one would take a reader that's written by hand.
-- **Should a link be refused for a bag or a ring at the picture's very edge?** One that's written by hand can put them there, where a player can't. The arrow keys bring them back.
-- **Should lowering the camp count?** A bag that's drawn above its anchor is let down before dusk, and the loads on the way are neither reported nor held against the anchor.
-
 ## How to play
 - **Tie** a strap by dragging between two white dots, or by pressing one and then the other. Tab and Enter work too.
 - **Select** a strap to change its length, or to thread a sliding ring onto it. Other straps can hang from the ring. Move a ring or a bag by its grip, or with the arrow keys on its dot.
@@ -24,7 +17,7 @@ It's HTML and SVG, written in Stet. **Stet's pages are experimental,** and this 
 Keeping the sleepers and their luggage up earns a star. Then there's one for overloading no anchor, and one for the teapot. Rigs and stars are kept in the browser, and a rig can be shared as a link.
 
 ## Borrowed rigs
-A rig from the hint or from a link is borrowed, unless it's the same as the player's own.
+A rig from the hint or from a link is borrowed, unless it's the same as the player's own. That means the same straps, with the same numbers, each tied from the same end, and the bags and rings in the same places.
 - The panel's heading says whose it is. "Back to my rig" brings back the player's own, and Undo reverses that.
 - It's never saved, even if it's reached by Undo or Redo. A reload or another wall brings back the player's own, and other tabs go on showing that.
 - Any change makes the result the player's own, which is saved. One small change is enough. Undoing it shows the borrowed rig again, and their earlier rig is once more the saved one.
@@ -38,12 +31,14 @@ A rig from the hint or from a link is borrowed, unless it's the same as the play
 | Every strap end belongs to exactly one attachment point. | In every rig, each end names one point that exists, and a strap's two points differ. The list of points to draw and simulate has each point that exists just once, and no others. No edit moves an end, and a strap goes only if it's untied or a point that it was on has gone (`rig.stet`, `layout.stet`). | That the simulation and the picture put each end on the point that it names. |
 | The report gives each strap's worst load. | No load that a strap bears, at dusk or at any step, is more than its worst, and nor is any in the night's recording. A strap's worst starts as its load at dusk, and a step raises it only to that step's load. An anchor is ripped out exactly when its own worst load is more than its rating (`night.stet`, `film.stet`). | Putting each figure in the right row, and rounding it. |
 | The report gives the teapot's angle. | Once the teapot has gone, its angle is the platform's tilt at the last step in which they touched, and it's never revised (`night.stet`). | How the teapot slides, when it's touching or gone, and measuring the tilt. |
-| Stars are earned as described above. | The sleepers bail out at the first step past 30° either way, and don't come back. There are no stars if they or a bag fell. Otherwise there are three, less one if any anchor's worst load passed its rating, and less one if the teapot went (`night.stet`). A wall has from none to three, whatever was saved. Awarding them never takes one away, and changes no other wall's stars and no rig (`progress.stet`). | Finding the bags, and the platform, that no longer hang from the cliff. Awarding the night's stars at dawn. |
+| Stars are earned as described above. | The sleepers bail out at the first step past 30° either way, and don't come back. There are no stars if they or a bag fell. Otherwise there are three, less one if any anchor's worst load passed its rating, and less one if the teapot went (`night.stet`). | Finding the bags, and the platform, that no longer hang from the cliff. |
+| A wall keeps the most stars that a night there on the player's own rig earned. | An award leaves the wall with its old stars or the night's, whichever are more, if the night's rig is the player's own. A night on the borrowed rig changes nothing. An award never takes a star away, and changes no other wall's stars and no rig. A wall has from none to three, whatever was saved (`progress.stet`). | That the page makes the award at dawn, for the wall and the night that were watched. |
+| Looking at a borrowed rig never alters the player's own. | Borrowing a rig and giving it back leave the player's own as it was. A rig from elsewhere is marked as borrowed exactly when it differs from their own, and any change to it makes the result theirs. Saving a rig writes their own, whichever is shown, and touches no other wall and no stars (`draft.stet`, `progress.stet`). | Undo and Redo, that each button takes the right step, and when the page saves. |
 | A link or a save can't bring in a rig that the wall doesn't allow. | Each is used only if its wall allows it. An allowed rig has no more straps or rings than the wall, is tied only to that wall's points, and hangs each strap only from the rings of earlier straps, so never from its own. A wall's empty rig is allowed, and no edit turns an allowed rig into one that isn't (`postcard.stet`, `progress.stet`, `wall.stet`, `rig.stet`). | That a sound link or save reads back the same, and that the page pairs each rig with its own wall. |
 
 The proofs say nothing about a call that panics, or about what a view draws. A rig from a link or a save is checked at run time, as it's read, and what's proved is that it isn't used without passing.
 
-The rest is only tested. The physics is compared with sums done by hand, for a lever, a wide V, a sliding ring, an anchor that's pulled two ways, a pendulum and a sliding teapot. On generated tangles, every step is checked against Newton's laws by sums of the test's own (`mechanics.tests`). Those tests also check that the camp is at rest by dusk, and that a change of riders doesn't jolt it. Each wall has a rig that earns three stars, and a likely mistake that doesn't. Page tests cover the gestures, undo, playback, the report's figures, saving, two tabs at once and links. A few figures that depend on a swing were read from the simulation, so their tests show only that those haven't changed.
+The rest is only tested. The physics is compared with sums done by hand, for a lever, a wide V, a sliding ring, an anchor that's pulled two ways, a pendulum and a sliding teapot. On generated tangles, every step is checked against Newton's laws by sums of the test's own (`mechanics.tests`). Those tests also check that the camp is at rest by dusk, and that a change of riders doesn't jolt it. Each wall has a rig that earns three stars, and a likely mistake that doesn't. Page tests cover the gestures, undo, playback, the report's figures, saving, two tabs at once and links. Sessions of borrowing, changing and undoing are compared with a plain model (`borrowing.tests`), and Chromium measures that what hangs at dawn is in the picture. A few figures that depend on a swing were read from the simulation, so their tests show only that those haven't changed.
 
 ## Where the brief was silent
 - The teapot's angle is the platform's tilt when the teapot last touched it. It slides from about 10°, so it can survive a steeper tilt that's brief, but a swaying platform can lose it at less.
@@ -52,9 +47,13 @@ The rest is only tested. The physics is compared with sums done by hand, for a l
 - Straps never break, and stretch by 5% under a kilonewton. One can be up to 30 cm shorter than the gap that it crosses, or 60 cm longer, and is at least 20 cm.
 - Loads are rounded up, so one reads as more than a rating only if it is. If a strap's worst load reads the same as its load at dusk, its time is given as 22:00.
 - A strap can hang only from a ring that was there when it was tied. A link that breaks this is refused, and a saved rig that does is set aside, at no cost to the stars or the other walls.
-- The camp is lowered gently at dusk, and given two minutes of simulated time to come to rest. No anchor rips out until the night's first step. The world is flat, rings have no friction, and bags and straps pass through each other and the platform.
+- The camp is lowered gently at dusk, and given two minutes of simulated time to come to rest. Lowering it doesn't count: the loads on the way are neither reported nor held against an anchor, and none rips out until the night's first step. The world is flat, rings have no friction, and bags and straps pass through each other and the platform.
 - If the platform or a bag still hangs at dawn, but outside the picture, the view pulls back to show it, starting just before it would first leave. A night that ends inside the picture keeps its view throughout.
-- Two tabs on the same wall show the same rig. A change in one clears the other's Undo, and waits if a night is being watched there.
+- Undo ends at a reload, or at a move to another wall.
+- "Untie everything" is a change like any other. It's saved at once, and on a borrowed rig it makes the empty one the player's own.
+- A save that can't be read, as when a strap has a loose end, starts every wall afresh, with no stars and no message. Its text is copied to `progress.unread` at the next save.
+- A link may put a bag or a ring at the picture's very edge, where a player can't. The arrow keys bring it back.
+- Two tabs on the same wall share the player's own rig. A change in one is shown in the other, in place of any borrowed rig, and clears its Undo. That waits if a night is being watched there.
 
 ## The code
 In site/src, `rules/` has the rig, the physics and the walls, with no vars or views. `state/` has the vars, `picture/` draws the cliff, and `panel/` draws what's around it.
