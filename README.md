@@ -17,7 +17,7 @@ It's HTML and SVG, written in Stet. **Stet's pages are experimental,** and this 
 Keeping the sleepers and their luggage up earns a star. Then there's one for overloading no anchor, and one for the teapot. Rigs and stars are kept in the browser, and a rig can be shared as a link.
 
 ## Borrowed rigs
-A rig from the hint or from a link is borrowed, unless it's the same as the player's own. That means the same straps, with the same numbers, each tied from the same end, and the bags and rings in the same places.
+A rig from the hint or from a link is borrowed, unless it's the same as the player's own. That means the same straps, with the same numbers and lengths, each tied from the same end, and the bags and rings in the same places.
 - The panel's heading says whose it is. "Back to my rig" brings back the player's own, and Undo reverses that.
 - It's never saved, even if it's reached by Undo or Redo. A reload or another wall brings back the player's own, and other tabs go on showing that.
 - Any change makes the result the player's own, which is saved. One small change is enough. Undoing it shows the borrowed rig again, and their earlier rig is once more the saved one.

@@ -15,8 +15,9 @@ pub fn placement(placed: Placed) -> Text {
 // The corners of a box in a figure's own coordinates, once the figure has been placed.
 fn box_corners(placed: Placed, left: F64, right: F64, top: F64, bottom: F64) -> List<Vector> {
   axis = Vector.at_angle(placed.angle.to_radians())
-  [(left, top), (right, top), (left, bottom), (right, bottom)]
-    .map(((x, y)) => placed.position + axis * x + axis.turned() * y)
+  [(left, top), (right, top), (left, bottom), (right, bottom)].map(
+    ((x, y)) => placed.position + axis * x + axis.turned() * y
+  )
 }
 
 // All that's drawn of the platform, and of the sleepers lying on it, is within these.

@@ -7,8 +7,7 @@ pub const width = 780.0
 pub const height = 600.0
 
 // The rock runs far off to the left, for a view that's pulled back.
-const cliff =
-  "M-20000 0H612L596 48 618 96 600 170 612 214 588 290 604 352 580 430 592 492 566 552 574 600H-20000Z"
+const cliff = "M-20000 0H612L596 48 618 96 600 170 612 214 588 290 604 352 580 430 592 492 566 552 574 600H-20000Z"
 
 // How deep the night is, from 0 at dusk and at dawn to 1 in between.
 pub fn darkness(minute: F64) -> F64 {
@@ -29,20 +28,25 @@ pub view Scenery(minute: F64, camera: Camera) {
     <Heavens minute={minute}/>
     <Mountains/>
     <Stretches camera={camera}><Cliff/></Stretches>
-    <Stretches camera={camera} opacity={0.5 * darkness(minute)}><path d="{cliff}" fill="#10153c"/></Stretches>
+    <Stretches camera={camera} opacity={0.5 * darkness(minute)}>
+      <path d="{cliff}" fill="#10153c"/>
+    </Stretches>
     if @is_morning {
-      <Stretches camera={camera} opacity={0.2 * (1.0 - darkness(minute))}><path d="{cliff}" fill="#ffae6b"/></Stretches>
+      <Stretches camera={camera} opacity={0.2 * (1.0 - darkness(minute))}>
+        <path d="{cliff}" fill="#ffae6b"/>
+      </Stretches>
     }
   </g>
 }
 
-// Repeats a layer of the cliff up and down as far as the camera sees. Every other stretch is flipped
-// so that they join up, and they overlap a little so that no sky shows between them.
+// Repeats a layer of the cliff up and down as far as the camera sees. Every other stretch is
+// flipped so that they join up, and they overlap a little so that no sky shows between them.
 view Stretches(camera: Camera, children: view(), opacity: F64 = 1.0) {
   pitch = height - 2.0
   (top, bottom) = (-camera.shift.y / camera.zoom, (height - camera.shift.y) / camera.zoom)
   first = (top / pitch).floor().to_int_clamped()
   last = ((bottom - height) / pitch).ceil().to_int_clamped()
+
   <g transform={camera.transform()} opacity={opacity}>
     for stretch in first..=last {
       flip = if stretch % 2 == 0 { "" } else { "translate(0 {height}) scale(1 -1)" }

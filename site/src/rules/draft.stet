@@ -38,7 +38,8 @@ pub fn Draft.give_back(edit self) {
   @loan = none
 }
 
-// Takes the rig as the player has left it. If that's any different from what was shown, it's theirs.
+// Takes the rig as the player has left it. If that's any different from what was shown, it's
+// theirs.
 pub fn Draft.change(edit self, take rig: Rig) {
   claim if rig == old @shown() {
     identical(self, old self)
