@@ -1,6 +1,6 @@
 # A Night on the Wall
 
-A cartoon rigging puzzle. Hang a sleeping platform and its luggage from doubtful anchors, and then watch two restless sleepers, the wind, a goat and one failing bolt test it until dawn. The morning report gives each strap's worst load, and the angle at which the teapot departed. There are seven walls.
+A cartoon rigging puzzle. Hang a sleeping platform and its luggage from doubtful anchors, and then watch two restless sleepers, the wind, a goat and one failing bolt test it until dawn. The morning report gives each strap's worst load, and the angle at which the teapot departed. There are seven walls, and you can set one of your own and dare a friend to win it.
 
 It's HTML and SVG, written in Stet. **Stet's pages are experimental,** and this one has been tried only in Chromium.
 
@@ -22,6 +22,32 @@ A rig from the hint or from a link is borrowed, unless it's the same as the play
 - It's never saved, even if it's reached by Undo or Redo. A reload or another wall brings back the player's own, and other tabs go on showing that.
 - Any change makes the result the player's own, which is saved. One small change is enough. Undoing it shows the borrowed rig again, and their earlier rig is once more the saved one.
 - Its morning report shows its stars, but they aren't added to the player's. A rig that the player tied or changed earns stars, even if it matches the guidebook's.
+
+## Setting a wall
+The eighth tab, "My wall", begins as Night 1's wall with nothing tied. "Start from" replaces it with a copy of any of the seven, and of your own rig there. "Change the wall" sets the rest.
+
+| What | Limits |
+|-|-|
+| Title and hint | 1 to 30 characters, and up to 140. |
+| Places | Drag the platform and the anchors, or use the arrow keys on them, with Shift for 1 cm. Anchors stay on the rock, at least 50 cm from each other and from the platform's dots. |
+| Anchors | Two to seven, rated 0.20 to 5.00 kN in steps of 0.05. Exactly one is the weak bolt. |
+| Bags | Up to three, of 5 to 120 kg, with names of 1 to 8 characters. |
+| Gear | Two to eight straps and up to three rings, but never fewer than are in use. |
+| Forecast | Up to ten events, on ten-minute marks from 22:10 to 05:00. The weak bolt goes exactly once. The goat arrives at most once, and leaves only later. Gusts are up to 500 N either way, and places up to 100 cm from the middle. A sleeper does one thing at a time: a roll takes 20 minutes, and tea 70. |
+
+- A drag stops at a limit. Any other change past one is refused, saying why.
+- The rig stays tied, and its straps keep their points and their slack. Removing an anchor or a bag unties its straps, and whatever hung from their rings. Later anchors' letters close up.
+- Changes are saved, share Undo and Redo with the rig's, and reach other tabs as those do. A damaged saved wall is set aside, at no cost to the others.
+- Stars belong to the wall as it stood that night. Any change clears them, except to the title, the hint or the bags' names. Undo and Redo bring each version back with its stars.
+
+## Daring a friend
+"Share" on My wall works only while it has three stars. The link carries the wall, and the rig that last earned those stars as its guidebook's rig.
+- It opens in a ninth tab, "Friend's wall", with nothing tied. That wall can't be changed, and plays like the seven.
+- The tab keeps the wall last opened. Reopening an earlier wall's link brings back your rig and stars there.
+- "Share" there sends the same wall, along with the rig on show, which arrives borrowed.
+- A link is refused, and changes nothing, if its wall breaks a limit, or if its guidebook's rig isn't allowed there or doesn't earn three stars.
+
+Neither tab counts toward the summit's 21 stars, or offers "Climb on".
 
 ## The rules, and what's proved
 | Rule | Proved | Only tested |
