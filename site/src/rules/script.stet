@@ -3,8 +3,8 @@ import math { pi, tau }
 import ./body { Weight }
 import ./wall { Cue, Rider }
 
-const roll_minutes = 20.0
-const tea_minutes = 70.0
+pub const roll_minutes = 20
+pub const tea_minutes = 70
 const gust_minutes = 70.0
 
 // A gust comes and goes at about the rate that a bag swings.
@@ -44,8 +44,8 @@ pub fn poses_at(cues: [Cue], minute: F64) -> List<Pose> {
 }
 
 fn Pose.roll(edit self, place: Int, minutes: F64) {
-  is_rolling = minutes < roll_minutes
-  progress = if is_rolling { (1.0 - (pi * minutes / roll_minutes).cos()) / 2.0 } else { 1.0 }
+  is_rolling = minutes < F64(roll_minutes)
+  progress = if is_rolling { (1.0 - (pi * minutes / F64(roll_minutes)).cos()) / 2.0 } else { 1.0 }
   distance = F64(place) - @place
   @place += distance * progress
   @turn = if is_rolling { progress.copysign(distance) } else { 0.0 }
@@ -54,7 +54,7 @@ fn Pose.roll(edit self, place: Int, minutes: F64) {
 
 fn Pose.make_tea(edit self, place: Int, minutes: F64) {
   @roll(place, minutes)
-  if roll_minutes <= minutes < tea_minutes { @activity = :brewing }
+  if F64(roll_minutes) <= minutes < F64(tea_minutes) { @activity = :brewing }
 }
 
 // The wind's force on each bag, in newtons to the right.
