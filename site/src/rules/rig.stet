@@ -178,6 +178,110 @@ pub fn Rig.place_bag(edit self, index: Int, spot: Spot) {
   @bags[index] = spot
 }
 
+// The rest of these carry a rig over to a wall that has been changed, which has another kit.
+pub fn Rig.with_anchor(self) -> Rig {
+  claim identical(result.straps, @straps)
+
+  Rig { ..self, kit: Kit { ..@kit, anchors: @kit.anchors + 1 } }
+}
+
+pub fn Rig.with_bag(self, spot: Spot) -> Rig {
+  claim identical(result.straps, @straps)
+
+  Rig { ..self, bags: @bags + [spot] }
+}
+
+// Takes away an anchor or a bag, along with its straps and whatever hung from their rings.
+pub fn Rig.without(self, gone: Point) -> Rig {
+  require @has(gone) and gone is :anchor(_) | :bag(_)
+
+  // A strap that stays has its number, its slack and its ring, and each end is where it was.
+  claim every number, strap in result.straps {
+    @straps.get(number) is some(was)
+      and was.from != gone
+      and was.to != gone
+      and strap == was.closed_up(gone)
+  }
+
+  // A strap goes only if a point that it was on has gone.
+  claim every number, was in @straps {
+    result.straps.has(number) or result.has_lost(was.from, gone) or result.has_lost(was.to, gone)
+  }
+
+  var straps = @straps, kit = @kit, bags = @bags
+  straps.retain((_, strap) => strap.from != gone and strap.to != gone)
+  drop_loose_straps(edit straps, @kit, @bags.size)
+  for _, edit strap in straps { strap = strap.closed_up(gone) }
+  if gone is :bag(index) { _ = bags.remove(index) } else { kit.anchors -= 1 }
+  Rig { kit, bags, straps }
+}
+
+spec fn Rig.has_lost(self, point: Point, gone: Point) -> Bool {
+  point == gone or (point is :ring(number) and not @straps.has(number))
+}
+
+fn Strap.closed_up(self, gone: Point) -> Strap {
+  Strap { ..self, from: @from.closed_up(gone), to: @to.closed_up(gone) }
+}
+
+// What a point is called once an anchor or a bag has gone, and the later ones have moved up.
+fn Point.closed_up(self, gone: Point) -> Point {
+  match (self, gone) {
+    (:anchor(index), :anchor(gap)) if index > gap => :anchor(index - 1)
+    (:bag(index), :bag(gap)) if index > gap => :bag(index - 1)
+    else => self
+  }
+}
+
+// Returns none if the rig uses more than this. A strap's number can't be more than there are
+// straps, so if one would be, they're all numbered afresh, in the order that they were tied.
+pub fn Rig.with_gear(self, straps: u8, rings: u8) -> Rig? {
+  claim (result is none) == (@straps.size > straps or ring_count(@straps) > rings)
+
+  // Every strap stays, and one that hangs from a ring hangs from the same strap's ring.
+  claim if result is some(rig) {
+    rig.straps.size == @straps.size and every at in 0..@straps.size {
+      (strap, was) = (rig.straps.value_at(at), @straps.value_at(at))
+      strap.slack == was.slack
+        and strap.ring == was.ring
+        and rig.is_same_point(strap.from, self, was.from)
+        and rig.is_same_point(strap.to, self, was.to)
+    }
+  }
+
+  if @straps.size > straps or ring_count(@straps) > rings { return none }
+  kit = Kit { ..@kit, straps, rings }
+  if @straps.all((number, _) => number <= straps) { return Rig { ..self, kit } }
+  Rig { ..self, kit, straps: renumbered(@straps) }
+}
+
+spec fn Rig.is_same_point(self, point: Point, before: Rig, was: Point) -> Bool {
+  match (point, was) {
+    (:ring(number), :ring(old_number)) =>
+      @straps.position(number) == before.straps.position(old_number)
+    else => point == was
+  }
+}
+
+fn renumbered(straps: Map<Int, Strap>) -> Map<Int, Strap> {
+  var found = Map<Int, Strap>()
+  for at in 0..straps.size {
+    strap = straps.value_at(at)
+    found[at + 1] = Strap {
+      ..strap,
+      from: strap.from.renumbered(straps),
+      to: strap.to.renumbered(straps),
+    }
+  }
+
+  found
+}
+
+fn Point.renumbered(self, straps: Map<Int, Strap>) -> Point {
+  :ring(number) = self else return self
+  :ring(1 + (straps.position(number) else panic("a strap hangs from a ring that isn't there")))
+}
+
 // A strap that goes may have had a ring of its own, so this repeats until no end is loose.
 fn drop_loose_straps(edit straps: Map<Int, Strap>, kit: Kit, bag_count: Int) {
   while first_loose_strap(straps, kit, bag_count) is some(loose) {
