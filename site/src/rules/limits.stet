@@ -17,6 +17,8 @@ pub table Breach | reason: Str {
   bag_weight     | "A bag weighs 5 to 120 kg."
   strap_count    | "A wall has two to eight straps."
   ring_count     | "A wall has up to three rings."
+  straps_in_use | "Your rig uses more straps than that. Untie one first."
+  rings_in_use | "Your rig uses more rings than that. Remove one first."
   event_count    | "A forecast has up to ten events."
   time           | "Events are on ten-minute marks from 22:10 to 05:00, in order."
   rider          | "Only Ada and Bo roll over or make tea."
@@ -69,7 +71,7 @@ fn anchors_breach(anchors: [Anchor]) -> Breach? {
   if anchors.all(it => 200 <= it.rating <= 5000 and it.rating % 50 == 0) { none } else { :rating }
 }
 
-pub fn places_breach(platform: Spot, anchors: [Anchor]) -> Breach? {
+fn places_breach(platform: Spot, anchors: [Anchor]) -> Breach? {
   claim (result is none) == are_sound_places(platform, anchors)
 
   if not platform_area.has(platform) { return :off_the_rock }

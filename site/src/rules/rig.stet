@@ -237,22 +237,23 @@ fn Point.closed_up(self, gone: Point) -> Point {
 // straps, so if one would be, they're all numbered afresh, in the order that they were tied.
 pub fn Rig.with_gear(self, straps: u8, rings: u8) -> Rig? {
   claim (result is none) == (@straps.size > straps or ring_count(@straps) > rings)
-
-  // Every strap stays, and one that hangs from a ring hangs from the same strap's ring.
-  claim if result is some(rig) {
-    rig.straps.size == @straps.size and every at in 0..@straps.size {
-      (strap, was) = (rig.straps.value_at(at), @straps.value_at(at))
-      strap.slack == was.slack
-        and strap.ring == was.ring
-        and rig.is_same_point(strap.from, self, was.from)
-        and rig.is_same_point(strap.to, self, was.to)
-    }
-  }
+  claim if result is some(rig) { rig.has_the_straps_of(self) }
 
   if @straps.size > straps or ring_count(@straps) > rings { return none }
   kit = Kit { ..@kit, straps, rings }
   if @straps.all((number, _) => number <= straps) { return Rig { ..self, kit } }
   Rig { ..self, kit, straps: renumbered(@straps) }
+}
+
+// Whatever their numbers, the straps are the same, and any on a ring is on the same strap's ring.
+pub spec fn Rig.has_the_straps_of(self, before: Rig) -> Bool {
+  @straps.size == before.straps.size and every at in 0..@straps.size {
+    (strap, was) = (@straps.value_at(at), before.straps.value_at(at))
+    strap.slack == was.slack
+      and strap.ring == was.ring
+      and @is_same_point(strap.from, before, was.from)
+      and @is_same_point(strap.to, before, was.to)
+  }
 }
 
 spec fn Rig.is_same_point(self, point: Point, before: Rig, was: Point) -> Bool {
