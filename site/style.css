@@ -175,8 +175,11 @@
   .caption { position: static; max-width: none; min-height: 3.6rem; padding: 8px 14px; border-radius: 0; background: var(--muted) }
   .masthead { column-gap: 6px }
   .masthead h1 { font-size: 1.35rem }
-  .nights { flex-basis: 100%; order: 1; margin-bottom: 8px }
-  .nights [role=tab] { flex: 1; padding: 5px 0 }
+  .nights { flex-basis: 100%; flex-wrap: wrap; order: 1; margin-bottom: 8px }
+  .nights [role=tab] { flex: 1 0 13%; padding: 5px 0 }
+
+  /* The walls that players set have a row of their own. */
+  .nights [role=tab]:nth-child(n + 8) { flex-basis: 40%; flex-direction: row; gap: 8px; padding: 8px 0 }
   .timeline { flex-wrap: wrap }
   .bedtime { flex: 1 }
   .track { order: 1; flex-basis: 100% }

@@ -1,5 +1,5 @@
 // Things that a player does, for the page tests.
-import test_tabs { BrowserTab, css }
+import test_tabs { BrowserTab, css, open_tab, role }
 import ./rules/postcard { Postcard }
 import ./rules/rig { Rig }
 import ./rules/walls { Level }
@@ -16,6 +16,51 @@ pub fn tie(tab: BrowserTab, from: Str, to: Str) {
 
 pub fn go_to_night(tab: BrowserTab, number: Int) {
   tab.click(css("[role=tab]:nth-child({number})"))
+}
+
+pub fn go_to_my_wall(tab: BrowserTab) { go_to_night(tab, 8) }
+
+pub fn stars_on_tab(tab: BrowserTab, number: Int) -> Int {
+  tab.count(css("[role=tab]:nth-child({number}) .earned"))
+}
+
+pub fn straps(tab: BrowserTab) -> List<Text> { tab.texts(css(".ends")) }
+
+pub fn title(tab: BrowserTab) -> Text { tab.texts(css(".panel h2")).join("") }
+
+// These earn three stars on My wall as it begins.
+pub const four_straps: List<Text> = [
+  "Bolt A to left end",
+  "Weak bolt B to right end",
+  "Middle to Snacks",
+  "Nut C to right end",
+]
+
+pub fn tie_four_straps(tab: BrowserTab) {
+  tie(tab, "bolt A", "left end")
+  tie(tab, "weak bolt B", "right end")
+  tie(tab, "middle", "Snacks")
+  tie(tab, "nut C", "right end")
+}
+
+pub fn open_my_wall() -> BrowserTab {
+  tab = open_tab("/")
+  go_to_my_wall(tab)
+  tab
+}
+
+// Wins My wall as it begins, and goes back to the rig.
+pub fn open_won_wall() -> BrowserTab {
+  tab = open_my_wall()
+  tie_four_straps(tab)
+  sleep_until_dawn(tab)
+  tab.click("Change the rig")
+  tab
+}
+
+pub fn start_from(tab: BrowserTab, wall: Str) {
+  tab.click("Start from")
+  tab.click(role(:menuitem, wall))
 }
 
 pub fn use_solution(tab: BrowserTab) {

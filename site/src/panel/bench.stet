@@ -4,13 +4,19 @@ import ../rules/draft { Lender }
 import ../rules/guidebook
 import ../state/workshop
 import ./night_log { Forecast }
+import ./setter { StartFrom }
 import ./strap_list { StrapList }
 
 pub view Story() {
   <section>
-    <p class="eyebrow">"Night {Int(workshop.level) + 1}"</p>
+    <p class="eyebrow">
+      match workshop.venue {
+        :night(level) => "Night {Int(level) + 1}"
+        :mine => "Set by you"
+      }
+    </p>
     <h2>{workshop.wall.title}</h2>
-    <p>{workshop.wall.story}</p>
+    if not workshop.wall.story.is_empty() { <p>{workshop.wall.story}</p> }
     <p class="muted">
       "Get the sleepers, their luggage and the teapot to dawn, and overload no anchor."
     </p>
@@ -19,21 +25,32 @@ pub view Story() {
 
 pub view Bench() {
   <Story/>
+  if workshop.venue == :mine { <div class="row"><StartFrom/></div> }
   <section>
     <RigHeading/>
     <StrapList/>
   </section>
-  <details key={workshop.level}>
-    <summary>"Need a hint?"</summary>
-    <p>{workshop.wall.hint}</p>
-    <button
-      class="small"
-      on.click={workshop.borrow(guidebook.solution(workshop.level), :guidebook)}
-    >
-      "Show me a rig that holds"
-    </button>
-  </details>
+  <Hint key={workshop.venue}/>
   <Forecast/>
+}
+
+view Hint() {
+  live solution = match workshop.venue {
+    :night(level) => some(guidebook.solution(level))
+    :mine => none
+  }
+
+  if not workshop.wall.hint.is_empty() or @solution is not none {
+    <details>
+      <summary>"Need a hint?"</summary>
+      <p>{workshop.wall.hint}</p>
+      if @solution is some(rig) {
+        <button class="small" on.click={workshop.borrow(rig, :guidebook)}>
+          "Show me a rig that holds"
+        </button>
+      }
+    </details>
+  }
 }
 
 table rig_title(lender: Lender?) -> Str {

@@ -1,7 +1,6 @@
-// The title, and a tab for each night of the week.
+// The title, and a tab for each wall.
 import icons { Icon }
 import widgets/tabs
-import ../rules/walls { Level }
 import ../state/logbook
 import ../state/playback
 import ../state/workshop
@@ -18,13 +17,16 @@ pub view Masthead() {
       id="nights"
       class="nights"
       aria-label="Nights"
-      items={Level.all}
-      selected={workshop.level}
-      on.select={if value != workshop.level { playback.move_camp(value) }}
+      items={logbook.venues}
+      selected={workshop.venue}
+      on.select={if value != workshop.venue { playback.move_camp(value) }}
     >
-      view label(level) {
-        <span><span class="wide-only">"Night "</span>{Int(level) + 1}</span>
-        <Stars count={logbook.saved.stars(level)}/>
+      view label(venue) {
+        match venue {
+          :night(level) => <span><span class="wide-only">"Night "</span>{Int(level) + 1}</span>
+          :mine => <span>"My wall"</span>
+        }
+        <Stars count={logbook.stars_at(venue)}/>
       }
     </tabs.Tabs>
     <ShareButton/>

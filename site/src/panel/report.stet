@@ -37,19 +37,19 @@ pub view Report(film: Frozen<Film>) {
       />
     </ul>
     <TeapotNews morning={film.morning}/>
-    if film.morning.stars() > 0 { <Onward/> }
+    if film.morning.stars() > 0 and workshop.venue is :night(level) { <Onward level={level}/> }
   </section>
   <StrapTable film={film}/>
   <AnchorTable film={film}/>
 }
 
-view Onward() {
-  if workshop.level.next() is some(next) {
-    <button class="primary" on.click={playback.move_camp(next)}>
+view Onward(level: Level) {
+  if level.next() is some(next) {
+    <button class="primary" on.click={playback.move_camp(:night(next))}>
       "Climb on to {next.wall().title}"
     </button>
   } else {
-    stars = Level.all.sum(level => logbook.saved.stars(level))
+    stars = Level.all.sum(it => logbook.saved.stars(it))
     <p class="summit">"You've reached the summit, with {stars} of {3 * Level.all.size} stars!"</p>
   }
 }

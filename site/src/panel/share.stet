@@ -13,7 +13,7 @@ task open_shared_rig {
   router.replace("?")
   card = Postcard.from_code(code)
     else return toasts.show("That link's rig couldn't be read.", kind: :warning)
-  workshop.open(card.level)
+  workshop.open(:night(card.level))
   workshop.borrow(card.rig, :friend)
   if not workshop.is_borrowed { return }
   toasts.show(
@@ -25,7 +25,8 @@ task open_shared_rig {
 action copy_link() {
   skip if running
 
-  code = Postcard { level: workshop.level, rig: workshop.rig }.code()
+  :night(level) = workshop.venue else return
+  code = Postcard { level, rig: workshop.rig }.code()
   if await Clipboard.write("{window.location.origin}{window.location.pathname}?rig={code}") {
     toasts.show("Copied a link to this rig.", kind: :success)
   } else {

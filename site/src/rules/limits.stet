@@ -17,8 +17,8 @@ pub table Breach | reason: Str {
   bag_weight     | "A bag weighs 5 to 120 kg."
   strap_count    | "A wall has two to eight straps."
   ring_count     | "A wall has up to three rings."
-  straps_in_use | "Your rig uses more straps than that. Untie one first."
-  rings_in_use | "Your rig uses more rings than that. Remove one first."
+  straps_in_use  | "Your rig uses more straps than that. Untie one first."
+  rings_in_use   | "Your rig uses more rings than that. Remove one first."
   event_count    | "A forecast has up to ten events."
   time           | "Events are on ten-minute marks from 22:10 to 05:00, in order."
   rider          | "Only Ada and Bo roll over or make tea."

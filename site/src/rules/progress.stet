@@ -4,6 +4,7 @@ import ./draft { Draft }
 import ./guidebook
 import ./night { Night }
 import ./rig { Rig }
+import ./venue { Venue }
 import ./walls { Level }
 
 type StarCount = Int where 0 <= it <= 3
@@ -12,9 +13,21 @@ pub data Progress {
   level: Level = :slab,
   rigs: Map<Level, Rig> = Map(),
   best_stars: Map<Level, Int> = Map(),
+  // The tab that's open, if it isn't `level`'s.
+  other_venue: Venue? = none,
 }
 
 pub Progress is Json
+
+pub fn Progress.venue(self) -> Venue { @other_venue else :night(@level) }
+
+pub fn Progress.open(edit self, venue: Venue) {
+  claim @venue() == venue
+  claim identical(@rigs, old @rigs) and identical(@best_stars, old @best_stars)
+
+  @other_venue = if venue is :night(_) { none } else { venue }
+  if venue is :night(level) { @level = level }
+}
 
 // A saved rig may have been made for an older version of its wall.
 pub fn Progress.rig_for(self, level: Level) -> Rig {

@@ -1,4 +1,5 @@
 // A wall is one puzzle: its anchors, what has to hang from them, and what the night will bring.
+import json { Json }
 import ./rig { Kit, Rig, Spot }
 
 pub table Gear | label: Str {
@@ -46,6 +47,35 @@ pub data Wall {
   cues: List<Cue> = [],
 }
 
+// Only a wall that a player has set is saved or sent, and it has no story.
+Wall is Json { skip story }
+Anchor is Json
+Gear is Json
+Bag is Json
+Cue is Json
+Happening is Json
+Rider is Json
+
+// Whether two walls differ in nothing but their words, so that stars on one are stars on the other.
+pub fn Wall.plays_like(self, other: Wall) -> Bool {
+  claim result
+    == (@platform == other.platform
+      and @anchors == other.anchors
+      and @straps == other.straps
+      and @rings == other.rings
+      and @cues == other.cues
+      and @bags.size == other.bags.size
+      and every index, bag in @bags {
+        bag.kilograms == other.bags[index].kilograms and bag.spot == other.bags[index].spot
+      })
+
+  @without_words() == other.without_words()
+}
+
+fn Wall.without_words(self) -> Wall {
+  Wall { ..self, title: "", story: "", hint: "", bags: @bags.map(bag => Bag { ..bag, name: "" }) }
+}
+
 pub fn Wall.empty_rig(self) -> Rig {
   // Every edit keeps what `allows` asks for, so this covers any rig that a player goes on to tie.
   claim @allows(result)
@@ -86,6 +116,13 @@ pub fn Wall.allows(self, rig: Rig) -> Bool {
     and rig.bags.size == @bags.size
     and rig.spare_rings() >= 0
     and rig.is_tieable()
+}
+
+// Sets aside a saved rig that this wall doesn't allow.
+pub fn Wall.rig_or_empty(self, saved: Rig) -> Rig {
+  claim @allows(result) and if @allows(saved) { identical(result, saved) }
+
+  if @allows(saved) { saved } else { @empty_rig() }
 }
 
 // A rig that isn't allowed is set aside when it's next read, so no edit may lead to one.

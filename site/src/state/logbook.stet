@@ -1,18 +1,50 @@
 // The player's progress, kept in the browser.
 import storage
 import ../rules/draft { Draft }
+import ../rules/my_wall { MyWall, Win }
 import ../rules/night { Night }
 import ../rules/progress { Progress }
+import ../rules/setting { Setting }
+import ../rules/venue { Venue }
+import ../rules/wall { Wall }
 import ../rules/walls { Level }
 
+// They're kept apart, so that damage to one costs nothing in the other.
 live slot = storage.slot("progress", Progress {})
+live my_slot = storage.slot("my-wall", MyWall())
 
 pub live saved = @slot.value
+pub live mine = @my_slot.value
 
-pub fn note_level(level: Level) { @slot.change(it => it.level = level) }
+pub live venues = Level.all.map(level => Venue.night(level)) + [Venue.mine]
 
-pub fn note_rig(level: Level, draft: Draft) { @slot.change(it => it.keep_rig(level, draft)) }
+// The wall on a tab, and the player's own rig there.
+pub fn setting_at(venue: Venue) -> Setting {
+  match venue {
+    :night(level) => Setting { wall: level.wall(), rig: @saved.rig_for(level) }
+    :mine => @mine.setting()
+  }
+}
 
-pub fn award(level: Level, draft: Draft, morning: Night) {
-  @slot.change(it => it.award(level, draft, morning))
+pub fn stars_at(venue: Venue) -> Int {
+  match venue {
+    :night(level) => @saved.stars(level)
+    :mine => @mine.stars()
+  }
+}
+
+pub fn note_venue(venue: Venue) { @slot.change(it => it.open(venue)) }
+
+pub fn note(venue: Venue, wall: Wall, draft: Draft, best: Win?) {
+  match venue {
+    :night(level) => @slot.change(it => it.keep_rig(level, draft))
+    :mine => @my_slot.change(it => it.keep(Setting { wall, rig: draft.own }, best))
+  }
+}
+
+pub fn award(venue: Venue, draft: Draft, morning: Night) {
+  match venue {
+    :night(level) => @slot.change(it => it.award(level, draft, morning))
+    :mine => @my_slot.change(it => it.award(morning))
+  }
 }

@@ -1,7 +1,7 @@
 // The night that's being watched, if any, and how far it has got.
 import ../rules/film { Film }
 import ../rules/night { frames_per_second, last_frame }
-import ../rules/walls { Level }
+import ../rules/venue { Venue }
 import ./hand
 import ./logbook
 import ./workshop
@@ -30,10 +30,10 @@ pub fn stop() {
   seek(0)
 }
 
-pub fn move_camp(level: Level) {
+pub fn move_camp(venue: Venue) {
   hand.cancel()
   stop()
-  workshop.open(level)
+  workshop.open(venue)
 }
 
 pub fn seek(frame: Int) {
@@ -55,7 +55,7 @@ fn move_to(position: F64) {
   if @frame == last_frame and @film is some(film) {
     @is_playing = false
     @has_dawned = true
-    logbook.award(workshop.level, workshop.finished, film.morning)
+    logbook.award(workshop.venue, workshop.finished, film.morning)
   }
 }
 
@@ -75,10 +75,10 @@ task play {
 }
 
 // A change to a stale rig would erase the other tab's work. None can be made during a night, which
-// is left to play out with the rig that it began with.
+// is left to play out with the wall and the rig that it began with.
 task follow_other_tabs {
   run while workshop.is_stale and @film is none
 
   hand.cancel()
-  workshop.load_saved_rig()
+  workshop.load_saved()
 }

@@ -1,26 +1,34 @@
-// The wall that's being rigged, the rig so far, and every way to change it.
+// The wall that's being rigged, the rig so far, and every way to change them.
 import extra/undo
 import widgets/toasts
 import ../rules/draft { Draft, Lender }
 import ../rules/layout
+import ../rules/my_wall { Win }
 import ../rules/night { Night }
 import ../rules/plan
 import ../rules/rig { Point, Refusal, Rig, Spot, least_slack, most_slack }
+import ../rules/setting { Setting }
 import ../rules/vector { Vector }
+import ../rules/venue { Venue }
+import ../rules/wall { Wall }
 import ../rules/walls { Level }
 import ./logbook
 
-pub var level = logbook.saved.level
-pub var rig = logbook.saved.rig_for(@level)
+pub var venue = logbook.saved.venue()
+pub var wall = logbook.setting_at(@venue).wall
+pub var rig = logbook.setting_at(@venue).rig
 pub var selected: Int? = none
 
-// How things stood after the last finished step. It lags behind during a drag, which is one step to
-// undo. Its own rig is the wall's saved one, as this tab last saw it.
+// How things stood after the last finished step. They lag behind during a drag, which is one step
+// to undo. The wall and the draft's own rig are the saved ones, as this tab last saw them.
 pub var finished = Draft(@rig)
+var finished_wall = @wall
 
-var history = undo.History<Draft>.new()
+// Only My wall differs from step to step, and its `best` goes with it.
+data Step { wall: Wall, draft: Draft, best: Win? = none }
 
-pub live wall = @level.wall()
+var history = undo.History<Step>.new()
+
 pub live dusk = Night(@wall, @rig).picture()
 pub live planned = plan.picture(@wall, @rig, @dusk)
 pub live untied = layout.untied_loads(@rig)
@@ -28,22 +36,26 @@ pub live is_borrowed = @finished.lender() is not none
 pub live can_undo = @history.can_undo()
 pub live can_redo = @history.can_redo()
 
-// Whether another tab has changed this wall's rig.
-pub live is_stale = logbook.saved.rig_for(@level) != @finished.own
+// Whether another tab has changed this wall or its rig.
+pub live is_stale = logbook.setting_at(@venue)
+  != Setting { wall: @finished_wall, rig: @finished.own }
 
 // Whatever the player does, the rig is one that can be saved, shared and opened again.
 tested claim @wall.allows(@rig)
 
-pub fn open(level: Level) {
+pub fn open(venue: Venue) {
   finish_change()
-  @level = level
-  load_saved_rig()
-  logbook.note_level(level)
+  @venue = venue
+  load_saved()
+  logbook.note_venue(venue)
 }
 
-pub fn load_saved_rig() {
-  @rig = logbook.saved.rig_for(@level)
+pub fn load_saved() {
+  saved = logbook.setting_at(@venue)
+  @wall = saved.wall
+  @rig = saved.rig
   @finished = Draft(@rig)
+  @finished_wall = @wall
   @selected = none
   @history.clear()
 }
@@ -71,31 +83,62 @@ pub fn finish_change() {
   take_step(next)
 }
 
-pub fn abandon_change() { @rig = @finished.shown() }
+pub fn abandon_change() {
+  @wall = @finished_wall
+  @rig = @finished.shown()
+}
+
+// Stars come between steps, and from other tabs too, so they're read only as a step is left.
+fn last_step() -> Step {
+  is_saved = @venue == :mine and logbook.mine.wall.plays_like(@finished_wall)
+  Step {
+    wall: @finished_wall,
+    draft: @finished,
+    best: if is_saved { logbook.mine.best } else { none },
+  }
+}
 
 fn take_step(take next: Draft) {
-  if next == @finished { return }
-  @history.record(@finished)
-  keep(next)
+  if next == @finished and @wall == @finished_wall { return }
+  @history.record(last_step())
+  keep(Step { wall: @wall, draft: next })
 }
 
 pub fn step_back() {
   finish_change()
-  var earlier = @finished
+  var earlier = last_step()
   if @history.undo(edit earlier) { keep(earlier) }
 }
 
 pub fn step_forward() {
   finish_change()
-  var later = @finished
+  var later = last_step()
   if @history.redo(edit later) { keep(later) }
 }
 
-fn keep(take next: Draft) {
-  if next.own != @finished.own { logbook.note_rig(@level, next) }
-  @rig = next.shown()
-  @finished = next
+fn keep(next: Step) {
+  if next.draft.own != @finished.own or next.wall != @finished_wall {
+    logbook.note(@venue, next.wall, next.draft, next.best)
+  }
+
+  @wall = next.wall
+  @rig = next.draft.shown()
+  @finished = next.draft
+  @finished_wall = next.wall
   if @selected is some(number) and not @rig.straps.has(number) { @selected = none }
+}
+
+pub fn start_from(level: Level) {
+  finish_change()
+  show(Setting.copy_of(level, logbook.saved.rig_for(level)))
+  finish_change()
+}
+
+fn show(setting: Setting) {
+  if @venue != :mine { panic("only My wall can be changed") }
+  @wall = setting.wall
+  @rig = setting.rig
+  @selected = none
 }
 
 pub fn select(number: Int?) { @selected = number }

@@ -1,0 +1,6 @@
+// The page's tabs.
+import json { Json }
+import ./walls { Level }
+
+pub type Venue = night(Level) | mine
+Venue is Json
