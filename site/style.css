@@ -98,6 +98,15 @@
   font-weight: 700;
 }
 
+/* Setting a wall. The bar stays in view above the long form, so that Undo is always at hand. */
+.setter-bar { position: sticky; top: -18px; z-index: 1; display: flex; align-items: center; gap: 8px; margin: -10px 0; padding: 10px 0; background: var(--card) }
+.setter-bar .end { margin-left: auto }
+.setter li { display: flex; align-items: center; gap: 6px; padding: 2px 0 }
+.setter li > :is(input, select) { flex: 1; min-width: 0 }
+.setter .input { flex: none; width: 7rem }
+.letter { width: 1em }
+.gear { display: grid; grid-template-columns: 1fr 1fr; gap: 12px }
+
 /* The forecast and the log. */
 .events li { display: flex; align-items: center; gap: 10px; padding: 2px 0; font-variant-numeric: tabular-nums }
 .events time { color: var(--muted-foreground) }
@@ -160,7 +169,8 @@
 @media (max-width: 940px) {
   .game { padding: 8px 10px 20px; max-width: 760px }
   .camp { grid-template-columns: minmax(0, 1fr); gap: 12px }
-  .panel { contain: none; min-height: 0; padding: 16px }
+  .panel { contain: none; min-height: 0; overflow-y: visible; padding: 16px }
+  .setter-bar { top: 0 }
 
   /* The selected strap's controls stay on the screen, so that the picture can be watched. */
   .game:has(.open) { padding-bottom: 150px }

@@ -58,6 +58,17 @@ pub fn open_won_wall() -> BrowserTab {
   tab
 }
 
+pub fn enter(tab: BrowserTab, field: Str, text: Str) {
+  tab.type(field, text)
+  tab.press("tab")
+}
+
+// Opens the wall's form, from the rig or from a morning report.
+pub fn change_the_wall(tab: BrowserTab) {
+  if tab.is_visible("Change the rig") { tab.click("Change the rig") }
+  tab.click("Change the wall")
+}
+
 pub fn start_from(tab: BrowserTab, wall: Str) {
   tab.click("Start from")
   tab.click(role(:menuitem, wall))

@@ -4,7 +4,7 @@ import ../rules/draft { Lender }
 import ../rules/guidebook
 import ../state/workshop
 import ./night_log { Forecast }
-import ./setter { StartFrom }
+import ./setter { Setter, SetterBar }
 import ./strap_list { StrapList }
 
 pub view Story() {
@@ -24,14 +24,17 @@ pub view Story() {
 }
 
 pub view Bench() {
-  <Story/>
-  if workshop.venue == :mine { <div class="row"><StartFrom/></div> }
+  if not workshop.is_setting { <Story/> }
+  if workshop.venue == :mine { <SetterBar/> }
+  if workshop.is_setting { <Setter/> }
   <section>
     <RigHeading/>
     <StrapList/>
   </section>
-  <Hint key={workshop.venue}/>
-  <Forecast/>
+  if not workshop.is_setting {
+    <Hint key={workshop.venue}/>
+    <Forecast/>
+  }
 }
 
 view Hint() {
@@ -65,24 +68,7 @@ view RigHeading() {
 
   <header class="rig-heading">
     <h3>{rig_title(workshop.finished.lender())}</h3>
-    <button
-      class="ghost icon small"
-      aria-label="Undo"
-      data-tip="Undo"
-      disabled={not workshop.can_undo}
-      on.click={workshop.step_back()}
-    >
-      <Icon name={icons.undo_2}/>
-    </button>
-    <button
-      class="ghost icon small"
-      aria-label="Redo"
-      data-tip="Redo"
-      disabled={not workshop.can_redo}
-      on.click={workshop.step_forward()}
-    >
-      <Icon name={icons.redo_2}/>
-    </button>
+    if not workshop.is_setting { <UndoButtons/> }
     <button
       class="ghost icon small"
       aria-label="Untie everything"
@@ -101,4 +87,25 @@ view RigHeading() {
       <button class="small" on.click={workshop.give_back()}>"Back to my rig"</button>
     }
   </div>
+}
+
+pub view UndoButtons() {
+  <button
+    class="ghost icon small"
+    aria-label="Undo"
+    data-tip="Undo"
+    disabled={not workshop.can_undo}
+    on.click={workshop.step_back()}
+  >
+    <Icon name={icons.undo_2}/>
+  </button>
+  <button
+    class="ghost icon small"
+    aria-label="Redo"
+    data-tip="Redo"
+    disabled={not workshop.can_redo}
+    on.click={workshop.step_forward()}
+  >
+    <Icon name={icons.redo_2}/>
+  </button>
 }

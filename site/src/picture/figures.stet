@@ -152,7 +152,7 @@ pub view Luggage(bag: Bag) {
       fill={if bag.kilograms > 80 { "#f7a8b8" } else { "#e9d8a6" }}
     />
     <path d="M-28 30v-2q0 -12 13 -12h30q13 0 13 12v2z" fill="#b5654a"/>
-    <text class="stencil" y="48" font-size={if bag.name.size > 6 { 10 } else { 12 }}>
+    <text class="stencil" y="48" font-size={if bag.name.char_count() > 6 { 10 } else { 12 }}>
       {bag.name}
     </text>
     <text class="stencil" y="64" font-size="13">"{bag.kilograms} kg"</text>

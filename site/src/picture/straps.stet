@@ -10,7 +10,8 @@ pub table color(number: Int) -> Literal {
   4    => "#ffac5e"
   5    => "#c7a8ff"
   6    => "#fff08a"
-  else => "#7af0cf"
+  7    => "#7af0cf"
+  else => "#f1ede4"
 }
 
 pub fn path(strap: StrapState) -> Text {

@@ -109,7 +109,7 @@ fn Setting.rig_after(self, change: Change, wall: Wall) -> Rig {
 }
 
 fn Setting.free_name(self) -> Text {
-  var number = 1
+  var number = @wall.bags.size + 1
   while @wall.bags.any(bag => bag.name == "Bag {number}") { number += 1 }
   "Bag {number}"
 }

@@ -14,7 +14,11 @@ pub fn clock_at(frame: Int) -> Text { clock(frame / frames_per_minute) }
 
 pub fn degrees(angle: F64) -> Text { "{angle.abs().to_fixed(0)}°" }
 
-pub fn capitalized(text: Str) -> Text { text[..1].upper_ascii() + text[1..] }
+// A bag's name may begin with a character of several bytes, which is left as it is.
+pub fn capitalized(text: Str) -> Text {
+  first = text.first_bytes(1)
+  first.upper_ascii() + text[first.size..]
+}
 
 pub fn anchor_letter(index: Int) -> Text { "{Char(u8(65 + index))}" }
 

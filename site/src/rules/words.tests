@@ -3,6 +3,7 @@ import ./walls { Level }
 
 expect [0.0, 0.1, 850.0, 850.001].map(load => kilonewtons(load)) == ["0.00", "0.01", "0.85", "0.86"]
 expect [0, 119, 125, 480].map(minute => clock(minute)) == ["22:00", "23:59", "00:05", "06:00"]
+expect capitalized("nut") == "Nut" and capitalized("éclair") == "éclair"
 expect degrees(-14.6) == "15°"
 expect forecast(:roll(:ada, -85)) == "Ada rolls to the far left"
 expect forecast(:tea(:bo, 48)) == "Bo makes tea on the right"

@@ -3,11 +3,12 @@ import extra/undo
 import widgets/toasts
 import ../rules/draft { Draft, Lender }
 import ../rules/layout
+import ../rules/limits { Breach }
 import ../rules/my_wall { Win }
 import ../rules/night { Night }
 import ../rules/plan
 import ../rules/rig { Point, Refusal, Rig, Spot, least_slack, most_slack }
-import ../rules/setting { Setting }
+import ../rules/setting { Change, Setting }
 import ../rules/vector { Vector }
 import ../rules/venue { Venue }
 import ../rules/wall { Wall }
@@ -18,6 +19,9 @@ pub var venue = logbook.saved.venue()
 pub var wall = logbook.setting_at(@venue).wall
 pub var rig = logbook.setting_at(@venue).rig
 pub var selected: Int? = none
+
+// Whether the player is changing the wall, and not the rig.
+pub var is_setting = false
 
 // How things stood after the last finished step. They lag behind during a drag, which is one step
 // to undo. The wall and the draft's own rig are the saved ones, as this tab last saw them.
@@ -46,6 +50,7 @@ tested claim @wall.allows(@rig)
 pub fn open(venue: Venue) {
   finish_change()
   @venue = venue
+  @is_setting = false
   load_saved()
   logbook.note_venue(venue)
 }
@@ -127,6 +132,26 @@ fn keep(next: Step) {
   @finished_wall = next.wall
   if @selected is some(number) and not @rig.straps.has(number) { @selected = none }
 }
+
+pub fn set_setting(is_setting: Bool) {
+  @is_setting = is_setting
+  @selected = none
+}
+
+// Returns false, and says why, if the change is refused.
+pub fn change_wall(change: Change) -> ignorable Bool {
+  finish_change()
+  changed = Setting { wall: @wall, rig: @rig }.after(change) catch breach {
+    refuse_change(breach)
+    return false
+  }
+
+  show(changed)
+  finish_change()
+  true
+}
+
+pub fn refuse_change(breach: Breach) { toasts.show(breach.reason, kind: :warning) }
 
 pub fn start_from(level: Level) {
   finish_change()
