@@ -21,6 +21,10 @@ pub view Caption() {
 }
 
 fn advice() -> Text {
+  if workshop.is_setting {
+    return "Drag the anchors and the platform, or use the arrow keys on them."
+  }
+
   if hand.origin is some(from) { return "Tying from {name(from)}. Now choose the other end." }
   if workshop.untied.first() is some(load) {
     return "Nothing holds up {if load is :eye(_) { "the platform" } else { name(load) }} yet. Drag between two white dots."

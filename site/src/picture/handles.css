@@ -14,4 +14,6 @@
 
 .mover { cursor: grab }
 .mover:active { cursor: grabbing }
+.wall-handle { outline: none }
+.wall-handle:is(:hover, :focus-visible) .halo { fill: #fff2; stroke: white }
 .grip path { fill: none; stroke: white; stroke-width: 1.4; stroke-linecap: round }

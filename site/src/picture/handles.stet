@@ -60,14 +60,51 @@ view TiePoint(point: Point, position: Vector) {
 fn press_key(point: Point, event: KeyEvent) {
   match event.key {
     "Enter" | " " => if not event.repeat { hand.pick(point) }
-    "ArrowLeft" => hand.nudge(point, Vector { x: -10.0 })
-    "ArrowRight" => hand.nudge(point, Vector { x: 10.0 })
-    "ArrowUp" => hand.nudge(point, Vector { y: -10.0 })
-    "ArrowDown" => hand.nudge(point, Vector { y: 10.0 })
-    else => return
+    else => hand.nudge(point, (direction_of(event.key) else return) * 10.0)
   }
 
   event.prevent_default()
+}
+
+table direction_of(key: Str) -> Vector? {
+  "ArrowLeft"  => Vector { x: -1.0 }
+  "ArrowRight" => Vector { x: 1.0 }
+  "ArrowUp"    => Vector { y: -1.0 }
+  "ArrowDown"  => Vector { y: 1.0 }
+  else         => none
+}
+
+// These take the place of the others while the wall is being set.
+pub view WallHandles() {
+  <WallHandle point={:eye(:middle)} name="the platform">
+    <rect class="halo" x="-130" y="-62" width="260" height="88" rx="16"/>
+    <Grip offset={Vector { y: 16.0 }}/>
+  </WallHandle>
+  for index in 0..workshop.wall.anchors.size {
+    <WallHandle point={:anchor(index)} name={words.point_name(workshop.wall, :anchor(index))}>
+      <circle class="halo" r="27"/>
+      <Grip offset={Vector { x: -19.0, y: 19.0 }} reach={grip_radius}/>
+    </WallHandle>
+  }
+}
+
+view WallHandle(point: Point, name: Str, children: view()) {
+  <g
+    class="mover wall-handle"
+    role="button"
+    tabindex="0"
+    aria-label="Move {name}"
+    transform={translation(hand.position_of(point))}
+    on.pointerdown={hand.grab(point, event)}
+    on.pointermove={}
+    on.keydown={
+      direction = direction_of(event.key) else return
+      hand.nudge_on_wall(point, direction * if event.shift { 1.0 } else { 10.0 })
+      event.prevent_default()
+    }
+  >
+    children()
+  </g>
 }
 
 const grip_radius = 12.0
@@ -89,11 +126,15 @@ view Mover(point: Point, position: Vector) {
     if point is :bag(_) {
       <rect x="-34" y="16" width="68" height="70" fill="transparent"/>
     }
-    <g class="grip" transform={translation(grip_offset(point))}>
-      <circle r="22" fill="transparent"/>
-      <circle r={grip_radius} fill="#241b38"/>
-      <path d="M-8 0H8M0 -8V8M-5 -3l-3 3 3 3M5 -3l3 3 -3 3M-3 -5l3 -3 3 3M-3 5l3 3 3 -3"/>
-    </g>
+    <Grip offset={grip_offset(point)}/>
+  </g>
+}
+
+view Grip(offset: Vector, reach: F64 = 22.0) {
+  <g class="grip" transform={translation(offset)}>
+    <circle r={reach} fill="transparent"/>
+    <circle r={grip_radius} fill="#241b38"/>
+    <path d="M-8 0H8M0 -8V8M-5 -3l-3 3 3 3M5 -3l3 3 -3 3M-3 -5l3 -3 3 3M-3 5l3 3 3 -3"/>
   </g>
 }
 

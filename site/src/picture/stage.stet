@@ -5,7 +5,7 @@ import ../state/hand
 import ../state/playback
 import ../state/workshop
 import ./camera { Camera, Pullback }
-import ./handles { Ghosts, Handles }
+import ./handles { Ghosts, Handles, WallHandles }
 import ./night_scene { NightScene }
 import ./scene { Scene }
 import ./scenery { Scenery }
@@ -40,7 +40,7 @@ pub view Stage() {
         is_awake={true}
         selected={workshop.selected}
       />
-      <Handles/>
+      if workshop.is_setting { <WallHandles/> } else { <Handles/> }
     }
   </svg>
 }

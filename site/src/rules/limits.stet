@@ -2,6 +2,7 @@
 import unicode
 import ./rig { Eye, Spot }
 import ./script { roll_minutes, tea_minutes }
+import ./vector { Vector }
 import ./wall { Anchor, Bag, Cue, Rider, Wall }
 
 pub table Breach | reason: Str {
@@ -38,6 +39,13 @@ pub const platform_area = Area { left: 130, right: 470, top: 70, bottom: 580 }
 
 pub fn Area.has(self, spot: Spot) -> Bool {
   @left <= spot.x <= @right and @top <= spot.y <= @bottom
+}
+
+pub fn Area.nearest(self, position: Vector) -> Spot {
+  Spot {
+    x: position.x.round().to_int_clamped(@left, @right),
+    y: position.y.round().to_int_clamped(@top, @bottom),
+  }
 }
 
 const least_gap = 50

@@ -1,6 +1,6 @@
 // A wall that the player is setting, with the rig that stays tied to it as it changes.
 import ./layout
-import ./limits { Breach, is_within_limits }
+import ./limits { Breach, anchor_area, is_within_limits, platform_area }
 import ./rig { Point, Rig, Spot }
 import ./vector { Vector }
 import ./wall { Anchor, Bag, Cue, Gear, Wall }
@@ -53,6 +53,24 @@ pub fn Setting.after(self, change: Change) -> Setting {
   wall = @wall_after(change)
   if limits.breach(wall) is some(breach) { fail breach }
   Setting { rig: @rig_after(change, wall), wall }
+}
+
+// Moves an anchor, or else the platform, which its middle eye stands for.
+pub fn move(point: Point, spot: Spot) -> Change {
+  if point is :anchor(index) { :move_anchor(index, spot) } else { :move_platform(spot) }
+}
+
+// Takes an anchor or the platform as near to the pointer as the limits allow, on a straight line.
+pub fn Setting.dragged(self, point: Point, pointer: Vector) -> Setting {
+  area = if point is :anchor(_) { anchor_area } else { platform_area }
+  (here, there) = (layout.position(@wall, @rig, point), area.nearest(pointer))
+  steps = distance(there, here) + 1
+  for step in 0..steps {
+    spot = area.nearest(layout.vector_of(there).toward(here, F64(step) / F64(steps)))
+    return @after(move(point, spot)) catch _ { continue }
+  }
+
+  self
 }
 
 // Whether two points are the same anchor or bag, whatever its index is on each wall.

@@ -1,7 +1,9 @@
 // What the player's hand is doing in the picture. A strap is tied by dragging from one point to
 // another, or by picking one and then the other.
 import ../rules/layout
-import ../rules/rig { Point }
+import ../rules/limits { Area }
+import ../rules/rig { Point, wall_height, wall_width }
+import ../rules/setting
 import ../rules/vector { Vector }
 import ./workshop
 
@@ -9,7 +11,8 @@ import ./workshop
 pub const snap_distance = 34.0
 
 // The press that follows a pick is `placing`, which ends as a drag does, on the nearest point.
-// `grip` is from the pointer to the ring or the bag that it's carrying.
+// `grip` is from the pointer to what it's carrying. That's a ring or a bag, or on a wall that's
+// being set, an anchor or the platform.
 type Gesture =
   | idle
   | drawing(from: Point)
@@ -90,7 +93,11 @@ pub fn touch(position: Vector, id: Int) {
 pub fn move(position: Vector, id: Int) {
   if @is_dragging and id != @dragging_id { return }
   @pointer = position
-  if @gesture is :carrying(point, grip) { workshop.move(point, layout.spot_near(position + grip)) }
+  :carrying(point, grip) = @gesture else return
+  match point {
+    :ring(_) | :bag(_) => workshop.move(point, layout.spot_near(position + grip))
+    :anchor(_) | :eye(_) => workshop.drag(point, position + grip)
+  }
 }
 
 pub fn release(id: Int) {
@@ -112,4 +119,10 @@ pub fn cancel() {
 pub fn nudge(point: Point, offset: Vector) {
   workshop.move(point, layout.spot_near(position_of(point) + offset))
   workshop.finish_change()
+}
+
+// Unlike a drag, a key's step that would pass a limit is refused.
+pub fn nudge_on_wall(point: Point, offset: Vector) {
+  picture = Area { left: 0, right: wall_width, top: 0, bottom: wall_height }
+  workshop.change_wall(setting.move(point, picture.nearest(position_of(point) + offset)))
 }

@@ -151,6 +151,13 @@ pub fn change_wall(change: Change) -> ignorable Bool {
   true
 }
 
+// This leaves the change unfinished. Another finger may have removed the anchor meanwhile.
+pub fn drag(point: Point, pointer: Vector) {
+  if @rig.has(point) {
+    show(Setting { wall: @wall, rig: @rig }.dragged(point, pointer))
+  }
+}
+
 pub fn refuse_change(breach: Breach) { toasts.show(breach.reason, kind: :warning) }
 
 pub fn start_from(level: Level) {
