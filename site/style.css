@@ -104,6 +104,8 @@
 .setter li { display: flex; align-items: center; gap: 6px; padding: 2px 0 }
 .setter li > :is(input, select) { flex: 1; min-width: 0 }
 .setter .input { flex: none; width: 7rem }
+.event-row { display: flex; flex: 1; align-items: center; gap: 10px; padding: 6px 8px; margin-left: -8px; border-radius: 10px }
+.event-row:hover { background: var(--muted) }
 .letter { width: 1em }
 .gear { display: grid; grid-template-columns: 1fr 1fr; gap: 12px }
 

@@ -3,6 +3,7 @@ import icons { Icon }
 import ../rules/draft { Lender }
 import ../rules/guidebook
 import ../state/workshop
+import ./forecaster { Forecaster }
 import ./night_log { Forecast }
 import ./setter { Setter, SetterBar }
 import ./strap_list { StrapList }
@@ -26,7 +27,7 @@ pub view Story() {
 pub view Bench() {
   if not workshop.is_setting { <Story/> }
   if workshop.venue == :mine { <SetterBar/> }
-  if workshop.is_setting { <Setter/> }
+  if workshop.is_setting { <Setter/><Forecaster/> }
   <section>
     <RigHeading/>
     <StrapList/>

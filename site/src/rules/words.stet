@@ -41,14 +41,21 @@ pub fn strap_ends(wall: Wall, strap: Strap) -> Text {
 pub fn forecast(happening: Happening) -> Text {
   match happening {
     :roll(rider, place) => "{rider.label} rolls to {place_name(place)}"
-    :tea(rider, place) => "{rider.label} makes tea on {place_name(place)}"
+    :tea(rider, place) => "{rider.label} makes tea {on_place(place)}"
     :gust(newtons) => "{if newtons.abs() > 200 { "A gale" } else { "A gust" }} swings the luggage"
-    :goat_arrives(place) => "The goat lands on {place_name(place)}"
+    :goat_arrives(place) => "The goat lands {on_place(place)}"
     :goat_leaves => "The goat leaves"
     :bolt_goes => "The weak bolt lets go"
   }
 }
 
+fn is_middle(place: Int) -> Bool { place.abs() < 15 }
+
+fn on_place(place: Int) -> Text {
+  "{if is_middle(place) { "in" } else { "on" }} {place_name(place)}"
+}
+
 fn place_name(place: Int) -> Text {
+  if is_middle(place) { return "the middle" }
   "the {if place.abs() >= 75 { "far " } else { "" }}{if place < 0 { "left" } else { "right" }}"
 }

@@ -6,6 +6,7 @@ expect [0, 119, 125, 480].map(minute => clock(minute)) == ["22:00", "23:59", "00
 expect capitalized("nut") == "Nut" and capitalized("éclair") == "éclair"
 expect degrees(-14.6) == "15°"
 expect forecast(:roll(:ada, -85)) == "Ada rolls to the far left"
+expect forecast(:goat_arrives(0)) == "The goat lands in the middle"
 expect forecast(:tea(:bo, 48)) == "Bo makes tea on the right"
 
 test "a strap is named by its ends" {
