@@ -74,6 +74,13 @@ pub fn start_from(tab: BrowserTab, wall: Str) {
   tab.click(role(:menuitem, wall))
 }
 
+// Presses Share, and gives the link without its site.
+pub fn share(tab: BrowserTab) -> Text {
+  tab.click("Share")
+  (_, some(query)) = (tab.copied() else "").cut('?') else panic("no link was copied")
+  "/?{query}"
+}
+
 pub fn use_solution(tab: BrowserTab) {
   tab.click("Need a hint?")
   tab.click("Show me a rig that holds")

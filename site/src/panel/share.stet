@@ -1,9 +1,11 @@
-// Sending a rig as a link, and opening one.
+// Sending a rig or a wall as a link, and opening one.
 import browser
 import icons { Icon }
 import router
 import widgets/toasts
+import ../rules/dare { Invitation }
 import ../rules/postcard { Postcard }
+import ../state/logbook
 import ../state/workshop
 
 task open_shared_rig {
@@ -22,20 +24,37 @@ task open_shared_rig {
   )
 }
 
-action copy_link() {
+fn share() {
+  match workshop.venue {
+    :night(level) => copy_link("rig", Postcard { level, rig: workshop.rig }.code())
+    :mine => {
+      dare = logbook.mine.dare() else return toasts.show(
+        "Your wall needs three stars before it can be shared.",
+        kind: :warning,
+      )
+      copy_link("wall", Invitation { dare }.code())
+    }
+  }
+}
+
+// `what` is the name of the link's parameter too.
+action copy_link(what: Text, code: Text) {
   skip if running
 
-  :night(level) = workshop.venue else return
-  code = Postcard { level, rig: workshop.rig }.code()
-  if await Clipboard.write("{window.location.origin}{window.location.pathname}?rig={code}") {
-    toasts.show("Copied a link to this rig.", kind: :success)
+  if await Clipboard.write("{window.location.origin}{window.location.pathname}?{what}={code}") {
+    toasts.show("Copied a link to this {what}.", kind: :success)
   } else {
     toasts.show("This browser wouldn't copy the link.", kind: :error)
   }
 }
 
 pub view ShareButton() {
-  <button class="icon" aria-label="Share" data-tip="Copy a link to this rig" on.click={copy_link()}>
+  <button
+    class="icon"
+    aria-label="Share"
+    data-tip="Copy a link to this {if workshop.venue is :night(_) { "rig" } else { "wall" }}"
+    on.click={share()}
+  >
     <Icon name={icons.link}/>
   </button>
 }

@@ -1,5 +1,6 @@
 // The wall that the player has set, with their rig and their stars there.
 import json { Json }
+import ./dare { Dare }
 import ./limits
 import ./night { Night }
 import ./rig { Rig }
@@ -31,6 +32,16 @@ pub fn MyWall.setting(self) -> Setting {
 }
 
 pub fn MyWall.stars(self) -> Int { @best?.stars else 0 }
+
+// The night is played again, since a save can say anything.
+pub fn MyWall.dare(self) -> Dare? {
+  claim if result is some(dare) {
+    @stars() == 3 and identical(dare.wall, @wall) and identical(some(dare.guide), @best?.rig)
+  }
+
+  best = try @best
+  if best.stars == 3 { Dare.of(@wall, best.rig) } else { none }
+}
 
 // Takes a version of the wall. A new one has no `best`, and one from Undo or Redo has what it had.
 pub fn MyWall.keep(edit self, setting: Setting, best: Win?) {
