@@ -2,6 +2,7 @@
 import icons { Icon }
 import ../rules/draft { Lender }
 import ../rules/guidebook
+import ../state/friends
 import ../state/workshop
 import ./forecaster { Forecaster }
 import ./night_log { Forecast }
@@ -14,6 +15,7 @@ pub view Story() {
       match workshop.venue {
         :night(level) => "Night {Int(level) + 1}"
         :mine => "Set by you"
+        :friends => "Friend's wall"
       }
     </p>
     <h2>{workshop.wall.title}</h2>
@@ -42,12 +44,19 @@ view Hint() {
   live solution = match workshop.venue {
     :night(level) => some(guidebook.solution(level))
     :mine => none
+    :friends => friends.current?.guide
   }
 
   if not workshop.wall.hint.is_empty() or @solution is not none {
     <details>
       <summary>"Need a hint?"</summary>
-      <p>{workshop.wall.hint}</p>
+      <p>
+        if workshop.wall.hint.is_empty() {
+          "Your friend left no hint."
+        } else {
+          {workshop.wall.hint}
+        }
+      </p>
       if @solution is some(rig) {
         <button class="small" on.click={workshop.borrow(rig, :guidebook)}>
           "Show me a rig that holds"

@@ -25,6 +25,7 @@ pub view Masthead() {
         match venue {
           :night(level) => <span><span class="wide-only">"Night "</span>{Int(level) + 1}</span>
           :mine => <span>"My wall"</span>
+          :friends => <span>"Friend's wall"</span>
         }
         <Stars count={logbook.stars_at(venue)}/>
       }

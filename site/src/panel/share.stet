@@ -5,18 +5,37 @@ import router
 import widgets/toasts
 import ../rules/dare { Invitation }
 import ../rules/postcard { Postcard }
+import ../rules/rig { Rig }
+import ../state/friends
 import ../state/logbook
 import ../state/workshop
 
-task open_shared_rig {
-  code = router.query("rig") else return
+task open_link {
+  (wall_code, rig_code) = (router.query("wall"), router.query("rig"))
+  if wall_code is none and rig_code is none { return }
 
   // The code comes out of the address, or a reload would undo the player's later changes.
   router.replace("?")
+  if wall_code is some(code) { open_wall(code) } else if rig_code is some(code) { open_rig(code) }
+}
+
+fn open_wall(code: Str) {
+  invitation = Invitation.from_code(code)
+    else return toasts.show("That link's wall can't be used.", kind: :warning)
+  friends.open(invitation.dare)
+  workshop.open(:friends)
+  if invitation.rig is some(rig) { borrow(rig) }
+}
+
+fn open_rig(code: Str) {
   card = Postcard.from_code(code)
     else return toasts.show("That link's rig couldn't be read.", kind: :warning)
   workshop.open(:night(card.level))
-  workshop.borrow(card.rig, :friend)
+  borrow(card.rig)
+}
+
+fn borrow(rig: Rig) {
+  workshop.borrow(rig, :friend)
   if not workshop.is_borrowed { return }
   toasts.show(
     "This rig came from a link. It replaces your own only if you change it, and Undo brings yours back.",
@@ -33,6 +52,12 @@ fn share() {
         kind: :warning,
       )
       copy_link("wall", Invitation { dare }.code())
+    }
+    :friends => {
+      // Its save may have been erased or damaged in another tab, during a night.
+      dare = friends.dare_on(workshop.wall)
+        else return toasts.show("This wall can't be shared any more.", kind: :warning)
+      copy_link("wall", Invitation { dare, rig: workshop.rig }.code())
     }
   }
 }

@@ -7,7 +7,7 @@ import ./rig { Rig }
 import ./venue { Venue }
 import ./walls { Level }
 
-type StarCount = Int where 0 <= it <= 3
+pub type StarCount = Int where 0 <= it <= 3
 
 pub data Progress {
   level: Level = :slab,

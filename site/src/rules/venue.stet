@@ -2,5 +2,5 @@
 import json { Json }
 import ./walls { Level }
 
-pub type Venue = night(Level) | mine
+pub type Venue = night(Level) | mine | friends
 Venue is Json

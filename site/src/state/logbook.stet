@@ -8,6 +8,7 @@ import ../rules/setting { Setting }
 import ../rules/venue { Venue }
 import ../rules/wall { Wall }
 import ../rules/walls { Level }
+import ./friends
 
 // They're kept apart, so that damage to one costs nothing in the other.
 live slot = storage.slot("progress", Progress {})
@@ -16,13 +17,21 @@ live my_slot = storage.slot("my-wall", MyWall())
 pub live saved = @slot.value
 pub live mine = @my_slot.value
 
-pub live venues = Level.all.map(level => Venue.night(level)) + [Venue.mine]
+pub live venues = Level.all.map(level => Venue.night(level))
+  + [Venue.mine]
+  + if friends.current is none { [] } else { [Venue.friends] }
+
+// The ninth tab goes if its wall's save is damaged or erased.
+pub fn or_last_night(venue: Venue) -> Venue {
+  if @venues.has(venue) { venue } else { :night(@saved.level) }
+}
 
 // The wall on a tab, and the player's own rig there.
 pub fn setting_at(venue: Venue) -> Setting {
   match venue {
     :night(level) => Setting { wall: level.wall(), rig: @saved.rig_for(level) }
     :mine => @mine.setting()
+    :friends => (friends.current else panic("there's no ninth tab")).setting()
   }
 }
 
@@ -30,6 +39,7 @@ pub fn stars_at(venue: Venue) -> Int {
   match venue {
     :night(level) => @saved.stars(level)
     :mine => @mine.stars()
+    :friends => friends.current?.stars else 0
   }
 }
 
@@ -39,6 +49,7 @@ pub fn note(venue: Venue, wall: Wall, draft: Draft, best: Win?) {
   match venue {
     :night(level) => @slot.change(it => it.keep_rig(level, draft))
     :mine => @my_slot.change(it => it.keep(Setting { wall, rig: draft.own }, best))
+    :friends => friends.change(wall, visit => visit.rig = draft.own)
   }
 }
 
@@ -46,5 +57,6 @@ pub fn award(venue: Venue, draft: Draft, morning: Night) {
   match venue {
     :night(level) => @slot.change(it => it.award(level, draft, morning))
     :mine => @my_slot.change(it => it.award(morning))
+    :friends => friends.change(morning.wall, visit => visit.award(draft, morning))
   }
 }

@@ -15,7 +15,7 @@ import ../rules/wall { Wall }
 import ../rules/walls { Level }
 import ./logbook
 
-pub var venue = logbook.saved.venue()
+pub var venue = logbook.or_last_night(logbook.saved.venue())
 pub var wall = logbook.setting_at(@venue).wall
 pub var rig = logbook.setting_at(@venue).rig
 pub var selected: Int? = none
@@ -41,8 +41,8 @@ pub live can_undo = @history.can_undo()
 pub live can_redo = @history.can_redo()
 
 // Whether another tab has changed this wall or its rig.
-pub live is_stale = logbook.setting_at(@venue)
-  != Setting { wall: @finished_wall, rig: @finished.own }
+pub live is_stale = not logbook.venues.has(@venue)
+  or logbook.setting_at(@venue) != Setting { wall: @finished_wall, rig: @finished.own }
 
 // Whatever the player does, the rig is one that can be saved, shared and opened again.
 tested claim @wall.allows(@rig)
@@ -56,6 +56,7 @@ pub fn open(venue: Venue) {
 }
 
 pub fn load_saved() {
+  @venue = logbook.or_last_night(@venue)
   saved = logbook.setting_at(@venue)
   @wall = saved.wall
   @rig = saved.rig

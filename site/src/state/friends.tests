@@ -1,0 +1,182 @@
+// The ninth tab, and the links that open it.
+import codec
+import test_tabs { BrowserTab, css, open_tab }
+import ../player {
+  change_the_wall, enter, four_straps, go_to_my_wall, go_to_night, open_won_wall, share,
+  sleep_until_dawn, stars_on_tab, straps, tie, tie_four_straps, title, use_solution,
+}
+import ../rules/dare { Invitation }
+import ../rules/guidebook
+import ../rules/setting { Change, Setting }
+
+with test_tabs
+
+// A link to the first wall, changed so that its guidebook's rig still wins.
+fn link_after(changes: [Change]) -> Text {
+  var setting = Setting.copy_of(:slab, guidebook.solution(:slab))
+  for change in changes { setting = setting.after(change) }
+  dare = Dare.of(setting.wall, setting.rig) else panic("the wall can't be won")
+  "/?wall={Invitation { dare }.code()}"
+}
+
+fn tea_link() -> Text { link_after([:title("Tea for Two")]) }
+
+fn piano_link() -> Text {
+  link_after([:title("My wall"), :name(0, "Piano"), :weight(0, 100), :rating(2, 1400)])
+}
+
+fn heading(tab: BrowserTab) -> Text { tab.texts(css(".rig-heading h3")).join("") }
+
+fn is_untouched(tab: BrowserTab) -> Bool { straps(tab).is_empty() and stars_on_tab(tab, 9) == 0 }
+
+fn open_won_tea() -> BrowserTab {
+  tab = open_tab(tea_link())
+  tie_four_straps(tab)
+  sleep_until_dawn(tab)
+  tab
+}
+
+fn is_won_tea(tab: BrowserTab) -> Bool {
+  title(tab) == "Tea for Two" and straps(tab) == four_straps and stars_on_tab(tab, 9) == 3
+}
+
+test "a shared wall opens untied in a ninth tab, where the setter's rig can be borrowed" {
+  set_time_limit(120s)
+  setter = open_won_wall()
+  change_the_wall(setter)
+  enter(setter, "Title", "Tea for Two")
+  setter.click(css(".ends", text: "Nut C to right end"))
+  setter.click("Untie")
+  tab = open_tab(share(setter), browser: "friend")
+  expect tab.has_text(css("[role=tab][aria-selected=true]"), "Friend's wall")
+  expect title(tab) == "Tea for Two" and is_untouched(tab)
+  expect not tab.is_visible("Change the wall") and not tab.is_visible("Start from")
+  use_solution(tab)
+  expect straps(tab) == four_straps and heading(tab) == "The guidebook's rig"
+  sleep_until_dawn(tab)
+  expect tab.count(css(".verdict .earned")) == 3 and tab.count(css(".nights .earned")) == 0
+  expect tab.count(css(".panel .primary, .summit")) == 0
+  go_to_my_wall(tab)
+  expect title(tab) == "My wall" and straps(tab).is_empty()
+}
+
+test "each friend's wall keeps my rig and stars, and is passed on with the rig on show" {
+  set_time_limit(120s)
+  tab = open_won_tea()
+  passed_on = share(tab)
+  tab.visit(piano_link())
+  expect is_untouched(tab)
+  tab.reload()
+  expect is_untouched(tab) and tab.is_visible("Tie Piano")
+  tab.visit(tea_link())
+  expect is_won_tea(tab)
+
+  third = open_tab(passed_on, browser: "third")
+  expect title(third) == "Tea for Two" and straps(third) == four_straps
+  expect heading(third) == "A friend's rig"
+  third.click("Back to my rig")
+  expect is_untouched(third)
+}
+
+fn rated(newtons: Int) -> Text {
+  bytes = codec.from_base64_exact(tea_link().replace("/?wall=", ""), codec.base64_url_safe)
+  text = (bytes else panic("it isn't base64")).utf8_lossy()
+  "/?wall=" + codec.base64_url(text.replace(`"rating":2500`, `"rating":` + "{newtons}"))
+}
+
+fn all_saved(tab: BrowserTab) -> List<(Text, Text?)> {
+  tab.stored_keys(:local).map(key => (copy key, tab.stored(:local, key)))
+}
+
+test "a link that can't be won, breaks a limit or is cut off is refused, and changes nothing" {
+  set_time_limit(120s)
+  tab = open_won_tea()
+  go_to_night(tab, 2)
+  (before, whole) = (all_saved(tab), tea_link())
+  links: List<Text> = [rated(1000), rated(5050), whole[..whole.size / 2], "/?wall="]
+  for link in links {
+    tab.visit(link)
+    expect tab.is_visible("That link's wall can't be used.") and title(tab) == "Rusty Twins"
+    expect all_saved(tab) == before
+  }
+
+  tab.visit(rated(1050))
+  expect title(tab) == "Tea for Two" and is_untouched(tab)
+}
+
+test "a wall that's sent again with new words keeps my rig and stars" {
+  set_time_limit(120s)
+  tab = open_won_tea()
+  tab.visit(link_after([:title("Tea for Three"), :hint("")]))
+  expect title(tab) == "Tea for Three" and straps(tab) == four_straps and stars_on_tab(tab, 9) == 3
+}
+
+test "a night's stars go to its own wall, though another tab has opened a later one" {
+  set_time_limit(120s)
+  tab = open_tab(tea_link())
+  tie_four_straps(tab)
+  tab.click("Sleep on it")
+  other = open_tab(piano_link())
+  tab.click("Skip to dawn")
+  expect is_untouched(other)
+  passed_on = share(tab)
+  tab.click("Change the rig")
+  tie(tab, "middle", "Piano")
+  expect straps(other) == ["Middle to Piano"]
+  other.visit(passed_on)
+  expect is_won_tea(other) and is_won_tea(tab)
+}
+
+test "a friend's wall whose save is damaged, or can't be won, is set aside at no cost to another" {
+  set_time_limit(120s)
+  tab = open_won_tea()
+  tab.visit(piano_link())
+  (sound, damaged) = each((`"guide"`, `"gui`), ("1400", "5050"), ("1400", "1000"))
+  for (key, text) in all_saved(tab) {
+    if text is some(it) and it.contains("Piano") {
+      tab.store(:local, key, it.replace(sound, damaged))
+    }
+  }
+
+  for _ in 0..2 {
+    expect title(tab) == "Nursery Slab" and tab.count(css("[role=tab]")) == 8
+    tab.reload()
+  }
+
+  tab.visit(tea_link())
+  expect is_won_tea(tab)
+}
+
+test "a change of rig keeps the stars that another tab has only just saved" {
+  tab = open_tab(tea_link())
+  key = tab.stored_keys(:local).first_where(it => it.starts_with(prefix))
+    else panic("it isn't saved")
+  text = tab.stored(:local, key) else ""
+  tab.store(:local, key, text.replace(`"stars":0`, `"stars":2`), is_heard: false)
+  tie(tab, "middle", "Snacks")
+  tab.reload()
+  expect straps(tab) == ["Middle to Snacks"] and stars_on_tab(tab, 9) == 2
+}
+
+test "a friend's wall can be played though it can't be saved" {
+  set_time_limit(120s)
+  tab = open_tab("/")
+  tab.set_storage_full(true)
+  tab.visit(tea_link())
+  tie_four_straps(tab)
+  expect straps(tab) == four_straps and not tab.is_disabled("Undo")
+  expect tab.has_text(css(".toasts"), "This browser wouldn't save your friend's wall.")
+}
+
+test "the summit counts the stars of neither new tab" {
+  set_time_limit(120s)
+  tab = open_won_wall()
+  tab.visit(tea_link())
+  tie_four_straps(tab)
+  sleep_until_dawn(tab)
+  go_to_night(tab, 7)
+  use_solution(tab)
+  sleep_until_dawn(tab)
+  expect tab.count(css(".nights .earned")) == 6
+  expect tab.is_visible("You've reached the summit, with 0 of 21 stars!")
+}
