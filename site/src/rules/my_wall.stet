@@ -26,7 +26,8 @@ pub fn MyWall.new() -> MyWall {
 }
 
 pub fn MyWall.setting(self) -> Setting {
-  claim result.wall == @wall and @wall.allows(result.rig)
+  claim result.wall == @wall
+  claim if @wall.allows(result.rig) returns is_allowed { is_allowed }
 
   Setting { wall: @wall, rig: @wall.rig_or_empty(@rig) }
 }

@@ -205,19 +205,73 @@ pub fn Rig.without(self, gone: Point) -> Rig {
 
   // A strap goes only if a point that it was on has gone.
   claim every number, was in @straps {
-    result.straps.has(number) or result.has_lost(was.from, gone) or result.has_lost(was.to, gone)
+    result.straps.has(number)
+      or is_lost(was.from, gone, result.straps)
+      or is_lost(was.to, gone, result.straps)
   }
 
-  var straps = @straps, kit = @kit, bags = @bags
-  straps.retain((_, strap) => strap.from != gone and strap.to != gone)
-  drop_loose_straps(edit straps, @kit, @bags.size)
-  for _, edit strap in straps { strap = strap.closed_up(gone) }
+  // What's left is as sound as it was.
+  claim result.kit == Kit { ..@kit, anchors: result.kit.anchors }
+  claim if gone is :bag(_) {
+    result.kit == @kit and result.bags.size == @bags.size - 1
+  } else {
+    result.kit.anchors == @kit.anchors - 1 and result.bags == @bags
+  }
+
+  claim result.spare_rings() >= @spare_rings()
+  claim if @is_tieable() { result.is_tieable() }
+
+  var kit = @kit, bags = @bags
   if gone is :bag(index) { _ = bags.remove(index) } else { kit.anchors -= 1 }
-  Rig { kit, bags, straps }
+  Rig { kit, bags, straps: closed_up(@straps_clear_of(gone), gone) }
 }
 
-spec fn Rig.has_lost(self, point: Point, gone: Point) -> Bool {
-  point == gone or (point is :ring(number) and not @straps.has(number))
+fn Rig.straps_clear_of(self, gone: Point) -> Map<Int, Strap> {
+  claim every number, strap in result {
+    @straps.get(number) == strap
+      and strap.from != gone
+      and strap.to != gone
+      and is_attached(strap, @kit, @bags.size, result)
+  }
+
+  claim every number, was in @straps {
+    result.has(number) or is_lost(was.from, gone, result) or is_lost(was.to, gone, result)
+  }
+
+  claim ring_count(result) <= ring_count(@straps)
+  claim if @is_tieable() { is_in_tying_order(result) }
+
+  var straps = @straps
+  straps.retain((_, strap) => strap.from != gone and strap.to != gone)
+  drop_loose_straps(edit straps, @kit, @bags.size)
+  straps
+}
+
+fn closed_up(take straps: Map<Int, Strap>, gone: Point) -> Map<Int, Strap> {
+  claim every number: Int {
+    result.get(number) == (old straps).get(number)?.closed_up(gone)
+  }
+
+  claim ring_count(result) == ring_count(old straps)
+  claim if is_in_tying_order(old straps) { is_in_tying_order(result) }
+
+  for at in 0..straps.size {
+    invariant straps.size == (old straps).size and ring_count(straps) == ring_count(old straps)
+    invariant every other in 0..straps.size {
+      was = (old straps).value_at(other)
+      straps.key_at(other) == (old straps).key_at(other)
+        and straps.value_at(other) == if other < at { was.closed_up(gone) } else { was }
+    }
+
+    edit strap = straps.value_at(at)
+    strap = strap.closed_up(gone)
+  }
+
+  straps
+}
+
+spec fn is_lost(point: Point, gone: Point, straps: Map<Int, Strap>) -> Bool {
+  point == gone or (point is :ring(number) and not straps.has(number))
 }
 
 fn Strap.closed_up(self, gone: Point) -> Strap {
@@ -238,6 +292,12 @@ fn Point.closed_up(self, gone: Point) -> Point {
 pub fn Rig.with_gear(self, straps: u8, rings: u8) -> Rig? {
   claim (result is none) == (@straps.size > straps or ring_count(@straps) > rings)
   claim if result is some(rig) { rig.has_the_straps_of(self) }
+  claim if result is some(rig) {
+    rig.kit == Kit { ..@kit, straps, rings }
+      and rig.bags == @bags
+      and rig.spare_rings() >= 0
+      and if @is_tieable() { rig.is_tieable() }
+  }
 
   if @straps.size > straps or ring_count(@straps) > rings { return none }
   kit = Kit { ..@kit, straps, rings }
@@ -265,22 +325,32 @@ spec fn Rig.is_same_point(self, point: Point, before: Rig, was: Point) -> Bool {
 }
 
 fn renumbered(straps: Map<Int, Strap>) -> Map<Int, Strap> {
+  claim result.size == straps.size and ring_count(result) == ring_count(straps)
+  claim every at in 0..straps.size {
+    result.key_at(at) == at + 1 and result.value_at(at) == straps.value_at(at).renumbered(straps)
+  }
+
   var found = Map<Int, Strap>()
   for at in 0..straps.size {
-    strap = straps.value_at(at)
-    found[at + 1] = Strap {
-      ..strap,
-      from: strap.from.renumbered(straps),
-      to: strap.to.renumbered(straps),
+    invariant found.size == at
+    invariant ring_count(found) == straps.values()[..at].count(strap => strap.ring is not none)
+    invariant every done in 0..at {
+      found.key_at(done) == done + 1
+        and found.value_at(done) == straps.value_at(done).renumbered(straps)
     }
+
+    found[at + 1] = straps.value_at(at).renumbered(straps)
   }
 
   found
 }
 
+fn Strap.renumbered(self, straps: Map<Int, Strap>) -> Strap {
+  Strap { ..self, from: @from.renumbered(straps), to: @to.renumbered(straps) }
+}
+
 fn Point.renumbered(self, straps: Map<Int, Strap>) -> Point {
-  :ring(number) = self else return self
-  :ring(1 + (straps.position(number) else panic("a strap hangs from a ring that isn't there")))
+  if self is :ring(number) and straps.position(number) is some(at) { :ring(at + 1) } else { self }
 }
 
 // A strap that goes may have had a ring of its own, so this repeats until no end is loose.

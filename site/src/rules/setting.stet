@@ -34,7 +34,9 @@ pub fn Setting.copy_of(level: Level, take rig: Rig) -> Setting {
 pub fn Setting.after(self, change: Change) -> Setting {
   // No change gets past a limit, or leaves a rig that the wall doesn't allow.
   claim if succeeds { is_within_limits(result.wall) }
-  claim if succeeds and @wall.allows(@rig) { result.wall.allows(result.rig) }
+  claim if succeeds and @wall.allows(@rig) returns true {
+    if result.wall.allows(result.rig) returns is_allowed { is_allowed }
+  }
 
   // Nor does one move a strap's end. Rig says more about removals and cuts.
   claim if succeeds {

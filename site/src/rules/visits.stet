@@ -67,6 +67,7 @@ pub fn open(edit visits: Map<Text, Visit>, dare: Dare, spare_key: Text) -> Text 
     return spare_key
   }
 
-  visits[key] = Visit { ..visits[key], wall: dare.wall, guide: dare.guide }
+  visits[key].wall = dare.wall
+  visits[key].guide = dare.guide
   key
 }

@@ -120,7 +120,8 @@ pub fn Wall.allows(self, rig: Rig) -> Bool {
 
 // Sets aside a saved rig that this wall doesn't allow.
 pub fn Wall.rig_or_empty(self, saved: Rig) -> Rig {
-  claim @allows(result) and if @allows(saved) { identical(result, saved) }
+  claim if @allows(result) returns is_allowed { is_allowed }
+  claim if @allows(saved) { identical(result, saved) }
 
   if @allows(saved) { saved } else { @empty_rig() }
 }
