@@ -68,6 +68,7 @@
 .panel h2 { font-size: 1.5rem; line-height: 1.15 }
 .panel h3 { font-size: 1rem }
 .panel details p { margin: 6px 0 10px }
+.panel :is(h2, details p) { overflow-wrap: anywhere }
 .eyebrow { color: #f6c453; font-size: 0.75rem; font-weight: 700; letter-spacing: 0.1em; text-transform: uppercase }
 
 /* The list of straps. */
@@ -104,7 +105,7 @@
 .setter li { display: flex; align-items: center; gap: 6px; padding: 2px 0 }
 .setter li > :is(input, select) { flex: 1; min-width: 0 }
 .setter .input { flex: none; width: 7rem }
-.event-row { display: flex; flex: 1; align-items: center; gap: 10px; padding: 6px 8px; margin-left: -8px; border-radius: 10px }
+.event-row { display: flex; flex: 1; align-items: center; justify-content: start; gap: 10px; padding: 6px 8px; margin-left: -8px; border-radius: 10px }
 .event-row:hover { background: var(--muted) }
 .letter { width: 1em }
 .gear { display: grid; grid-template-columns: 1fr 1fr; gap: 12px }
@@ -167,6 +168,12 @@
 .cues > span { position: absolute; translate: -50% }
 .cue-icon { display: inline-flex; vertical-align: middle }
 .hours { display: flex; justify-content: space-between; margin: 0 -7px; font-size: 0.75rem }
+
+/* Nine tabs fit only without the word "Night". */
+@media (601px <= width <= 1100px) {
+  .nights:has([role=tab]:nth-child(9)) .wide-only { display: none }
+  .nights:has([role=tab]:nth-child(9)) [role=tab] { padding-inline: 8px }
+}
 
 @media (max-width: 940px) {
   .game { padding: 8px 10px 20px; max-width: 760px }

@@ -1,5 +1,6 @@
 // Anchors, each with a gauge that fills as its load nears its rating, and an arrow for that load.
 import ../rules/frame { AnchorState }
+import ../rules/vector { Vector }
 import ../rules/wall { Anchor, Gear, Wall }
 import ../rules/words
 import ./figures { translation }
@@ -79,11 +80,11 @@ view Scar(anchor: Anchor) {
   </g>
 }
 
-pub view Label(wall: Wall, index: Int, state: AnchorState) {
+pub view Label(wall: Wall, index: Int, state: AnchorState, place: Vector) {
   live anchor = wall.anchors[index]
   live load = state.force.length()
 
-  <g class="anchor-label" transform="translate({max(58, @anchor.spot.x)} {@anchor.spot.y - 47})">
+  <g class="anchor-label" transform={translation(place)}>
     <rect x="-54" y="-18" width="108" height="36" rx="8" fill="#241b38" opacity="0.85"/>
     <text y="-3" font-size="13" fill={if @anchor.gear == :weak_bolt { "#ffac5e" } else { "white" }}>
       {words.point_title(wall, :anchor(index))}

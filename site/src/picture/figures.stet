@@ -140,7 +140,20 @@ pub fn bag_corners(placed: Placed, bag: Bag) -> List<Vector> {
   box_corners(placed, -half_width(bag), half_width(bag), -3.0, 75.0 * bag_scale(bag))
 }
 
+// Roughly how wide a character is drawn, as a share of the font's size.
+fn width_of(letter: Char) -> F64 {
+  match letter {
+    'M' | 'W' | 'm' | 'w' => 1.0
+    'A'..='Z' => 0.75
+    ' '..='\u{2ff}' => 0.6
+    else => 1.2
+  }
+}
+
 pub view Luggage(bag: Bag) {
+  live font_size = if bag.name.char_count() > 6 { 10.0 } else { 12.0 }
+  live is_too_wide = bag.name.chars.list().sum(width_of) * @font_size > 52.0
+
   <g class="inked" transform="scale({bag_scale(bag)})">
     <path d="M-18 20L0 0 18 20" fill="none" stroke-width="4"/>
     <rect
@@ -152,7 +165,13 @@ pub view Luggage(bag: Bag) {
       fill={if bag.kilograms > 80 { "#f7a8b8" } else { "#e9d8a6" }}
     />
     <path d="M-28 30v-2q0 -12 13 -12h30q13 0 13 12v2z" fill="#b5654a"/>
-    <text class="stencil" y="48" font-size={if bag.name.char_count() > 6 { 10 } else { 12 }}>
+    <text
+      class="stencil"
+      y="48"
+      font-size={@font_size}
+      textLength={if @is_too_wide { 52 }}
+      lengthAdjust="spacingAndGlyphs"
+    >
       {bag.name}
     </text>
     <text class="stencil" y="64" font-size="13">"{bag.kilograms} kg"</text>

@@ -3,6 +3,7 @@ import ../rules/frame { Frame }
 import ../rules/wall { Wall }
 import ./anchors
 import ./figures
+import ./labels
 import ./scenery
 import ./straps
 import ./tags { Perch, Tag }
@@ -11,6 +12,8 @@ import ./tags { Perch, Tag }
 const alarming_tilt = 9.0
 
 pub view Scene(wall: Wall, frame: Frame, perches: [Perch], is_awake: Bool, selected: Int? = none) {
+  live label_places = labels.places(wall.anchors)
+
   <g class="scene" aria-hidden="true">
     for index, anchor in wall.anchors key index { <scenery.Crack anchor={anchor}/> }
     for strap in frame.straps {
@@ -35,7 +38,7 @@ pub view Scene(wall: Wall, frame: Frame, perches: [Perch], is_awake: Bool, selec
       <anchors.Fitting anchor={wall.anchors[index]} state={state}/>
     }
     for index, state in frame.anchors key index {
-      <anchors.Label wall={wall} index={index} state={state}/>
+      <anchors.Label wall={wall} index={index} state={state} place={@label_places[index]}/>
     }
     for index, strap in frame.straps {
       if strap.route is [_, ring, _] { <straps.Ring position={ring}/> }

@@ -180,3 +180,16 @@ test "the summit counts the stars of neither new tab" {
   expect tab.count(css(".nights .earned")) == 6
   expect tab.is_visible("You've reached the summit, with 0 of 21 stars!")
 }
+
+test "nine tabs, and the longest and widest words, fit at any width" {
+  set_time_limit(120s)
+  words = [Change.title("W".repeat(30)), :hint("W".repeat(140)), :name(0, "W".repeat(8))]
+  tab = open_tab(link_after(words))
+  tab.click("Need a hint?")
+  for width in [1280, 941, 601, 320] {
+    tab.resize(width, 800)
+    expect not ["html", ".panel", ".nights"].any(name => tab.overflows_horizontally(css(name)))
+    expect tab.bounding_box(css(".bag text:first-of-type")).width
+      <= tab.bounding_box(css(".bag rect")).width
+  }
+}
