@@ -47,7 +47,7 @@ The eighth tab, "My wall", begins as Night 1's wall with nothing tied. "Start fr
 - "Share" there sends the same wall, along with the rig on show, which arrives borrowed.
 - A link is refused, and changes nothing, if its wall breaks a limit, or if its guidebook's rig isn't allowed there or doesn't earn three stars.
 
-Neither tab counts toward the summit's 21 stars, or offers "Climb on".
+Neither new tab counts toward the summit's 21 stars, or offers "Climb on".
 
 ## The rules, and what's proved
 | Rule | Proved | Only tested |
@@ -61,10 +61,15 @@ Neither tab counts toward the summit's 21 stars, or offers "Climb on".
 | A wall keeps the most stars that a night there on the player's own rig earned. | An award leaves the wall with its old stars or the night's, whichever are more, if the night's rig is the player's own. A night on the borrowed rig changes nothing. An award never takes a star away, and changes no other wall's stars and no rig. A wall has from none to three, whatever was saved (`progress.stet`). | That the page makes the award at dawn, for the wall and the night that were watched. |
 | Looking at a borrowed rig never alters the player's own. | Borrowing a rig and giving it back leave the player's own as it was. A rig from elsewhere is marked as borrowed exactly when it differs from their own, and any change to it makes the result theirs. Saving a rig writes their own, whichever is shown, and touches no other wall and no stars (`draft.stet`, `progress.stet`). | Undo and Redo, that each button takes the right step, and when the page saves. |
 | A link or a save can't bring in a rig that the wall doesn't allow. | Each is used only if its wall allows it. An allowed rig has no more straps or rings than the wall, is tied only to that wall's points, and hangs each strap only from the rings of earlier straps, so never from its own. A wall's empty rig is allowed, and no edit turns an allowed rig into one that isn't (`postcard.stet`, `progress.stet`, `wall.stet`, `rig.stet`). | That a sound link or save reads back the same, and that the page pairs each rig with its own wall. |
+| A set wall stays within its limits. | The check passes exactly the walls that meet the limits in the table above, apart from gear in use. It's run on every change, link and save of My wall, and none gets through without passing. A cut in gear is refused exactly when the rig uses more (`limits.stet`, `setting.stet`, `rig.stet`, `my_wall.stet`, `dare.stet`). | That each control makes the change that it names, that the right reason is given, where a drag stops, and checking a saved friend's wall. |
+| No change to a wall leaves a strap end loose, or moves it to another point. | After a removal, each strap that stays has its slack, and is on the same anchors, bags, dots and rings as before. One goes only if a point that it was on has gone. A cut keeps every strap, on the same points and with the same slack. Other changes leave the straps as they were. An allowed rig stays allowed (`rig.stet`, `setting.stet`). | "Start from", Undo and Redo, which replace the wall and the rig together. |
+| Stars belong to the wall as it stood that night. | Saving My wall keeps its stars if the wall differs in nothing but its words, and otherwise replaces them with those that it's given. A night adds stars only if its wall differs in nothing else either, and three stars always record that night's rig (`wall.stet`, `my_wall.stet`). | That a new version is given no stars, and that Undo and Redo give each its own. |
+| Every wall that's shared or opened can be won. | This is checked each time, by playing the night. A link can be written or read only with a wall that's within the limits, and a guidebook's rig that's allowed there and earned three stars on exactly that wall (`dare.stet`). | That a link reads back the same, that this night is the one that a player would watch, and the same check on a friend's wall that comes from a save. |
+| Opening a link never costs a wall, a saved rig or a star. | Taking in a friend's wall keeps every earlier one, with its rig and its stars. Only the words and the guidebook's rig of the same wall are replaced. A new one has nothing tied and no stars (`visits.stet`). | Writing that to the browser, and leaving the seven and My wall alone. |
 
 The proofs say nothing about a call that panics, or about what a view draws. A rig from a link or a save is checked at run time, as it's read, and what's proved is that it isn't used without passing.
 
-The rest is only tested. The physics is compared with sums done by hand, for a lever, a wide V, a sliding ring, an anchor that's pulled two ways, a pendulum and a sliding teapot. On generated tangles, every step is checked against Newton's laws by sums of the test's own (`mechanics.tests`). Those tests also check that the camp is at rest by dusk, and that a change of riders doesn't jolt it. Each wall has a rig that earns three stars, and a likely mistake that doesn't. Page tests cover the gestures, undo, playback, the report's figures, saving, two tabs at once and links. Sessions of borrowing, changing and undoing are compared with a plain model (`borrowing.tests`), and Chromium measures that what hangs at dawn is in the picture. A few figures that depend on a swing were read from the simulation, so their tests show only that those haven't changed.
+The rest is only tested. The physics is compared with sums done by hand, for a lever, a wide V, a sliding ring, an anchor that's pulled two ways, a pendulum and a sliding teapot. On generated tangles, every step is checked against Newton's laws by sums of the test's own (`mechanics.tests`). Those tests also check that the camp is at rest by dusk, and that a change of riders doesn't jolt it. Each wall has a rig that earns three stars, and a likely mistake that doesn't. Page tests cover the gestures, undo, playback, the report's figures, saving, two tabs at once and links. Chromium measures that what hangs at dawn is in the picture. Sessions of borrowing, changing and undoing are compared with a plain model (`borrowing.tests`). So are a rig's straps through random changes of wall (`setting.tests`), and My wall's stars through changes, nights and Undo in two tabs (`versions.tests`). A few figures that depend on a swing were read from the simulation, so their tests show only that those haven't changed.
 
 ## Where the brief was silent
 - The teapot's angle is the platform's tilt when the teapot last touched it. It slides from about 10°, so it can survive a steeper tilt that's brief, but a swaying platform can lose it at less.
@@ -77,11 +82,19 @@ The rest is only tested. The physics is compared with sums done by hand, for a l
 - If the platform or a bag still hangs at dawn, but outside the picture, the view pulls back to show it, starting just before it would first leave. A night that ends inside the picture keeps its view throughout.
 - Undo ends at a reload, or at a move to another wall.
 - "Untie everything" is a change like any other. It's saved at once, and on a borrowed rig it makes the empty one the player's own.
-- A save that can't be read, as when a strap has a loose end, starts every wall afresh, with no stars and no message. Its text is copied to `progress.unread` at the next save.
+- A save that can't be read, as when a strap has a loose end, starts the seven walls afresh, with no stars and no message. Its text is copied to `progress.unread` at the next save. My wall is saved apart, and likewise goes to `my-wall.unread`. So is each friend's wall, and a damaged one is passed over until its link is opened again.
 - A link may put a bag or a ring at the picture's very edge, where a player can't. The arrow keys bring it back.
 - Two tabs on the same wall share the player's own rig. A change in one is shown in the other, in place of any borrowed rig, and clears its Undo. That waits if a night is being watched there.
+- A copy of a wall has its title and hint, but not its story or its stars. Starting from a wall that differs from My wall only in its words keeps My wall's stars. Changing something and then changing it back by hand doesn't.
+- "On the rock" is from 20 to 550 cm across the picture, and from 20 to 580 cm down. The platform's middle stays from 130 to 470 across, and from 70 to 580 down. An arrow key's step past a limit is refused. Bags and rings stay where they are when the platform moves.
+- Characters are Unicode code points. Spaces round what's typed are dropped, so a title or a name can't be blank.
+- A wall may have no bags, and the goat may stay until dawn. Events may share a minute.
+- If straps are cut to fewer than one's number, they're all numbered afresh, in the order that they were tied.
+- My wall has no "Show me a rig that holds". The ninth tab appears once a wall's link has been opened.
+- Two links have the same wall if they differ only in its title, hint, bags' names or rigs. The later one's words and guidebook's rig are shown, with the player's rig and stars. A link is refused if the rig that's sent along with it isn't allowed there.
+- A tab that's on Friend's wall follows another that opens a later one. A night that's being watched plays on, and its stars go to its own wall.
 
 ## The code
 In site/src, `rules/` has the rig, the physics and the walls, with no vars or views. `state/` has the vars, `picture/` draws the cliff, and `panel/` draws what's around it.
 
-The page uses Stet's look, icons, tabs, dialog, toasts, tooltips, shortcuts, `extra/undo` and `extra/data_table`. It leaves out `extra/zoomable`, which takes drags and the arrow keys to pan, where here they tie and move things.
+The page uses Stet's look, icons, tabs, menus, dialog, toasts, tooltips, shortcuts, `extra/undo` and `extra/data_table`. It leaves out `extra/zoomable`, which takes drags and the arrow keys to pan, where here they tie and move things, and `extra/sortable`, since the forecast's order comes from its times. The form for a wall is lists of plain fields, and not a table.

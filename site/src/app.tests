@@ -23,6 +23,7 @@ test "the help opens and closes" {
   expect tab.is_visible("Straps pull but never push, and a slack one carries nothing.")
   expect tab.has_text(css(".help"), "A rig that you tied or changed earns stars")
   expect tab.has_text(css(".help"), "a swaying platform can lose it at less")
+  expect tab.is_visible("Setting a wall") and tab.has_text(css(".help"), "dares a friend")
   tab.click("Got it")
   expect not tab.is_visible("Got it")
 }

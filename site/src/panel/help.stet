@@ -41,6 +41,24 @@ pub view Help(on.close) {
     <p>
       "A rig from the hint or a link is borrowed. It isn't saved, and its stars aren't added to yours. Change it, and it becomes your own. A rig that you tied or changed earns stars, even if it matches the guidebook's."
     </p>
+    <h3>"Setting a wall"</h3>
+    <ul>
+      <li>
+        "On My wall, “Start from” copies any of the seven, with your rig there. “Change the wall” sets its title, hint, anchors, bags, gear and forecast."
+      </li>
+      <li>
+        "Drag the anchors and the platform, or use the arrow keys on them, with Shift for small steps. Your rig stays tied, except to an anchor or a bag that you remove."
+      </li>
+      <li>
+        "Any change clears the wall's stars, except to its title, hint or bags' names. Undo brings them back."
+      </li>
+      <li>
+        "Once it has three stars, Share copies a link that dares a friend. The rig that last earned them goes along as the guidebook's."
+      </li>
+      <li>
+        "A link like that opens under Friend's wall, which keeps the last one. Open an earlier link again to get back your rig and stars there."
+      </li>
+    </ul>
     <h3>"Keys"</h3>
     <shortcuts.Sheet commands={keys.commands}/>
   </Dialog>
