@@ -61,7 +61,7 @@ Neither new tab counts toward the summit's 21 stars, or offers "Climb on".
 | A wall keeps the most stars that a night there on the player's own rig earned. | An award leaves the wall with its old stars or the night's, whichever are more, if the night's rig is the player's own. A night on the borrowed rig changes nothing. An award never takes a star away, and changes no other wall's stars and no rig. A wall has from none to three, whatever was saved (`progress.stet`). | That the page makes the award at dawn, for the wall and the night that were watched. |
 | Looking at a borrowed rig never alters the player's own. | Borrowing a rig and giving it back leave the player's own as it was. A rig from elsewhere is marked as borrowed exactly when it differs from their own, and any change to it makes the result theirs. Saving a rig writes their own, whichever is shown, and touches no other wall and no stars (`draft.stet`, `progress.stet`). | Undo and Redo, that each button takes the right step, and when the page saves. |
 | A link or a save can't bring in a rig that the wall doesn't allow. | Each is used only if its wall allows it. An allowed rig has no more straps or rings than the wall, is tied only to that wall's points, and hangs each strap only from the rings of earlier straps, so never from its own. A wall's empty rig is allowed, and no edit turns an allowed rig into one that isn't (`postcard.stet`, `progress.stet`, `wall.stet`, `rig.stet`). | That a sound link or save reads back the same, and that the page pairs each rig with its own wall. |
-| A set wall stays within its limits. | The check passes exactly the walls that meet the limits in the table above, apart from gear in use. It's run on every change, link and save of My wall, and none gets through without passing. A cut in gear is refused exactly when the rig uses more (`limits.stet`, `setting.stet`, `rig.stet`, `my_wall.stet`, `dare.stet`). | That each control makes the change that it names, that the right reason is given, where a drag stops, and checking a saved friend's wall. |
+| A set wall stays within its limits. | The check passes exactly the walls that meet the limits in the table above, apart from gear in use. It's run on every change, link and save of My wall, and none gets through without passing. A cut in gear is refused exactly when the rig uses more (`limits.stet`, `setting.stet`, `rig.stet`, `my_wall.stet`, `dare.stet`). | That each control makes the change that it names, that it's accepted if it's within the limits and given the right reason if not, where a drag stops, and checking a saved friend's wall. |
 | No change to a wall leaves a strap end loose, or moves it to another point. | After a removal, each strap that stays has its slack, and is on the same anchors, bags, dots and rings as before. One goes only if a point that it was on has gone. A cut keeps every strap, on the same points and with the same slack. Other changes leave the straps as they were. An allowed rig stays allowed (`rig.stet`, `setting.stet`). | "Start from", Undo and Redo, which replace the wall and the rig together. |
 | Stars belong to the wall as it stood that night. | Saving My wall keeps its stars if the wall differs in nothing but its words, and otherwise replaces them with those that it's given. A night adds stars only if its wall differs in nothing else either, and three stars always record that night's rig (`wall.stet`, `my_wall.stet`). | That a new version is given no stars, and that Undo and Redo give each its own. |
 | Every wall that's shared or opened can be won. | This is checked each time, by playing the night. A link can be written or read only with a wall that's within the limits, and a guidebook's rig that's allowed there and earned three stars on exactly that wall (`dare.stet`). | That a link reads back the same, that this night is the one that a player would watch, and the same check on a friend's wall that comes from a save. |

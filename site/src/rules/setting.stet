@@ -52,6 +52,13 @@ pub fn Setting.after(self, change: Change) -> Setting {
     }
   }
 
+  // A removal unties no more than Rig says it does.
+  claim if succeeds and change is :remove_anchor(index) {
+    result.rig == @rig.without(:anchor(index))
+  }
+
+  claim if succeeds and change is :remove_bag(index) { result.rig == @rig.without(:bag(index)) }
+
   wall = @wall_after(change)
   if limits.breach(wall) is some(breach) { fail breach }
   Setting { rig: @rig_after(change, wall), wall }
