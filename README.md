@@ -11,10 +11,19 @@ It's HTML and SVG, written in Stet. **Stet's pages are experimental,** and this 
 ## How to play
 - **Tie** a strap by dragging between two white dots, or by pressing one and then the other. Tab and Enter work too.
 - **Select** a strap to change its length, or to thread a sliding ring onto it. Other straps can hang from the ring. Move a ring or a bag by its grip, or with the arrow keys on its dot.
+- **Move an end** of the selected strap by dragging the handle near it to another white dot, or by pressing the handle and then the dot. Tab and Enter work too.
 - **Read the loads.** While you rig, they're those of the camp hanging still at dusk. A dashed outline shows where it will hang, if that's far from where it's drawn.
 - **Sleep on it.** You can pause the night, wind it back, or skip to dawn. The same rig always has the same night.
 
 Keeping the sleepers and their luggage up earns a star. Then there's one for overloading no anchor, and one for the teapot. Rigs and stars are kept in the browser, and a rig can be shared as a link.
+
+## Moving a strap's end
+An end can go to an anchor's dot, the platform's, a bag's or a ring's. It needs no spare strap. Dragging from a dot itself still ties a new one.
+- The strap stays selected. It keeps its number, its other end, its slack, its ring in the same place, and whatever hangs from that ring. Its length follows the new gap, and in its name the new point takes the old one's place.
+- A move changes only that end, and unties nothing. No other change moves an end to another point.
+- It's one step to undo, and is saved like any other change of rig, on all nine tabs.
+- Escape, or letting go on bare rock or on the dot that the end came from, changes nothing.
+- A move is refused, saying why, if both ends would be on one point, or if the strap would hang from its own ring, even by way of other straps.
 
 ## Borrowed rigs
 A rig from the hint or from a link is borrowed, unless it's the same as the player's own. That means the same straps, with the same numbers and lengths, each tied from the same end, and the bags and rings in the same places.
@@ -77,9 +86,13 @@ The rest is only tested. The physics is compared with sums done by hand, for a l
 - The weak bolt has a rating too, and can be ripped out early. An anchor that comes out stays tied to its straps.
 - Straps never break, and stretch by 5% under a kilonewton. One can be up to 30 cm shorter than the gap that it crosses, or 60 cm longer, and is at least 20 cm.
 - Loads are rounded up, so one reads as more than a rating only if it is. If a strap's worst load reads the same as its load at dusk, its time is given as 22:00.
-- A strap can hang only from a ring that was there when it was tied. A link that breaks this is refused, and a saved rig that does is set aside, at no cost to the stars or the other walls.
+- A strap can't hang from its own ring, even by way of other straps. A link that breaks this is refused, and a saved rig that does is set aside, at no cost to the stars or the other walls.
+- An end may be moved to the ring of a strap that was tied later. A move doesn't count as tying, so the order of tying stays, and moving an end away and back gives the same night.
+- While an end is held, Escape or a press on bare rock only lets go of it, and the strap stays selected. A handle sits on its strap, or beside it where a dot, a grip or a tag is in the way.
 - The camp is lowered gently at dusk, and given two minutes of simulated time to come to rest. Lowering it doesn't count: the loads on the way are neither reported nor held against an anchor, and none rips out until the night's first step. The world is flat, rings have no friction, and bags and straps pass through each other and the platform.
 - If the platform or a bag still hangs at dawn, but outside the picture, the view pulls back to show it, starting just before it would first leave. A night that ends inside the picture keeps its view throughout.
+- During a night, a load tag that the picture's bottom edge would cut isn't shown.
+- The timeline's icons stand side by side, in order, when their events are too close for each to be over its own time.
 - Undo ends at a reload, or at a move to another wall.
 - "Untie everything" is a change like any other. It's saved at once, and on a borrowed rig it makes the empty one the player's own.
 - A save that can't be read, as when a strap has a loose end, starts the seven walls afresh, with no stars and no message. Its text is copied to `progress.unread` at the next save. My wall is saved apart, and likewise goes to `my-wall.unread`. So is each friend's wall, and a damaged one is passed over until its link is opened again.
