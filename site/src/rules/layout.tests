@@ -1,3 +1,4 @@
+import ./rig { End }
 import ./samples { Tie, sample_wall, tangle }
 
 test "a strap's length is the gap that it crosses, by way of its ring, plus its slack" {
@@ -22,7 +23,7 @@ test "a load is tied once a chain of straps, rings and the platform reaches an a
 
 expect spot_near(Vector { x: -80.0, y: 9000.0 }) == Spot { x: 30, y: 510 }
 
-type Edit = tie(u8, u8) | untie(u8) | add_ring(u8) | remove_ring(u8)
+type Edit = tie(u8, u8) | untie(u8) | add_ring(u8) | remove_ring(u8) | move_end(u8, End, u8)
 
 // This doesn't use the rig's own idea of which points exist, as the rig's claim has to.
 test "after any edits, each strap end is on exactly one of the points that are drawn" (
@@ -37,6 +38,8 @@ test "after any edits, each strap end is on exactly one of the points that are d
         :untie(number) => rig.untie(1 + number % 3)
         :add_ring(number) => rig.place_ring(1 + number % 3, Spot { x: 0, y: 0 })
         :remove_ring(number) => rig.remove_ring(1 + number % 3)
+        :move_end(number, end, to) =>
+          rig.move_end(1 + number % 3, end, before[Int(to) % before.size])
       }
     } catch _ {
       continue

@@ -27,10 +27,22 @@ pub type Slack = Int where least_slack <= it <= most_slack
 // A strap has exactly two ends, and may have one ring that slides between them.
 pub data Strap { from: Point, to: Point, slack: Slack = 0, ring: Spot? = none }
 
+pub type End = from | to
+
+pub fn Strap.point_at(self, end: End) -> Point {
+  if end == :from { @from } else { @to }
+}
+
 // How many of each thing there are to rig with.
 pub data Kit { anchors: u8, straps: u8, rings: u8 }
 
-pub type Refusal = same_point | no_such_point | no_such_strap | out_of_straps | out_of_rings
+pub type Refusal =
+  | same_point
+  | own_ring
+  | no_such_point
+  | no_such_strap
+  | out_of_straps
+  | out_of_rings
 
 pub type Rig {
   pub readonly kit: Kit,
@@ -42,8 +54,8 @@ pub type Rig {
     strap.from != strap.to and is_attached(strap, @kit, @bags.size, @straps)
   }
   claim every number, _ in @straps { 1 <= number <= @kit.straps }
-  // No edit moves a strap's end to another point.
-  claim every method {
+  // Only a move takes a strap's end to another point.
+  claim every method except [move_end] {
     every number, strap in @straps {
       if (old @straps).get(number) is some(was) { strap.from == was.from and strap.to == was.to }
     }
@@ -60,7 +72,7 @@ pub type Rig {
   // No edit hangs a strap from its own ring, even by way of other straps. This isn't asked of every
   // rig that's read, since one such rig in an old save would then cost the player all the others.
   claim every method {
-    if old @is_tieable() { @is_tieable() }
+    if has_no_loop(old @straps) { has_no_loop(@straps) }
   }
 
 // The first two claims are checked as a rig is read, so a damaged save can't get past them.
@@ -94,15 +106,37 @@ pub fn Rig.spare_rings(self) -> Int { Int(@kit.rings) - ring_count(@straps) }
 
 fn ring_count(straps: Map<Int, Strap>) -> Int { straps.count((_, strap) => strap.ring is not none) }
 
-// The straps are kept in the order that they were tied, and each can only have been tied to a ring
-// that was already there.
-pub fn Rig.is_tieable(self) -> Bool { is_in_tying_order(@straps) }
+// Whether no strap hangs from its own ring, even by way of other straps.
+pub fn Rig.is_tieable(self) -> Bool { is_loop_free(@straps) }
 
-fn is_in_tying_order(straps: Map<Int, Strap>) -> Bool {
-  every later in 0..straps.size {
-    every earlier in 0..=later {
-      not straps.value_at(earlier).hangs_from(straps.key_at(later))
-    }
+fn is_loop_free(straps: Map<Int, Strap>) -> Bool {
+  claim result == has_no_loop(straps)
+
+  // A strap that none of the rest hangs from is in no loop. If there's no loop, they all go in
+  // turn.
+  var left = straps
+  while first_bare_strap(left) is some(bare) { left.retain((number, _) => number != bare) }
+
+  left.is_empty()
+}
+
+fn first_bare_strap(straps: Map<Int, Strap>) -> Int? {
+  for number, _ in straps {
+    if not straps.any((_, other) => other.hangs_from(number)) { return number }
+  }
+
+  none
+}
+
+pub spec fn has_no_loop(straps: Map<Int, Strap>) -> Bool {
+  every numbers: List<Int> { not is_loop(numbers, straps) }
+}
+
+// Each of these straps has one of them hanging from its ring.
+spec fn is_loop(numbers: [Int], straps: Map<Int, Strap>) -> Bool {
+  not numbers.is_empty() and every upper in numbers {
+    straps.has(upper)
+      and any lower in numbers { straps.get(lower) is some(strap) and strap.hangs_from(upper) }
   }
 }
 
@@ -135,6 +169,17 @@ pub fn Rig.untie(edit self, number: Int) {
 
   @straps.retain((other, _) => other != number)
   drop_loose_straps(edit @straps, @kit, @bags.size)
+}
+
+// Any ring will do, even that of a strap that was tied later, unless it hangs from this one.
+pub fn Rig.move_end(edit self, number: Int, end: End, point: Point) {
+  var moved = @straps
+  edit strap = moved.get(number) else fail Refusal.no_such_strap
+  if not @has(point) { fail Refusal.no_such_point }
+  if end == :from { strap.from = point } else { strap.to = point }
+  if strap.from == strap.to { fail Refusal.same_point }
+  if not is_loop_free(moved) { fail Refusal.own_ring }
+  @straps = moved
 }
 
 pub fn Rig.set_slack(edit self, number: Int, slack: Slack) {
@@ -219,7 +264,7 @@ pub fn Rig.without(self, gone: Point) -> Rig {
   }
 
   claim result.spare_rings() >= @spare_rings()
-  claim if @is_tieable() { result.is_tieable() }
+  claim if has_no_loop(@straps) { has_no_loop(result.straps) }
 
   var kit = @kit, bags = @bags
   if gone is :bag(index) { _ = bags.remove(index) } else { kit.anchors -= 1 }
@@ -239,7 +284,7 @@ fn Rig.straps_clear_of(self, gone: Point) -> Map<Int, Strap> {
   }
 
   claim ring_count(result) <= ring_count(@straps)
-  claim if @is_tieable() { is_in_tying_order(result) }
+  claim if has_no_loop(@straps) { has_no_loop(result) }
 
   var straps = @straps
   straps.retain((_, strap) => strap.from != gone and strap.to != gone)
@@ -253,7 +298,7 @@ fn closed_up(take straps: Map<Int, Strap>, gone: Point) -> Map<Int, Strap> {
   }
 
   claim ring_count(result) == ring_count(old straps)
-  claim if is_in_tying_order(old straps) { is_in_tying_order(result) }
+  claim if has_no_loop(old straps) { has_no_loop(result) }
 
   for at in 0..straps.size {
     invariant straps.size == (old straps).size and ring_count(straps) == ring_count(old straps)
@@ -296,7 +341,7 @@ pub fn Rig.with_gear(self, straps: u8, rings: u8) -> Rig? {
     rig.kit == Kit { ..@kit, straps, rings }
       and rig.bags == @bags
       and rig.spare_rings() >= 0
-      and if @is_tieable() { rig.is_tieable() }
+      and if has_no_loop(@straps) { has_no_loop(rig.straps) }
   }
 
   if @straps.size > straps or ring_count(@straps) > rings { return none }
@@ -362,7 +407,7 @@ fn drop_loose_straps(edit straps: Map<Int, Strap>, kit: Kit, bag_count: Int) {
     }
 
     invariant ring_count(straps) <= ring_count(old straps)
-    invariant if is_in_tying_order(old straps) { is_in_tying_order(straps) }
+    invariant if has_no_loop(old straps) { has_no_loop(straps) }
 
     straps.retain((number, _) => number != loose)
   }

@@ -49,6 +49,35 @@ test "removing a ring leaves its own strap" {
   expect rig.spare_rings() == 2
 }
 
+test "a move changes one end, and keeps the strap's slack, its ring and what hangs from that" {
+  var rig = cascade()
+  rig.set_slack(2, 9)
+  var expected = copy rig.straps
+  rig.move_end(2, :to, :bag(0))
+  rig.move_end(2, :from, :eye(:right))
+  expected[2] = Strap { from: :eye(:right), to: :bag(0), slack: 9, ring: spot }
+  expect rig.straps == expected and rig.straps.keys() == [1, 2, 3, 4]
+}
+
+test "a move is refused onto the other end, a point that isn't there, or a ring that hangs from it" {
+  var rig = cascade()
+  expect rig.move_end(1, :from, :anchor(1)) fails Refusal.same_point
+  expect rig.move_end(1, :to, :ring(3)) fails Refusal.no_such_point
+  expect rig.move_end(5, :to, :bag(0)) fails Refusal.no_such_strap
+  expect rig.move_end(1, each(End.all), :ring(each(1, 2))) fails Refusal.own_ring
+  expect rig == cascade()
+}
+
+test "an end can be moved to a later strap's ring, and then goes when that does" {
+  var rig = cascade()
+  rig.move_end(2, :from, :anchor(0))
+  rig.move_end(1, :to, :ring(2))
+  expect rig.straps.keys() == [1, 2, 3, 4] and rig.is_tieable()
+  expect rig.move_end(2, :from, :ring(1)) fails Refusal.own_ring
+  rig.untie(2)
+  expect rig.straps.keys() == [4]
+}
+
 test "an anchor that goes takes its straps and what hung from them, and later anchors move up" {
   rig = cascade().without(:anchor(1))
   expect rig.straps == Map.of_pairs([(4, Strap { from: :anchor(1), to: :bag(0) })])

@@ -1,6 +1,6 @@
 // A wall is one puzzle: its anchors, what has to hang from them, and what the night will bring.
 import json { Json }
-import ./rig { Kit, Rig, Spot }
+import ./rig { Kit, Rig, Spot, has_no_loop }
 
 pub table Gear | label: Str {
   bolt         | "bolt"
@@ -102,13 +102,10 @@ pub fn Wall.allows(self, rig: Rig) -> Bool {
     every index: Int { rig.has(:bag(index)) == (0 <= index < @bags.size) }
   }
 
-  // A strap hangs only from the rings of straps that were tied before it, so never from its own.
+  // No strap hangs from its own ring, even by way of other straps.
+  claim if result { has_no_loop(rig.straps) }
   claim if result {
-    every later, number in rig.straps.keys() {
-      every strap in rig.straps.values()[..later + 1] {
-        strap.from != :ring(number) and strap.to != :ring(number)
-      }
-    }
+    every number, strap in rig.straps { strap.from != :ring(number) and strap.to != :ring(number) }
   }
 
   proof pigeonhole_in_range(rig.straps.keys(), number => number, 1, Int(rig.kit.straps) + 1)
@@ -133,6 +130,6 @@ pub proof fn edits_keep_a_rig_allowed(wall: Wall, before: Rig, after: Rig) {
   // This is what Rig claims of every edit.
   require after.kit == before.kit and after.bags.size == before.bags.size
   require if before.spare_rings() >= 0 { after.spare_rings() >= 0 }
-  require if before.is_tieable() { after.is_tieable() }
+  require if has_no_loop(before.straps) { has_no_loop(after.straps) }
   claim if wall.allows(after) returns is_allowed { is_allowed }
 }

@@ -235,6 +235,7 @@ fn refuse(refusal: Refusal) { toasts.show(explain(refusal), kind: :warning) }
 
 table explain(refusal: Refusal) -> Str {
   :same_point                      => "A strap needs two different points."
+  :own_ring => "A strap can't hang from its own ring, even by way of other straps."
   :no_such_point or :no_such_strap => "That isn't part of the rig any more."
   :out_of_straps                   => "You're out of straps. Untie one to use it elsewhere."
   :out_of_rings                    => "You're out of rings."
