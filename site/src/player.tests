@@ -14,6 +14,17 @@ pub fn tie(tab: BrowserTab, from: Str, to: Str) {
   tab.press_in("Tie {to}", "enter")
 }
 
+pub fn select_strap(tab: BrowserTab, number: Int) {
+  row = css(".strap-row[aria-expanded=false] .strap-chip", text: "{number}")
+  if tab.count(row) == 1 { tab.click(row) }
+}
+
+pub fn move_end(tab: BrowserTab, number: Int, from: Str, to: Str) {
+  select_strap(tab, number)
+  tab.press_in("Move strap {number}'s end from {from}", "enter")
+  tab.press_in("Tie {to}", "enter")
+}
+
 pub fn go_to_night(tab: BrowserTab, number: Int) {
   tab.click(css("[role=tab]:nth-child({number})"))
 }

@@ -25,6 +25,10 @@ fn advice() -> Text {
     return "Drag the anchors and the platform, or use the arrow keys on them."
   }
 
+  if hand.moving_end is some(held) and workshop.rig.straps.get(held.number) is some(strap) {
+    return "Moving strap {held.number}'s end from {name(strap.point_at(held.end))}. Now choose a dot."
+  }
+
   if hand.origin is some(from) { return "Tying from {name(from)}. Now choose the other end." }
   if workshop.untied.first() is some(load) {
     return "Nothing holds up {if load is :eye(_) { "the platform" } else { name(load) }} yet. Drag between two white dots."

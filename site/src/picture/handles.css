@@ -12,8 +12,13 @@
 .tie-point:is(:hover, .aimed) .halo { fill: #fff4 }
 .tie-point:is(:focus-visible, [aria-pressed=true]) .halo { fill: #fff4; stroke: white }
 
-.mover { cursor: grab }
-.mover:active { cursor: grabbing }
+.leader { stroke: white; stroke-width: 2; stroke-dasharray: 0 5; stroke-linecap: round; pointer-events: none }
+.end-handle { outline: none }
+.end-handle:hover .halo { fill: #fff4 }
+.end-handle:is(:focus-visible, [aria-pressed=true]) .halo { fill: #fff4; stroke: white }
+
+.mover, .end-handle { cursor: grab }
+:is(.mover, .end-handle):active { cursor: grabbing }
 .wall-handle { outline: none }
 .wall-handle:is(:hover, :focus-visible) .halo { fill: #fff2; stroke: white }
 .grip path { fill: none; stroke: white; stroke-width: 1.4; stroke-linecap: round }

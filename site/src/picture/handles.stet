@@ -1,20 +1,24 @@
 // The controls that lie over the picture while the camp is being rigged.
+import ../rules/frame { StrapState }
 import ../rules/layout
-import ../rules/rig { Point }
+import ../rules/rig { End, Point }
 import ../rules/vector { Vector }
 import ../rules/words
 import ../state/hand
 import ../state/workshop
 import ./figures { coordinates, half_width, placement, translation }
+import ./handle_places { Patch, handle_radius }
+import ./labels
 import ./scenery
 import ./straps
+import ./tags
 
 pub view Handles() {
   <rect
     class="backdrop"
     width={scenery.width}
     height={scenery.height}
-    on.pointerdown={choose(none)}
+    on.pointerdown={hand.drop()}
   />
   for strap in workshop.planned.straps {
     <path class="strap-handle" d="{straps.path(strap)}" on.pointerdown={choose(strap.number)}/>
@@ -27,14 +31,88 @@ pub view Handles() {
       <Mover point={point} position={hand.position_of(point)}/>
     }
   }
+
+  // These lie under the dots, so that a press on a dot is always the dot's.
+  for strap in workshop.planned.straps {
+    if workshop.selected == strap.number { <EndHandles strap={strap}/> }
+  }
   for point in layout.points(workshop.rig) key point {
     <TiePoint point={point} position={hand.position_of(point)}/>
   }
 }
 
-fn choose(strap: Int?) {
+fn choose(strap: Int) {
   hand.cancel()
   workshop.select(strap)
+}
+
+view EndHandles(strap: StrapState) {
+  live places = handle_places.places(strap, controls(), patches())
+
+  for index, end in End.all key index {
+    <EndHandle held={hand.StrapEnd { number: strap.number, end }} place={@places[index]}/>
+  }
+}
+
+fn controls() -> List<Vector> {
+  points = layout.points(workshop.rig)
+  grips = points
+    .filter(point => point is :ring(_) | :bag(_))
+    .map(point => hand.position_of(point) + grip_offset(point))
+  points.map(point => hand.position_of(point)) + grips
+}
+
+// The tags, the anchors' labels and the bags.
+fn patches() -> List<Patch> {
+  frame = workshop.planned
+  var found = List<Patch>()
+  for index, perch in tags.perches(frame) {
+    found.push(Patch { middle: perch.on(frame.straps[index]), half_size: tags.half_tag })
+  }
+
+  for middle in labels.places(workshop.wall.anchors) {
+    found.push(Patch { middle, half_size: labels.half_label })
+  }
+
+  for bag in frame.bags {
+    found.push(Patch {
+      middle: bag.position + Vector { y: 51.0 },
+      half_size: Vector { x: 34.0, y: 35.0 },
+    })
+  }
+
+  found
+}
+
+view EndHandle(held: hand.StrapEnd, place: Vector) {
+  point = workshop.rig.straps.get(held.number)?.point_at(held.end) else return
+  toward_dot = hand.position_of(point) - place
+
+  <path class="leader" d="M{coordinates(place)}l{coordinates(toward_dot)}"/>
+  <g
+    class="end-handle"
+    role="button"
+    tabindex="0"
+    aria-label="Move strap {held.number}'s end from {words.point_name(workshop.wall, point)}"
+    aria-pressed={hand.moving_end == held}
+    transform={translation(place)}
+    on.pointerdown={hand.press_end(held, event)}
+    on.pointermove={}
+    on.keydown={
+      if event.key != "Enter" and event.key != " " { return }
+      if not event.repeat { hand.pick_end(held) }
+      event.prevent_default()
+    }
+  >
+    <circle class="halo" r="22"/>
+    <circle class="inked" r={handle_radius} fill={straps.color(held.number)}/>
+    <path
+      class="inked"
+      d="M-6 0H6M1 -5l5 5 -5 5"
+      fill="none"
+      transform="rotate({toward_dot.degrees().to_fixed(0)})"
+    />
+  </g>
 }
 
 view TiePoint(point: Point, position: Vector) {
@@ -44,7 +122,7 @@ view TiePoint(point: Point, position: Vector) {
     role="button"
     tabindex="0"
     aria-label="Tie {words.point_name(workshop.wall, point)}"
-    aria-pressed={hand.origin == point}
+    aria-pressed={hand.origin == point and hand.moving_end is none}
     transform={translation(position)}
     on.pointerdown={hand.press(point, event)}
     on.pointermove={}

@@ -6,11 +6,11 @@ import ../rules/vector { Vector }
 import ../rules/wall { Anchor }
 
 // These are half of a label's size, and of an anchor's.
-const half_label = Vector { x: 54.0, y: 18.0 }
+pub const half_label = Vector { x: 54.0, y: 18.0 }
 const half_anchor = Vector { x: 15.0, y: 15.0 }
 
 // A phone shows this much of the picture's width.
-const shown_width = 625.0
+pub const shown_width = 625.0
 
 // These are in order of preference.
 const offsets: List<Vector> = [

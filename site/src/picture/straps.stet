@@ -15,7 +15,7 @@ pub table color(number: Int) -> Literal {
 }
 
 pub fn path(strap: StrapState) -> Text {
-  spare = max(0.0, -strap.webbing.stretch) * 100.0 / F64(strap.route.size - 1)
+  spare = spare_per_leg(strap)
   var drawn = "M{coordinates(strap.route[0])}"
   for index in 1..strap.route.size {
     (start, end) = (strap.route[index - 1], strap.route[index])
@@ -24,6 +24,17 @@ pub fn path(strap: StrapState) -> Text {
   }
 
   drawn
+}
+
+fn spare_per_leg(strap: StrapState) -> F64 {
+  max(0.0, -strap.webbing.stretch) * 100.0 / F64(strap.route.size - 1)
+}
+
+// The direction, in degrees, from a leg's start to where it's drawn about this far along.
+pub fn heading(strap: StrapState, start: Vector, end: Vector, distance: F64) -> F64 {
+  control = droop(start, end, spare_per_leg(strap))
+  share = distance / 2.0 / max(distance, (control - start).length())
+  (start.toward(control, share).toward(control.toward(end, share), share) - start).degrees()
 }
 
 // The control point of a parabola that's about `spare` centimeters longer than its chord.

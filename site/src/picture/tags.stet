@@ -5,10 +5,13 @@ import ../rules/words
 import ./figures { translation }
 import ./straps { color }
 
+// Half of a tag's size on a phone, where style.css makes it largest.
+pub const half_tag = Vector { x: 38.0, y: 11.5 }
+
 // A place that moves with a strap: a share of the way along one leg, and so far to the side.
 pub data Perch { leg: Int, share: F64, aside: F64 }
 
-fn Perch.on(self, strap: StrapState) -> Vector {
+pub fn Perch.on(self, strap: StrapState) -> Vector {
   strap.route[@leg].toward(strap.route[@leg + 1], @share) + Vector { x: @aside }
 }
 

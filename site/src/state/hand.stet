@@ -1,8 +1,9 @@
 // What the player's hand is doing in the picture. A strap is tied by dragging from one point to
-// another, or by picking one and then the other.
+// another, or by picking one and then the other. A strap's end is moved in the same two ways, from
+// its handle.
 import ../rules/layout
 import ../rules/limits { Area }
-import ../rules/rig { Point, wall_height, wall_width }
+import ../rules/rig { End, Point, wall_height, wall_width }
 import ../rules/setting
 import ../rules/vector { Vector }
 import ./workshop
@@ -10,14 +11,23 @@ import ./workshop
 // A strap's end jumps to a point that's within this many centimeters.
 pub const snap_distance = 34.0
 
+// A press on a handle becomes a drag once it has strayed this many centimeters.
+const steady_distance = 15.0
+
+pub data StrapEnd { number: Int, end: End }
+
+type Held = new_strap(from: Point) | end(StrapEnd)
+
 // The press that follows a pick is `placing`, which ends as a drag does, on the nearest point.
+// A press on a handle is `pinching`, until it's let go as a pick or strays into `placing`.
 // `grip` is from the pointer to what it's carrying. That's a ring or a bag, or on a wall that's
 // being set, an anchor or the platform.
 type Gesture =
   | idle
   | drawing(from: Point)
-  | picked(from: Point)
-  | placing(from: Point)
+  | pinching(end: StrapEnd, start: Vector)
+  | picked(Held)
+  | placing(Held)
   | carrying(point: Point, grip: Vector)
 
 var gesture = Gesture.idle
@@ -26,16 +36,42 @@ var pointer: Vector? = none
 // Only the finger that began a drag can go on with it.
 var dragging_id = 0
 
-live is_dragging = @gesture is :drawing(_) | :placing(_) | :carrying(_, _)
+live is_dragging = @gesture is :drawing(_) | :pinching(_, _) | :placing(_) | :carrying(_, _)
 
-// The point that a strap is being tied from. It may be a ring that has since been taken off.
-pub live origin: Point? = match @gesture {
-  :drawing(from) | :picked(from) | :placing(from) => if workshop.rig.has(from) {
-    from
-  } else {
-    none
+// A strap that's half tied may be on a ring that has since been taken off, and an end may be that
+// of a strap that's no longer selected.
+live in_hand: Held? = match @gesture {
+  :drawing(from) => if_still_there(:new_strap(from))
+  :picked(held) | :placing(held) => if_still_there(held)
+  :idle | :pinching(_, _) | :carrying(_, _) => none
+}
+
+fn if_still_there(held: Held) -> Held? {
+  is_there = match held {
+    :new_strap(from) => workshop.rig.has(from)
+    :end(end) => workshop.selected == end.number
   }
-  :idle | :carrying(_, _) => none
+
+  if is_there { held } else { none }
+}
+
+pub live moving_end: StrapEnd? = if @in_hand is some(:end(end)) { end } else { none }
+
+// The point that the loose piece of strap runs from.
+pub live origin: Point? = match @in_hand {
+  some(:new_strap(from)) => from
+  some(:end(end)) => {
+    route = layout.route(workshop.rig, end.number)
+    route[if end.end == :from { 1 } else { route.size - 2 }]
+  }
+  none => none
+}
+
+// Selecting a strap again mustn't put its end back in the hand.
+task let_go_of_unselected_end {
+  run while @gesture is :picked(:end(_)) and @in_hand is none
+
+  @gesture = :idle
 }
 
 pub live target: Point? = if @origin is not none and @pointer is some(pointer) {
@@ -55,18 +91,40 @@ fn point_near(position: Vector) -> Point? {
 }
 
 pub fn pick(point: Point) {
-  if @origin is some(from) {
-    if from != point { workshop.tie(from, point) }
+  if @in_hand is some(held) {
+    put(held, point)
     @gesture = :idle
   } else {
-    @gesture = :picked(point)
+    @gesture = :picked(:new_strap(point))
     @pointer = none
+  }
+}
+
+pub fn pick_end(end: StrapEnd) {
+  was_held = @moving_end == end
+  cancel()
+  if not was_held { @gesture = :picked(:end(end)) }
+  @pointer = none
+}
+
+fn put(held: Held, point: Point) {
+  match held {
+    :new_strap(from) => if from != point { workshop.tie(from, point) }
+    :end(end) => workshop.move_end(end.number, end.end, point)
   }
 }
 
 pub fn press(point: Point, event: PointerEvent) {
   if event.button != 0 or @is_dragging { return }
-  begin_drag(if @origin is some(from) { :placing(from) } else { :drawing(point) }, event)
+  begin_drag(if @in_hand is some(held) { :placing(held) } else { :drawing(point) }, event)
+}
+
+pub fn press_end(end: StrapEnd, event: PointerEvent) {
+  if event.button != 0 or @is_dragging { return }
+  begin_drag(
+    if @moving_end == end { :placing(:end(end)) } else { :pinching(end, Vector {}) },
+    event,
+  )
 }
 
 pub fn grab(point: Point, event: PointerEvent) {
@@ -86,6 +144,7 @@ pub fn touch(position: Vector, id: Int) {
     :carrying(point, _) => @gesture = :carrying(point, position_of(point) - position)
     // Where two dots' targets overlap, the one on top may not be the nearer.
     :drawing(from) => @gesture = :drawing(point_near(position) else from)
+    :pinching(end, _) => @gesture = :pinching(end, position)
     :idle | :picked(_) | :placing(_) => {}
   }
 }
@@ -93,6 +152,10 @@ pub fn touch(position: Vector, id: Int) {
 pub fn move(position: Vector, id: Int) {
   if @is_dragging and id != @dragging_id { return }
   @pointer = position
+  if @gesture is :pinching(end, start) and (position - start).length() > steady_distance {
+    @gesture = :placing(:end(end))
+  }
+
   :carrying(point, grip) = @gesture else return
   match point {
     :ring(_) | :bag(_) => workshop.move(point, layout.spot_near(position + grip))
@@ -102,18 +165,30 @@ pub fn move(position: Vector, id: Int) {
 
 pub fn release(id: Int) {
   if not @is_dragging or id != @dragging_id { return }
-  ends = (@origin, @target)
+  if @gesture is :pinching(end, _) { return pick_end(end) }
+  aim = (@in_hand, @target)
   is_first_press = @gesture is :drawing(_)
   @gesture = :idle
   workshop.finish_change()
-  (some(from), some(to)) = ends else return
-  if from != to { workshop.tie(from, to) } else if is_first_press { @gesture = :picked(from) }
+  (some(held), some(point)) = aim else return
+  if is_first_press and held == :new_strap(point) {
+    @gesture = :picked(held)
+  } else {
+    put(held, point)
+  }
 }
 
-// Drops a strap that's half tied, and puts back whatever is being carried.
+// Drops a strap that's half tied or an end that's being moved, and puts back whatever is being
+// carried.
 pub fn cancel() {
   if @gesture is :carrying(_, _) { workshop.abandon_change() }
   @gesture = :idle
+}
+
+// This is Escape, or a press on bare rock. Only a strap whose end was in the hand stays selected.
+pub fn drop() {
+  if @moving_end is none and @gesture is not :pinching(_, _) { workshop.select(none) }
+  cancel()
 }
 
 pub fn nudge(point: Point, offset: Vector) {

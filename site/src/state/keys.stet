@@ -18,9 +18,9 @@ var listener = shortcuts.Listener()
 pub fn press(event: KeyEvent) {
   if playback.film is not none { return }
   shortcut = @listener.press(event, commands) else return
-  hand.cancel()
+  if shortcut != :drop { hand.cancel() }
   match shortcut {
-    :drop => workshop.select(none)
+    :drop => hand.drop()
     :untie => if workshop.selected is some(number) { workshop.untie(number) }
     :undo => workshop.step_back()
     :redo => workshop.step_forward()

@@ -7,7 +7,7 @@ import ../rules/limits { Breach }
 import ../rules/my_wall { Win }
 import ../rules/night { Night }
 import ../rules/plan
-import ../rules/rig { Point, Refusal, Rig, Spot, least_slack, most_slack }
+import ../rules/rig { End, Point, Refusal, Rig, Spot, least_slack, most_slack }
 import ../rules/setting { Change, Setting }
 import ../rules/vector { Vector }
 import ../rules/venue { Venue }
@@ -187,6 +187,11 @@ pub fn tie(from: Point, to: Point) {
   finish_change()
 }
 
+pub fn move_end(number: Int, end: End, point: Point) {
+  @rig.move_end(number, end, point) catch refusal { return refuse(refusal) }
+  finish_change()
+}
+
 pub fn untie(number: Int) {
   @rig.untie(number)
   @selected = none
@@ -235,7 +240,7 @@ fn refuse(refusal: Refusal) { toasts.show(explain(refusal), kind: :warning) }
 
 table explain(refusal: Refusal) -> Str {
   :same_point                      => "A strap needs two different points."
-  :own_ring => "A strap can't hang from its own ring, even by way of other straps."
+  :own_ring                        => "A strap can't hang from its own ring, even by way of other straps."
   :no_such_point or :no_such_strap => "That isn't part of the rig any more."
   :out_of_straps                   => "You're out of straps. Untie one to use it elsewhere."
   :out_of_rings                    => "You're out of rings."
