@@ -21,6 +21,7 @@ test "the help opens and closes" {
   tab = open_tab("/")
   tab.click("Help")
   expect tab.is_visible("Straps pull but never push, and a slack one carries nothing.")
+  expect tab.has_text(css(".help"), "drag the handle to another white dot")
   expect tab.has_text(css(".help"), "A rig that you tied or changed earns stars")
   expect tab.has_text(css(".help"), "a swaying platform can lose it at less")
   expect tab.is_visible("Setting a wall") and tab.has_text(css(".help"), "dares a friend")

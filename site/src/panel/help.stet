@@ -18,6 +18,9 @@ pub view Help(on.close) {
       <li>
         "Select a strap to change its length, or to thread a ring onto it. The ring slides freely, and other straps can hang from it."
       </li>
+      <li>
+        "A selected strap has a handle near each end. To move that end, drag the handle to another white dot, or press the handle and then the dot. Tab and Enter work too, and Escape lets go. The strap keeps its slack, its ring and whatever hangs from that."
+      </li>
       <li>"Move a bag or a ring by its grip, or with the arrow keys on its dot."</li>
     </ul>
     <h3>"Forces"</h3>
