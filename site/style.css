@@ -165,7 +165,7 @@
 .track { display: grid; flex: 1; margin: 0 10px }
 .track input { width: 100%; margin: 0 }
 .cues { position: relative; height: 22px; margin: 0 8px }
-.cues > span { position: absolute; translate: -50% }
+.cues > span { position: absolute; left: min(max(var(--left-bounds)), 100% - var(--room-for-later)); translate: -50% }
 .cue-icon { display: inline-flex; vertical-align: middle }
 .hours { display: flex; justify-content: space-between; margin: 0 -7px; font-size: 0.75rem }
 
