@@ -1,13 +1,52 @@
 // The backdrop: the sky, the far mountains and the cliff, lit for the time of night.
 import math { pi }
+import ../rules/rig { wall_height }
 import ../rules/wall { Anchor, night_minutes }
 import ./camera { Camera }
 
 pub const width = 780.0
 pub const height = 600.0
 
+// A line down one stretch of the cliff, from its top to its bottom.
+type Edge = List<(Int, Int)>
+
 // The rock runs far off to the left, for a view that's pulled back.
-const cliff = "M-20000 0H612L596 48 618 96 600 170 612 214 588 290 604 352 580 430 592 492 566 552 574 600H-20000Z"
+const far_left: Edge = [(-20000, 0), (-20000, 600)]
+
+const skyline: Edge = [
+  (612, 0), (596, 48), (618, 96), (600, 170), (612, 214), (588, 290), (604, 352), (580, 430),
+  (592, 492), (566, 552), (574, 600),
+]
+
+data Band { color: Literal, left: Edge, right: Edge }
+
+// These are from back to front.
+const bands: List<Band> = [
+  Band { color: "#6d5470", left: far_left, right: skyline },
+  Band {
+    color: "#5e4966",
+    left: far_left,
+    right: [(128, 0), (92, 130), (126, 262), (70, 388), (104, 510), (62, 600)],
+  },
+  Band {
+    color: "#765b75",
+    left: [(262, 0), (232, 84), (258, 190), (208, 330), (246, 470), (214, 600)],
+    right: [(420, 0), (384, 118), (428, 246), (372, 372), (410, 486), (366, 600)],
+  },
+  Band {
+    color: "#94697a",
+    left: [(548, 0), (572, 104), (538, 196), (556, 310), (518, 400), (540, 478), (506, 600)],
+    right: skyline,
+  },
+  Band {
+    color: "#c98a80",
+    left: [
+      (596, 0), (586, 48), (604, 98), (588, 168), (598, 212), (576, 288), (590, 350), (568, 428),
+      (578, 488), (554, 548), (560, 600),
+    ],
+    right: skyline,
+  },
+]
 
 // How deep the night is, from 0 at dusk and at dawn to 1 in between.
 pub fn darkness(minute: F64) -> F64 {
@@ -16,6 +55,8 @@ pub fn darkness(minute: F64) -> F64 {
 
 pub view Scenery(minute: F64, camera: Camera) {
   live is_morning = minute > F64(night_minutes) / 2.0
+  live stretches = stretches_seen_by(camera)
+  live rock = outline(far_left, skyline, @stretches)
 
   <g aria-hidden="true">
     <linearGradient id="twilight" x2="0" y2="1">
@@ -27,32 +68,40 @@ pub view Scenery(minute: F64, camera: Camera) {
     <rect width={width} height={height} fill="#141a45" opacity={darkness(minute)}/>
     <Heavens minute={minute}/>
     <Mountains/>
-    <Stretches camera={camera}><Cliff/></Stretches>
-    <Stretches camera={camera} opacity={0.5 * darkness(minute)}>
-      <path d="{cliff}" fill="#10153c"/>
-    </Stretches>
-    if @is_morning {
-      <Stretches camera={camera} opacity={0.2 * (1.0 - darkness(minute))}>
-        <path d="{cliff}" fill="#ffae6b"/>
-      </Stretches>
-    }
+    <g class="cliff" transform={camera.transform()}>
+      <Cliff stretches={@stretches}/>
+      <path d="{@rock}" fill="#10153c" opacity={0.5 * darkness(minute)}/>
+      if @is_morning {
+        <path d="{@rock}" fill="#ffae6b" opacity={0.2 * (1.0 - darkness(minute))}/>
+      }
+    </g>
   </g>
 }
 
-// Repeats a layer of the cliff up and down as far as the camera sees. Every other stretch is
-// flipped so that they join up, and they overlap a little so that no sky shows between them.
-view Stretches(camera: Camera, children: view(), opacity: F64 = 1.0) {
-  pitch = height - 2.0
+// The cliff repeats up and down as far as the camera sees. Stretch 0 is the wall itself, and every
+// other one is flipped so that they join up.
+fn stretches_seen_by(camera: Camera) -> List<Int> {
   (top, bottom) = (-camera.shift.y / camera.zoom, (height - camera.shift.y) / camera.zoom)
-  first = (top / pitch).floor().to_int_clamped()
-  last = ((bottom - height) / pitch).ceil().to_int_clamped()
+  first = (top / height).floor().to_int_clamped()
+  List.filled_by((bottom / height).ceil().to_int_clamped() - first, index => first + index)
+}
 
-  <g transform={camera.transform()} opacity={opacity}>
-    for stretch in first..=last {
-      flip = if stretch % 2 == 0 { "" } else { "translate(0 {height}) scale(1 -1)" }
-      <g transform="translate(0 {F64(stretch) * pitch}) {flip}">children()</g>
+// One shape runs through all the stretches, since a seam would show wherever two shapes met.
+fn outline(left: Edge, right: Edge, stretches: [Int]) -> Text {
+  corners = continued(right, stretches) + continued(left, stretches).reversed()
+  "M{corners.map(((x, y)) => "{x} {y}").join(" ")}Z"
+}
+
+fn continued(edge: Edge, stretches: [Int]) -> Edge {
+  flipped = edge.reversed().map(((x, y)) => (x, wall_height - y))
+  var corners = Edge()
+  for stretch in stretches {
+    for (x, y) in if stretch % 2 == 0 { edge } else { flipped } {
+      corners.push((x, y + stretch * wall_height))
     }
-  </g>
+  }
+
+  corners
 }
 
 view Heavens(minute: F64) {
@@ -93,21 +142,17 @@ view Mountains() {
   }
 }
 
-view Cliff() {
-  <path d="{cliff}" fill="#6d5470"/>
-  <path d="M-20000 0H128L92 130 126 262 70 388 104 510 62 600H-20000Z" fill="#5e4966"/>
-  <path
-    d="M262 0H420L384 118 428 246 372 372 410 486 366 600H214L246 470 208 330 258 190 232 84Z"
-    fill="#765b75"
-  />
-  <path
-    d="M612 0L596 48 618 96 600 170 612 214 588 290 604 352 580 430 592 492 566 552 574 600H506L540 478 518 400 556 310 538 196 572 104 548 0Z"
-    fill="#94697a"
-  />
-  <path
-    d="M612 0L596 48 618 96 600 170 612 214 588 290 604 352 580 430 592 492 566 552 574 600H560L554 548 578 488 568 428 590 350 576 288 598 212 588 168 604 98 586 48 596 0Z"
-    fill="#c98a80"
-  />
+view Cliff(stretches: [Int]) {
+  for index, band in bands key index {
+    <path d="{outline(band.left, band.right, stretches)}" fill={band.color}/>
+  }
+  for stretch in stretches {
+    flip = if stretch % 2 == 0 { "" } else { "translate(0 {height}) scale(1 -1)" }
+    <g transform="translate(0 {stretch * wall_height}) {flip}"><Weathering/></g>
+  }
+}
+
+view Weathering() {
   <path
     d="M14 330l46 -8 30 10M452 520l40 -10 44 8M110 556l52 -6 26 12M470 262l34 8 30 -8M20 36l40 10 34 -6M286 26l44 8 30 -10M30 470l30 8M318 572l48 -8"
     fill="none"
