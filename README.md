@@ -91,7 +91,7 @@ The rest is only tested. The physics is compared with sums done by hand, for a l
 - While an end is held, Escape or a press on bare rock only lets go of it, and the strap stays selected. A handle sits on its strap, or beside it where a dot, a grip or a tag is in the way.
 - The camp is lowered gently at dusk, and given two minutes of simulated time to come to rest. Lowering it doesn't count: the loads on the way are neither reported nor held against an anchor, and none rips out until the night's first step. The world is flat, rings have no friction, and bags and straps pass through each other and the platform.
 - If the platform or a bag still hangs at dawn, but outside the picture, the view pulls back to show it, starting just before it would first leave. A night that ends inside the picture keeps its view throughout.
-- During a night, a load tag that the picture's bottom edge would cut isn't shown.
+- A load tag that the picture's bottom edge would cut isn't shown.
 - The timeline's icons stand side by side, in order, when their events are too close for each to be over its own time.
 - Undo ends at a reload, or at a move to another wall.
 - "Untie everything" is a change like any other. It's saved at once, and on a borrowed rig it makes the empty one the player's own.

@@ -22,6 +22,9 @@ pub data Camera { zoom: F64 = 1.0, shift: Vector = Vector {} }
 
 pub fn Camera.transform(self) -> Text { "{figures.translation(@shift)} scale({@zoom.to_fixed(4)})" }
 
+// How far down the wall the picture's bottom edge is.
+pub fn Camera.bottom(self) -> F64 { (height - @shift.y) / @zoom }
+
 // The camera at dawn, which is in place by the frame when the camp would first be out of sight.
 pub data Pullback { camera: Camera, by_frame: Int }
 

@@ -31,6 +31,7 @@ pub view NightScene(film: Frozen<Film>, index: Int, camera: Camera) {
       frame={@frame}
       perches={@perches}
       is_awake={index < 40 or index > last_frame - 60}
+      camera={camera}
     />
     if film.morning.sleepers_left is some(left) and index >= left.frame {
       <Escape

@@ -2,6 +2,7 @@
 import ../rules/frame { Frame }
 import ../rules/wall { Wall }
 import ./anchors
+import ./camera { Camera }
 import ./figures
 import ./labels
 import ./scenery
@@ -11,7 +12,7 @@ import ./tags { Perch, Tag }
 // The sleepers open their eyes wide at a tilt of this many degrees.
 const alarming_tilt = 9.0
 
-pub view Scene(wall: Wall, frame: Frame, perches: [Perch], is_awake: Bool, selected: Int? = none) {
+pub view Scene(wall: Wall, frame: Frame, perches: [Perch], is_awake: Bool, selected: Int? = none, camera: Camera = Camera {}) {
   live label_places = labels.places(wall.anchors)
 
   <g class="scene" aria-hidden="true">
@@ -42,7 +43,9 @@ pub view Scene(wall: Wall, frame: Frame, perches: [Perch], is_awake: Bool, selec
     }
     for index, strap in frame.straps {
       if strap.route is [_, ring, _] { <straps.Ring position={ring}/> }
-      <Tag strap={strap} perch={perches[index]}/>
+      if perches[index].on(strap).y + tags.half_tag.y <= camera.bottom() {
+        <Tag strap={strap} perch={perches[index]}/>
+      }
     }
   </g>
 }

@@ -81,7 +81,7 @@ pub view Scenery(minute: F64, camera: Camera) {
 // The cliff repeats up and down as far as the camera sees. Stretch 0 is the wall itself, and every
 // other one is flipped so that they join up.
 fn stretches_seen_by(camera: Camera) -> List<Int> {
-  (top, bottom) = (-camera.shift.y / camera.zoom, (height - camera.shift.y) / camera.zoom)
+  (top, bottom) = (-camera.shift.y / camera.zoom, camera.bottom())
   first = (top / height).floor().to_int_clamped()
   List.filled_by((bottom / height).ceil().to_int_clamped() - first, index => first + index)
 }

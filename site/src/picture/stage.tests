@@ -63,6 +63,22 @@ test "Bo's own night ends with the platform and the Snacks in the picture" {
   for name in [".platform", ".bag"] { expect is_in_picture(tab, tab.bounding_box(css(name))) }
 }
 
+// The bolt goes at frame 1080, and strap 2 then falls out of the picture while the view pulls back.
+test "on Bo's own night, a load tag is whole or isn't shown" {
+  set_time_limit(120s)
+  tab = open_tab("/")
+  tab.resize(each(1280, 390), 800)
+  sleep_until_dawn(tab)
+  expect tab.texts(css(".strap-load")) == ["0.50", "0.30"]
+  for frame in [1920, 1100, 1110, 1120, 1130, 1140, 1160, 1200, 1300] {
+    tab.type("Time of night", "{frame}")
+    expect tab.bounding_boxes(css(".strap-tag")).all(tag => is_in_picture(tab, tag))
+  }
+
+  tab.type("Time of night", "1000")
+  expect tab.count(css(".strap-tag")) == 3
+}
+
 // This was found among random rigs. It leaves the platform sticking out over the sky.
 test "a night that fits on a desktop keeps its view there, and is pulled back on a phone" {
   var rig = Level.embrace.wall().empty_rig()
