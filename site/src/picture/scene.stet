@@ -12,7 +12,14 @@ import ./tags { Perch, Tag }
 // The sleepers open their eyes wide at a tilt of this many degrees.
 const alarming_tilt = 9.0
 
-pub view Scene(wall: Wall, frame: Frame, perches: [Perch], is_awake: Bool, selected: Int? = none, camera: Camera = Camera {}) {
+pub view Scene(
+  wall: Wall,
+  frame: Frame,
+  perches: [Perch],
+  is_awake: Bool,
+  selected: Int? = none,
+  camera: Camera = Camera {},
+) {
   live label_places = labels.places(wall.anchors)
 
   <g class="scene" aria-hidden="true">

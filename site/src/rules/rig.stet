@@ -107,7 +107,15 @@ pub fn Rig.spare_rings(self) -> Int { Int(@kit.rings) - ring_count(@straps) }
 fn ring_count(straps: Map<Int, Strap>) -> Int { straps.count((_, strap) => strap.ring is not none) }
 
 // Whether no strap hangs from its own ring, even by way of other straps.
-pub fn Rig.is_tieable(self) -> Bool { is_loop_free(@straps) }
+pub fn Rig.is_tieable(self) -> Bool {
+  claim result == has_no_loop(@straps)
+  claim if result {
+    every number, strap in @straps { strap.from != :ring(number) and strap.to != :ring(number) }
+  }
+
+  prove every number, strap in @straps { strap.hangs_from(number) == is_loop([number], @straps) }
+  is_loop_free(@straps)
+}
 
 fn is_loop_free(straps: Map<Int, Strap>) -> Bool {
   claim result == has_no_loop(straps)
@@ -115,8 +123,16 @@ fn is_loop_free(straps: Map<Int, Strap>) -> Bool {
   // A strap that none of the rest hangs from is in no loop. If there's no loop, they all go in
   // turn.
   var left = straps
-  while first_bare_strap(left) is some(bare) { left.retain((number, _) => number != bare) }
+  while first_bare_strap(left) is some(bare) {
+    invariant every number, strap in left { straps.get(number) == strap }
+    invariant every numbers: List<Int> {
+      if is_loop(numbers, straps) { is_loop(numbers, left) }
+    }
 
+    left.retain((number, _) => number != bare)
+  }
+
+  prove left.is_empty() or is_loop(left.keys(), straps)
   left.is_empty()
 }
 
@@ -138,6 +154,37 @@ spec fn is_loop(numbers: [Int], straps: Map<Int, Strap>) -> Bool {
     straps.has(upper)
       and any lower in numbers { straps.get(lower) is some(strap) and strap.hangs_from(upper) }
   }
+}
+
+// Until ends could be moved, a strap had to hang from the rings of earlier straps alone. Every rig
+// that was saved or shared under that rule is still allowed.
+pub proof fn tying_order_has_no_loop(straps: Map<Int, Strap>) {
+  require every later in 0..straps.size {
+    every earlier in 0..=later {
+      not straps.value_at(earlier).hangs_from(straps.key_at(later))
+    }
+  }
+
+  claim has_no_loop(straps)
+
+  prove every numbers: List<Int> { not is_loop(numbers, straps) } by {
+    none_in_loop_from(straps, numbers, 0)
+  }
+}
+
+proof fn none_in_loop_from(straps: Map<Int, Strap>, numbers: [Int], first: Int) {
+  require 0 <= first <= straps.size
+  require every later in 0..straps.size {
+    every earlier in 0..=later {
+      not straps.value_at(earlier).hangs_from(straps.key_at(later))
+    }
+  }
+
+  claim if is_loop(numbers, straps) {
+    every at in first..straps.size { not numbers.has(straps.key_at(at)) }
+  }
+
+  if first < straps.size { none_in_loop_from(straps, numbers, first + 1) }
 }
 
 fn Strap.hangs_from(self, number: Int) -> Bool { @from == :ring(number) or @to == :ring(number) }
@@ -173,6 +220,23 @@ pub fn Rig.untie(edit self, number: Int) {
 
 // Any ring will do, even that of a strap that was tied later, unless it hangs from this one.
 pub fn Rig.move_end(edit self, number: Int, end: End, point: Point) {
+  // The strap has its new point, and keeps its other end, its slack and its ring.
+  claim if succeeds {
+    (old @straps).get(number) is some(was) and @straps.get(number) == was.moved(end, point)
+  }
+
+  // Nothing else changes or comes untied, and the straps keep their order, as the night needs.
+  claim every other, strap in old @straps { other == number or @straps.get(other) == strap }
+  claim @straps.keys() == (old @straps).keys() and @bags == old @bags
+  claim if fails { identical(self, old self) }
+
+  // It's refused only if it has to be, and so never for want of a spare strap.
+  claim succeeds
+    == ((old @straps).get(number) is some(was)
+      and old @has(point)
+      and was.moved(end, point).from != was.moved(end, point).to
+      and has_no_loop(with_strap(old @straps, number, was.moved(end, point))))
+
   var moved = @straps
   edit strap = moved.get(number) else fail Refusal.no_such_strap
   if not @has(point) { fail Refusal.no_such_point }
@@ -180,6 +244,19 @@ pub fn Rig.move_end(edit self, number: Int, end: End, point: Point) {
   if strap.from == strap.to { fail Refusal.same_point }
   if not is_loop_free(moved) { fail Refusal.own_ring }
   @straps = moved
+}
+
+spec fn Strap.moved(self, end: End, point: Point) -> Strap {
+  match end {
+    :from => Strap { ..self, from: point }
+    :to => Strap { ..self, to: point }
+  }
+}
+
+// Only the claim above uses this, but a spec function can't edit a Map.
+fn with_strap(take straps: Map<Int, Strap>, number: Int, strap: Strap) -> Map<Int, Strap> {
+  straps[number] = strap
+  straps
 }
 
 pub fn Rig.set_slack(edit self, number: Int, slack: Slack) {
@@ -347,7 +424,61 @@ pub fn Rig.with_gear(self, straps: u8, rings: u8) -> Rig? {
   if @straps.size > straps or ring_count(@straps) > rings { return none }
   kit = Kit { ..@kit, straps, rings }
   if @straps.all((number, _) => number <= straps) { return Rig { ..self, kit } }
-  Rig { ..self, kit, straps: renumbered(@straps) }
+  after = renumbered(@straps)
+  prove every numbers: List<Int> {
+    if has_no_loop(@straps) { not is_loop(numbers, after) }
+  } by {
+    renumbering_makes_no_loop(@straps, after, numbers)
+  }
+
+  Rig { ..self, kit, straps: after }
+}
+
+// A loop among the new numbers would have been one among the old.
+proof fn renumbering_makes_no_loop(
+  before: Map<Int, Strap>,
+  after: Map<Int, Strap>,
+  numbers: [Int],
+) {
+  require after.size == before.size
+  require every at in 0..before.size {
+    after.key_at(at) == at + 1 and after.value_at(at) == before.value_at(at).renumbered(before)
+  }
+
+  require every _, strap in before {
+    every number: Int {
+      if strap.hangs_from(number) { before.has(number) }
+    }
+  }
+
+  claim if has_no_loop(before) { not is_loop(numbers, after) }
+
+  if is_loop(numbers, after) {
+    prove every number in numbers { 1 <= number <= before.size }
+    old_numbers = before.keys()
+      .filter(old_number => before.position(old_number) is some(at) and numbers.has(at + 1))
+    prove every number in numbers { old_numbers.has(before.key_at(number - 1)) }
+    prove every upper in numbers {
+      every lower in numbers {
+        if after.get(lower) is some(strap) and strap.hangs_from(upper) {
+          before.get(before.key_at(lower - 1)) is some(was)
+            and was.hangs_from(before.key_at(upper - 1))
+        }
+      }
+    }
+
+    prove every upper in old_numbers {
+      before.position(upper) is some(at) and numbers.has(at + 1) and before.key_at(at) == upper
+    }
+
+    prove every upper in numbers {
+      any lower in old_numbers {
+        before.get(lower) is some(was) and was.hangs_from(before.key_at(upper - 1))
+      }
+    }
+
+    prove is_loop(old_numbers, before)
+  }
 }
 
 // Whatever their numbers, the straps are the same, and any on a ring is on the same strap's ring.
