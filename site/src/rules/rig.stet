@@ -454,7 +454,6 @@ proof fn renumbering_makes_no_loop(
   claim if has_no_loop(before) { not is_loop(numbers, after) }
 
   if is_loop(numbers, after) {
-    prove every number in numbers { 1 <= number <= before.size }
     old_numbers = before.keys()
       .filter(old_number => before.position(old_number) is some(at) and numbers.has(at + 1))
     prove every number in numbers { old_numbers.has(before.key_at(number - 1)) }
@@ -465,10 +464,6 @@ proof fn renumbering_makes_no_loop(
             and was.hangs_from(before.key_at(upper - 1))
         }
       }
-    }
-
-    prove every upper in old_numbers {
-      before.position(upper) is some(at) and numbers.has(at + 1) and before.key_at(at) == upper
     }
 
     prove every upper in numbers {
