@@ -164,8 +164,13 @@
 .bedtime { flex: none; min-width: 10.5rem; height: 3rem; font-size: 1rem; font-weight: 700 }
 .track { display: grid; flex: 1; margin: 0 10px }
 .track input { width: 100%; margin: 0 }
-.cues { position: relative; height: 22px; margin: 0 8px }
-.cues > span { position: absolute; left: min(max(var(--left-bounds)), 100% - var(--room-for-later)); translate: -50% }
+.cues { --pitch: 1.3em; --earliest: 0%; position: relative; height: 22px; margin: 0 8px }
+
+/* An icon is over its own time, unless it has to make way for the one before, or leave room for
+   those that follow. */
+.cue { --place: max(var(--time), var(--earliest)) }
+.later-cues { --earliest: calc(var(--place) + var(--pitch)) }
+.cue > span { position: absolute; left: min(var(--place), 100% - var(--later-count) * var(--pitch)); translate: -50% }
 .cue-icon { display: inline-flex; vertical-align: middle }
 .hours { display: flex; justify-content: space-between; margin: 0 -7px; font-size: 0.75rem }
 

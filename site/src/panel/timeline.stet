@@ -1,6 +1,5 @@
 // The bar under the picture, which starts the night and then winds it back and forth.
 import icons { Icon }
-import styles { Style }
 import ../rules/night { last_frame }
 import ../rules/wall { Cue, Happening, night_minutes }
 import ../rules/words
@@ -44,34 +43,9 @@ pub view Timeline() {
   </div>
 }
 
-// From the middle of one icon to that of the next, in ems.
-const icon_pitch = 1.3
-
-// An icon is no further left than its own time, or than any earlier event's with the icons between
-// them side by side. Only the browser knows the track's width, so style.css picks the furthest.
-fn left_bounds(cues: [Cue], index: Int) -> Style {
-  var bounds = List<Style>()
-  for earlier in 0..=index {
-    percent = 100.0 * F64(cues[earlier].minute) / F64(night_minutes)
-    bounds.push("{percent}% + {icon_pitch * F64(index - earlier)}em")
-  }
-
-  styles.join_with_commas(bounds)
-}
-
 view Track(is_rigging: Bool) {
   <div class="track">
-    <div class="cues" aria-hidden="true">
-      for index, cue in workshop.wall.cues key index {
-        <span
-          style.--left-bounds={left_bounds(workshop.wall.cues, index)}
-          style.--room-for-later="{icon_pitch * F64(workshop.wall.cues.size - 1 - index)}em"
-          data-tip="{words.clock(cue.minute)} {words.forecast(cue.happening)}"
-        >
-          <CueIcon happening={cue.happening}/>
-        </span>
-      }
-    </div>
+    <div class="cues" aria-hidden="true"><Cues cues={workshop.wall.cues}/></div>
     <input
       type="range"
       aria-label="Time of night"
@@ -85,6 +59,23 @@ view Track(is_rigging: Bool) {
     <div class="hours muted" aria-hidden="true">
       for minute in 0..=night_minutes by 120 { <span>{words.clock(minute)}</span> }
     </div>
+  </div>
+}
+
+// Only the browser knows the track's width, so style.css keeps the icons apart. Each event holds
+// the later ones, which inherit how far along it has had to go.
+view Cues(cues: [Cue]) {
+  cue = cues.first() else return
+
+  <div
+    class="cue"
+    style.--time="{100.0 * F64(cue.minute) / F64(night_minutes)}%"
+    style.--later-count="{cues.size - 1}"
+  >
+    <span data-tip="{words.clock(cue.minute)} {words.forecast(cue.happening)}">
+      <CueIcon happening={cue.happening}/>
+    </span>
+    <div class="later-cues"><Cues cues={cues[1..]}/></div>
   </div>
 }
 
