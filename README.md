@@ -59,27 +59,29 @@ The eighth tab, "My wall", begins as Night 1's wall with nothing tied. "Start fr
 Neither new tab counts toward the summit's 21 stars, or offers "Climb on".
 
 ## The rules, and what's proved
+The proofs cover the rules, and not the page that uses them. What's drawn, what each gesture or button does, Undo and Redo, and when the page saves are at most tested. Nor do the proofs cover a call that panics. REVIEWS.md lists the known bugs.
+
 | Rule | Proved | Only tested |
 |-|-|-|
-| Straps can pull but never push, and a slack one carries nothing. | A strap's tension is never negative, and is zero from when it's measured as slack until it's next measured as taut (`webbing.stet`). The direction that's worked out for a pull never points away from the far end of its leg (`line.stet`). | Measuring how far a strap reaches, and applying its pull to what it's tied to. |
+| Straps can pull but never push, and a slack one carries nothing. | A strap's tension is never negative, and is zero from when it's measured as slack until it's next measured as taut (`webbing.stet`). The direction that's worked out for a pull never points away from the next end or ring along the strap (`line.stet`). | Measuring how far a strap reaches, and applying its pull to what it's tied to. |
 | Apart from the weak bolt, an anchor fails only when its load exceeds its rating. | At each step, an anchor that's holding rips out exactly when the force on it is more than the rating that its wall gives. Otherwise only the wall's weak bolt can go, and it lets go at its forecast minute and no sooner (`hold.stet`, `camp.stet`, `night.stet`). | Adding up the straps' pulls into that force, keeping an anchor still while it holds, and letting it fall once it doesn't. |
 | Every strap end belongs to exactly one attachment point. | In every rig, each end names one point that exists, and a strap's two points differ. The list of points to draw and simulate has each point that exists just once, and no others. No edit but a move takes an end to another point, and a strap goes only if it's untied or a point that it was on has gone (`rig.stet`, `layout.stet`). | That the simulation and the picture put each end on the point that it names. |
 | A move changes only the end that was moved, and unties nothing. | After a move, that end is on the new point, and the strap has its other end, its slack and its ring as before. Every other strap, the bags, and the straps' numbers and order are unchanged. A move is refused exactly when the strap or the point isn't there, the two ends would meet, or a strap would hang from its own ring, and then nothing changes (`rig.stet`). | That a handle and a dot ask for the right move, the reason given for a refusal, the strap's new length and name, and that it stays selected, is saved and is one step to undo. |
 | The report gives each strap's worst load. | No load that a strap bears, at dusk or at any step, is more than its worst, and nor is any in the night's recording. A strap's worst starts as its load at dusk, and a step raises it only to that step's load. An anchor is ripped out exactly when its own worst load is more than its rating (`night.stet`, `film.stet`). | Putting each figure in the right row, and rounding it. |
 | The report gives the teapot's angle. | Once the teapot has gone, its angle is the platform's tilt at the last step in which they touched, and it's never revised (`night.stet`). | How the teapot slides, when it's touching or gone, and measuring the tilt. |
 | Stars are earned as described above. | The sleepers bail out at the first step past 30° either way, and don't come back. There are no stars if they or a bag fell. Otherwise there are three, less one if any anchor's worst load passed its rating, and less one if the teapot went (`night.stet`). | Finding the bags, and the platform, that no longer hang from the cliff. |
-| A wall keeps the most stars that a night there on the player's own rig earned. | An award leaves the wall with its old stars or the night's, whichever are more, if the night's rig is the player's own. A night on the borrowed rig changes nothing. An award never takes a star away, and changes no other wall's stars and no rig. A wall has from none to three, whatever was saved (`progress.stet`). | That the page makes the award at dawn, for the wall and the night that were watched. |
-| Looking at a borrowed rig never alters the player's own. | Borrowing a rig and giving it back leave the player's own as it was. A rig from elsewhere is marked as borrowed exactly when it differs from their own, and any change to it makes the result theirs. Saving a rig writes their own, whichever is shown, and touches no other wall and no stars (`draft.stet`, `progress.stet`). | Undo and Redo, that each button takes the right step, and when the page saves. |
-| A link or a save can't bring in a rig that the wall doesn't allow. | Each is used only if its wall allows it. An allowed rig has no more straps or rings than the wall, is tied only to that wall's points, and hangs no strap from its own ring, even by way of others. A rig from before moving, whose straps hang only from earlier ones' rings, meets that last rule. A wall's empty rig is allowed, and no edit turns an allowed rig into one that isn't (`postcard.stet`, `progress.stet`, `wall.stet`, `rig.stet`). | That a sound link or save reads back the same, and that the page pairs each rig with its own wall. |
-| A set wall stays within its limits. | The check passes exactly the walls that meet the limits in the table above, apart from gear in use. It's run on every change, link and save of My wall, and none gets through without passing. A cut in gear is refused exactly when the rig uses more (`limits.stet`, `setting.stet`, `rig.stet`, `my_wall.stet`, `dare.stet`). | That each control makes the change that it names, that it's accepted if it's within the limits and given the right reason if not, where a drag stops, and checking a saved friend's wall. |
-| No change to a wall leaves a strap end loose, or moves it to another point. | After a removal, each strap that stays has its slack, and is on the same anchors, bags, dots and rings as before. One goes only if a point that it was on has gone. A cut keeps every strap, on the same points and with the same slack. Other changes leave the straps as they were. An allowed rig stays allowed (`rig.stet`, `setting.stet`). | "Start from", Undo and Redo, which replace the wall and the rig together. |
-| Stars belong to the wall as it stood that night. | Saving My wall keeps its stars if the wall differs in nothing but its words, and otherwise replaces them with those that it's given. A night adds stars only if its wall differs in nothing else either, and three stars always record that night's rig (`wall.stet`, `my_wall.stet`). | That a new version is given no stars, and that Undo and Redo give each its own. |
+| A wall keeps the most stars that a night there on the player's own rig earned. | After a night on the player's own rig, the wall has its old stars or the night's, whichever are more. A night on a borrowed rig adds none. On the seven walls, a night changes no rig and no other wall's stars, and a wall has from none to three, whatever was saved (`progress.stet`, `visits.stet`). | That the stars are given at dawn, for the wall and the night that were watched. |
+| Looking at a borrowed rig never alters the player's own. | Borrowing a rig and giving it back leave the player's own as it was. A rig from elsewhere is marked as borrowed exactly when it differs from their own, and any change to it makes the result theirs. On the seven walls, saving writes their own rig, whichever is shown, and touches no other wall and no stars (`draft.stet`, `progress.stet`). | That the page notices each change, and names the right owner. |
+| A link or a save can't bring in a rig that the wall doesn't allow. | A rig from a link, or saved on the seven or My wall, is checked as it's read, and is used only if its wall allows it. An allowed rig has no more straps or rings than the wall, is tied only to that wall's points, and hangs no strap from its own ring, even by way of others. No rig that was allowed before ends could be moved breaks that last rule. A wall's empty rig is allowed, and no edit turns an allowed rig into one that isn't (`postcard.stet`, `dare.stet`, `progress.stet`, `my_wall.stet`, `wall.stet`, `rig.stet`). | That a sound link or save reads back the same, and that the page pairs each rig with its own wall. |
+| A set wall stays within its limits. | Every change, link and save of My wall is checked against the limits in the table above, and none gets through that breaks one. The check refuses no wall that meets them all. Straps and rings can't be cut to fewer than the rig uses (`limits.stet`, `setting.stet`, `rig.stet`, `my_wall.stet`, `dare.stet`). | That each control makes the change that it names, that it's accepted if it's within the limits and given the right reason if not, where a drag stops, and checking a saved friend's wall. |
+| No change to a wall leaves a strap end loose, or moves it to another point. | After a removal, each strap that stays has its slack, and is on the same anchors, bags, dots and rings as before. One goes only if a point that it was on has gone. Cutting the number of straps or rings keeps every tied strap, on the same points and with the same slack. Other changes leave the straps as they were. An allowed rig stays allowed (`rig.stet`, `setting.stet`). | "Start from", Undo and Redo, which replace the wall and the rig together. |
+| Stars belong to the wall as it stood that night. | My wall keeps its stars through a change of rig, title, hint or bags' names. A night adds stars only if the wall is otherwise the same as when it began. A three-star night's rig is the one that's kept for sharing (`wall.stet`, `my_wall.stet`). | That any other change clears the stars, and that Undo and Redo bring back each version's own. |
 | Every wall that's shared or opened can be won. | This is checked each time, by playing the night. A link can be written or read only with a wall that's within the limits, and a guidebook's rig that's allowed there and earned three stars on exactly that wall (`dare.stet`). | That a link reads back the same, that this night is the one that a player would watch, and the same check on a friend's wall that comes from a save. |
-| Opening a link never costs a wall, a saved rig or a star. | Taking in a friend's wall keeps every earlier one, with its rig and its stars. Only the words and the guidebook's rig of the same wall are replaced. A new one has nothing tied and no stars (`visits.stet`). | Writing that to the browser, and leaving the seven and My wall alone. |
+| Opening a link never costs a wall, a saved rig or a star. | Taking in a friend's wall keeps every earlier one, with its rig and its stars. Opening the same wall again replaces only its title, hint, bags' names and guidebook's rig. A new wall has nothing tied and no stars (`visits.stet`). | Writing that to the browser, and leaving the seven and My wall alone. |
 
-The proofs say nothing about a call that panics, or about what a view draws. A rig from a link or a save is checked at run time, as it's read, and what's proved is that it isn't used without passing.
+On Friend's wall, two things aren't proved and have no test of their own: that a borrowed rig is never the one saved, and that a saved rig is checked before it's used.
 
-The rest is only tested. The physics is compared with sums done by hand, for a lever, a wide V, a sliding ring, an anchor that's pulled two ways, a pendulum and a sliding teapot. On generated tangles, every step is checked against Newton's laws by sums of the test's own (`mechanics.tests`). Those tests also check that the camp is at rest by dusk, and that a change of riders doesn't jolt it. Each wall has a rig that earns three stars, and a likely mistake that doesn't. Random moves of ends are compared with a plain model, refusals included (`moving.tests`). Page tests cover the gestures, undo, playback, the report's figures, saving, two tabs at once and links. Chromium measures that what hangs at dawn is in the picture, that no tag is cut on Bo's own night, and that the timeline's icons stand apart. Sessions of borrowing, changing and undoing are compared with a plain model (`borrowing.tests`). So are a rig's straps through random changes of wall (`setting.tests`), and My wall's stars through changes, nights and Undo in two tabs (`versions.tests`). A few figures that depend on a swing were read from the simulation, so their tests show only that those haven't changed.
+The rest is only tested. It isn't proved that the same rig always has the same night. The physics is compared with sums done by hand, for a lever, a wide V, a sliding ring, an anchor that's pulled two ways, a pendulum and a sliding teapot. On generated tangles, every step is checked against Newton's laws by sums of the test's own (`mechanics.tests`). Those tests also check that the camp is at rest by dusk, and that a change of riders doesn't jolt it. Each wall has a rig that earns three stars, and a likely mistake that doesn't. Random moves of ends are compared with a plain model, refusals included (`moving.tests`). Page tests cover the gestures, undo, playback, the report's figures, saving, two tabs at once and links. Chromium measures that what hangs at dawn is in the picture, that no tag is cut on Bo's own night, and that the timeline's icons stand apart. Sessions of borrowing, changing and undoing are compared with a plain model (`borrowing.tests`). So are a rig's straps through random changes of wall (`setting.tests`), and My wall's stars through changes, nights and Undo in two tabs (`versions.tests`). A few figures that depend on a swing were read from the simulation, so their tests show only that those haven't changed.
 
 ## Where the brief was silent
 - The teapot's angle is the platform's tilt when the teapot last touched it. It slides from about 10°, so it can survive a steeper tilt that's brief, but a swaying platform can lose it at less.
