@@ -1,5 +1,5 @@
 // Things that a player does, for the page tests.
-import test_tabs { BrowserTab, css, open_tab, role }
+import test_tabs { BrowserTab, css, open_blank_tab, open_tab, role }
 import ./rules/postcard { Postcard }
 import ./rules/rig { Rig }
 import ./rules/walls { Level }
@@ -106,3 +106,36 @@ pub fn adopt_solution(tab: BrowserTab) {
 }
 
 pub fn link_to(level: Level, take rig: Rig) -> Text { "/?rig={Postcard { level, rig }.code()}" }
+
+pub fn open_touch_screen(width: Int, height: Int) -> BrowserTab {
+  tab = open_blank_tab()
+  tab.add_touch_screen()
+  tab.resize(width, height)
+  tab.visit("/")
+  tab
+}
+
+// The place is in the picture's centimeters.
+pub fn tap_at(tab: BrowserTab, x: F64, y: F64) {
+  tab.finger_down(css(".stage"), x, y)
+  tab.finger_up()
+}
+
+// How many pixels of the page are above the window.
+pub fn scrolled(tab: BrowserTab) -> F64 { -tab.bounding_box(css("html")).y }
+
+pub fn scroll_to(tab: BrowserTab, pixels: F64) {
+  tab.hover(css(".stage"))
+  tab.scroll_by(css(".stage"), 0.0, pixels - scrolled(tab))
+}
+
+pub fn heading(tab: BrowserTab) -> Text { tab.texts(css(".rig-heading h3")).join("") }
+
+pub fn lengths(tab: BrowserTab) -> List<Text> { tab.texts(css(".length")) }
+
+// Leaves Night 1 with one strap of the player's own, and the guidebook's rig on show.
+pub fn borrow_over_one_strap(tab: BrowserTab) {
+  tab.click("Untie everything")
+  tie(tab, "bolt A", "middle")
+  use_solution(tab)
+}

@@ -2,7 +2,7 @@
 import json
 import random
 import test_tabs { BrowserTab, css, open_tab }
-import ../player { go_to_night, link_to, sleep_until_dawn, tie, use_solution }
+import ../player { go_to_night, heading, link_to, sleep_until_dawn, tie, use_solution }
 import ../rules/guidebook
 import ../rules/progress { Progress }
 import ../rules/rig { Rig, Spot }
@@ -22,8 +22,6 @@ fn open_with_mine() -> BrowserTab {
 }
 
 fn last_strap(tab: BrowserTab) -> Text { tab.texts(css(".ends")).last() else "" }
-
-fn heading(tab: BrowserTab) -> Text { tab.texts(css(".rig-heading h3")).join("") }
 
 test "watching the guidebook's rig and climbing on doesn't cost the player their own" {
   tab = open_with_mine()
