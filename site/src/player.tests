@@ -1,7 +1,9 @@
 // Things that a player does, for the page tests.
 import test_tabs { BrowserTab, css, open_blank_tab, open_tab, role }
+import ./picture/scenery
 import ./rules/postcard { Postcard }
 import ./rules/rig { Rig }
+import ./rules/vector { Vector }
 import ./rules/walls { Level }
 
 pub fn sleep_until_dawn(tab: BrowserTab) {
@@ -115,9 +117,14 @@ pub fn open_touch_screen(width: Int, height: Int) -> BrowserTab {
   tab
 }
 
-// The place is in the picture's centimeters.
-pub fn tap_at(tab: BrowserTab, x: F64, y: F64) {
-  tab.finger_down(css(".stage"), x, y)
+// Where a place on the wall is on the page. A step that named the picture might scroll to it.
+pub fn pixel_of(tab: BrowserTab, place: Vector) -> Vector {
+  picture = tab.bounding_box(css(".stage"))
+  Vector { x: picture.x, y: picture.y + scrolled(tab) } + place * (picture.width / scenery.width)
+}
+
+pub fn tap_pixel(tab: BrowserTab, pixel: Vector) {
+  tab.finger_down(css("html"), pixel.x, pixel.y)
   tab.finger_up()
 }
 

@@ -1,20 +1,17 @@
 // On a short screen, a selected strap's controls appear over the picture, and so under the finger.
-import test_tabs { BrowserTab, css }
+import random
+import test_tabs { BrowserTab, css, open_tab }
 import ../player {
-  borrow_over_one_strap, go_to_night, heading, lengths, open_touch_screen, scroll_to, straps,
+  borrow_over_one_strap, go_to_night, heading, lengths, open_touch_screen, scroll_to, scrolled,
+  straps, tap_pixel, pixel_of,
 }
+import ../rules/vector { Vector }
 
 with test_tabs
 
-// The place is in the window's pixels, with the page at its top.
-fn tap_pixel(tab: BrowserTab, x: F64, y: F64) {
-  tab.finger_down(css("html"), x, y)
-  tab.finger_up()
-}
-
 test "a tap that selects a strap leaves its length, and the very next tap lengthens it" {
   tab = open_touch_screen(844, 390)
-  tap_pixel(tab, 413.0, each(299.0, 314.0))
+  tap_pixel(tab, Vector { x: 413.0, y: each(299.0, 314.0) })
   expect tab.texts(css(".open .length")) == ["228 cm"] and tab.is_disabled("Undo")
   tab.tap("Lengthen")
   expect lengths(tab)[1] == "229 cm"
@@ -26,7 +23,7 @@ test "a tap that selects a strap of the guidebook's doesn't cost the player thei
   tab = open_touch_screen(844, 390)
   borrow_over_one_strap(tab)
   scroll_to(tab, 0.0)
-  tap_pixel(tab, 211.0, 299.0)
+  tap_pixel(tab, Vector { x: 211.0, y: 299.0 })
   expect tab.texts(css(".open .length")) == ["231 cm"] and heading(tab) == "The guidebook's rig"
   tab.reload()
   expect straps(tab) == ["Bolt A to middle"]
@@ -38,4 +35,48 @@ test "a strap that's tied by two taps just reaches" {
   scroll_to(tab, 0.0)
   for dot in ["Tie shrub B", "Tie Books"] { tab.tap(dot) }
   expect tab.texts(css(".open .length, .fit")) == ["405 cm", "Just reaches"]
+}
+
+// These are on Night 1, which begins with straps from dot 0 to 3, from 1 to 5, and from 4 to 6.
+const dots: List<Vector> = [
+  Vector { x: 160.0, y: 140.0 }, Vector { x: 360.0, y: 150.0 }, Vector { x: 470.0, y: 95.0 },
+  Vector { x: 180.0, y: 370.0 }, Vector { x: 300.0, y: 370.0 }, Vector { x: 420.0, y: 370.0 },
+  Vector { x: 300.0, y: 450.0 },
+]
+
+// Presses that select a strap or tie one. Only the last of them brings up any controls.
+fn any_presses(edit rng: random.Rng) -> List<Vector> {
+  if rng.below(2) == 0 {
+    (from, to) = [(0, 3), (1, 5)][rng.below(2)]
+    return [dots[from].toward(dots[to], 0.25 + rng.float() / 2.0)]
+  }
+
+  [dots[rng.below(3)], dots[3 + rng.below(4)]]
+}
+
+// A mouse's click goes to whatever was pressed, so it shows what the picture alone would do.
+test "at any size, taps on the picture leave the page just as clicks there do" {
+  set_time_limit(120s)
+  width = each(320, 375, 667, 844)
+  var rng = random.new(width)
+  (phone, desk) = (open_touch_screen(width, 800), open_tab("/", browser: "desk"))
+  desk.resize(width, 1000)
+  for _ in 0..10 {
+    // The window ends so soon after the last press that the controls will cover its place.
+    presses = any_presses(edit rng)
+    last = pixel_of(phone, presses[presses.size - 1])
+    phone.resize(width, last.y.to_int_clamped() + 15 + rng.below(110))
+    for place in presses {
+      tap_pixel(phone, pixel_of(phone, place))
+      desk.point_at(css(".stage"), place.x, place.y)
+      desk.pointer_down()
+      desk.pointer_up()
+    }
+
+    expect scrolled(phone) == 0.0 and phone.count(css(".open")) == 1
+    expect phone.screen() == desk.screen()
+    for tab in [phone, desk] {
+      for key in ["escape", "ctrl+z"] { tab.press(key) }
+    }
+  }
 }
