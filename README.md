@@ -12,6 +12,7 @@ It's HTML and SVG, written in Stet. **Stet's pages are experimental,** and this 
 - **Tie** a strap by dragging between two white dots, or by pressing one and then the other. Tab and Enter work too.
 - **Select** a strap to change its length, or to thread a sliding ring onto it. Other straps can hang from the ring. Move a ring or a bag by its grip, or with the arrow keys on its dot.
 - **Move an end** of the selected strap by dragging the handle near it to another white dot, or by pressing the handle and then the dot. Tab and Enter work too.
+- **On a touch screen,** a touch that begins on the picture acts on the picture alone, even if it brings up controls under the finger.
 - **Read the loads.** While you rig, they're those of the camp hanging still at dusk. A dashed outline shows where it will hang, if that's far from where it's drawn.
 - **Sleep on it.** You can pause the night, wind it back, or skip to dawn. The same rig always has the same night.
 

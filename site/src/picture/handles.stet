@@ -128,8 +128,9 @@ view TiePoint(point: Point, position: Vector) {
     on.pointermove={}
     on.keydown={press_key(point, event)}
   >
-    // A press has to land on a point from as far away as a loose strap snaps to it.
-    if hand.origin is not none { <circle r={hand.snap_distance} fill="transparent"/> }
+    // A press has to land on a point from as far away as a loose strap snaps to it. This is
+    // never removed, or the picture wouldn't hear the end of a touch that began on it.
+    <circle r={if hand.origin is none { 0.0 } else { hand.snap_distance }} fill="transparent"/>
     <circle class="halo" r="27"/>
     <circle class="dot" r="6.5"/>
   </g>

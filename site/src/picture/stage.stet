@@ -1,4 +1,5 @@
 // The picture, with its backdrop, its camp and its controls.
+import browser
 import viewport
 import ../rules/vector { Vector }
 import ../state/hand
@@ -27,6 +28,7 @@ pub view Stage() {
     on.pointermove={hand.move(position_of(event), event.id)}
     on.pointerup={hand.release(event.id)}
     on.pointercancel={hand.cancel()}
+    on.touchend={end_touch(event.handle)}
   >
     <Scenery minute={playback.minute} camera={@camera}/>
     if playback.film is some(film) {
@@ -47,4 +49,13 @@ pub view Stage() {
 
 fn position_of(event: PointerEvent) -> Vector {
   Vector { x: event.x, y: event.y } * (scenery.width / event.width)
+}
+
+// A browser follows a tap with a click on whatever is under the finger by then, which may be a
+// control that the tap has brought up. Of that click, only its move of the focus is wanted.
+fn end_touch(handle: EventHandle) {
+  event = browser.event_of(handle) else return
+  if not event.cancelable { return }
+  event.prevent_default()
+  event.target?.as<browser.Element>()?.closest("[tabindex]")?.focus(focus_visible: false, prevent_scroll: true)
 }

@@ -2,8 +2,8 @@
 import random
 import test_tabs { BrowserTab, css, open_tab }
 import ../player {
-  borrow_over_one_strap, go_to_night, heading, lengths, open_touch_screen, scroll_to, scrolled,
-  straps, tap_pixel, pixel_of,
+  borrow_over_one_strap, change_the_wall, go_to_my_wall, title, go_to_night, heading, lengths,
+  open_touch_screen, scroll_to, scrolled, straps, tap_pixel, pixel_of,
 }
 import ../rules/vector { Vector }
 
@@ -35,6 +35,30 @@ test "a strap that's tied by two taps just reaches" {
   scroll_to(tab, 0.0)
   for dot in ["Tie shrub B", "Tie Books"] { tab.tap(dot) }
   expect tab.texts(css(".open .length, .fit")) == ["405 cm", "Just reaches"]
+}
+
+test "a tap still gives a dot the focus, and takes it from a field, which is then saved" {
+  tab = open_touch_screen(390, 800)
+  tab.tap("Tie Snacks")
+  tab.press("down")
+  expect lengths(tab)[2] == "90 cm"
+
+  go_to_my_wall(tab)
+  change_the_wall(tab)
+  tab.type("Title", "Tapped")
+  scroll_to(tab, 0.0)
+  tap_pixel(tab, pixel_of(tab, Vector { x: 60.0, y: 250.0 }))
+  tab.reload()
+  expect title(tab) == "Tapped"
+}
+
+test "a tap on the picture still closes a menu" {
+  tab = open_touch_screen(390, 800)
+  go_to_my_wall(tab)
+  tab.tap("Start from")
+  expect tab.is_visible("Flying Pig")
+  tap_pixel(tab, pixel_of(tab, Vector { x: 560.0, y: 250.0 }))
+  expect not tab.is_visible("Flying Pig")
 }
 
 // These are on Night 1, which begins with straps from dot 0 to 3, from 1 to 5, and from 4 to 6.
