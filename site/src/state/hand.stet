@@ -38,6 +38,9 @@ var dragging_id = 0
 
 live is_dragging = @gesture is :drawing(_) | :pinching(_, _) | :placing(_) | :carrying(_, _)
 
+// With no bag, ring or slider to hold, what's on show is saved or is marked as borrowed.
+tested claim workshop.is_finished or @gesture is :carrying(_, _) or workshop.selected is not none
+
 // A strap that's half tied may be on a ring that has since been taken off, and an end may be that
 // of a strap that's no longer selected.
 live in_hand: Held? = match @gesture {

@@ -37,6 +37,7 @@ pub live dusk = Night(@wall, @rig).picture()
 pub live planned = plan.picture(@wall, @rig, @dusk)
 pub live untied = layout.untied_loads(@rig)
 pub live is_borrowed = @finished.lender() is not none
+pub live is_finished = @rig == @finished.shown() and @wall == @finished_wall
 pub live can_undo = @history.can_undo()
 pub live can_redo = @history.can_redo()
 

@@ -1,0 +1,141 @@
+// What a drag of the Slack slider or of a bag leaves behind, however it ends.
+import test_tabs { BrowserTab, css, open_tab }
+import ../player {
+  borrow_over_one_strap, heading, lengths, scrolled, select_strap, straps, pixel_of,
+}
+import ../rules/vector { Vector }
+
+with test_tabs
+
+// The page's pixel that's this share of the way along the slider.
+fn along_slider(tab: BrowserTab, share: F64) -> Vector {
+  slider = tab.bounding_box("Slack")
+  Vector { x: slider.x + slider.width * share, y: slider.y + scrolled(tab) + slider.height / 2.0 }
+}
+
+fn point_at(tab: BrowserTab, pixel: Vector) { tab.point_at(css("html"), pixel.x, pixel.y) }
+
+fn slide_strap_2_and_escape(tab: BrowserTab) {
+  select_strap(tab, 2)
+  further = along_slider(tab, 0.9)
+  point_at(tab, along_slider(tab, 0.35))
+  tab.pointer_down()
+  point_at(tab, along_slider(tab, 0.7))
+  expect lengths(tab)[1] != "228 cm"
+  tab.press("escape")
+  point_at(tab, further)
+  tab.pointer_up()
+}
+
+test "Escape drops a drag of the slider, and leaves nothing to undo" {
+  tab = open_tab("/")
+  slide_strap_2_and_escape(tab)
+  expect lengths(tab)[1] == "228 cm" and tab.is_disabled("Undo")
+}
+
+test "Escape during a drag of the slider leaves a rig borrowed, and the player's own as it was" {
+  tab = open_tab("/")
+  borrow_over_one_strap(tab)
+  slide_strap_2_and_escape(tab)
+  expect lengths(tab)[1] == "228 cm" and heading(tab) == "The guidebook's rig"
+  tab.click("Back to my rig")
+  expect straps(tab) == ["Bolt A to middle"]
+  tab.reload()
+  expect straps(tab) == ["Bolt A to middle"]
+}
+
+type Pointer = mouse | finger
+
+fn Pointer.press(self, tab: BrowserTab, pixel: Vector) {
+  if self == :finger { return tab.finger_down(css("html"), pixel.x, pixel.y) }
+  point_at(tab, pixel)
+  tab.pointer_down()
+}
+
+fn Pointer.move(self, tab: BrowserTab, pixel: Vector) {
+  if self == :finger {
+    tab.finger_move(css("html"), pixel.x, pixel.y)
+  } else {
+    point_at(tab, pixel)
+  }
+}
+
+fn Pointer.lift(self, tab: BrowserTab) {
+  if self == :finger { tab.finger_up() } else { tab.pointer_up() }
+}
+
+type Ending =
+  | letting_go
+  | escape
+  | escape_with_an_end_in_hand
+  | delete
+  | enter_on_a_dot
+  | enter_on_a_row
+  | tap_on_rock
+  | tap_on_a_strap
+  | interruption
+
+fn tap_with_second_finger(tab: BrowserTab, place: Vector) {
+  pixel = pixel_of(tab, place)
+  tab.finger_down(css("html"), pixel.x, pixel.y, finger: 2)
+  tab.finger_up(finger: 2)
+}
+
+// Drags strap 3's slider or its bag, and goes on a little after the ending if it can.
+fn drag(tab: BrowserTab, is_slider: Bool, pointer: Pointer, ending: Ending) {
+  select_strap(tab, 3)
+  if ending == :escape_with_an_end_in_hand {
+    tab.press_in("Move strap 3's end from middle", "enter")
+  }
+
+  start = if is_slider {
+    along_slider(tab, 0.35)
+  } else {
+    pixel_of(tab, Vector { x: 300.0, y: 500.0 })
+  }
+
+  pointer.press(tab, start)
+  pointer.move(tab, start + Vector { x: 60.0 })
+  expect lengths(tab)[2] != "80 cm"
+  match ending {
+    :letting_go => {}
+    :escape | :escape_with_an_end_in_hand => tab.press("escape")
+    :delete => tab.press("delete")
+    :enter_on_a_dot => tab.press_in("Tie nut C", "enter")
+    :enter_on_a_row => tab.press_in(css(".straps li:first-child .strap-row"), "enter")
+    :tap_on_rock => tap_with_second_finger(tab, Vector { x: 60.0, y: 250.0 })
+    :tap_on_a_strap => tap_with_second_finger(tab, Vector { x: 170.0, y: 255.0 })
+    :interruption => return tab.cancel_touch()
+  }
+
+  pointer.move(tab, start + Vector { x: 90.0 })
+  pointer.lift(tab)
+}
+
+fn rig_on_show(tab: BrowserTab) -> List<Text> { [heading(tab)] + straps(tab) + lengths(tab) }
+
+test "however a drag ends, it leaves no change, or else one that's saved and is one step to undo" {
+  set_time_limit(120s)
+  (is_slider, pointer) = (each(true, false), each(Pointer.all))
+  (other, tab) = (open_tab("/"), open_tab("/"))
+  borrow_over_one_strap(tab)
+  (own, borrowed) = (rig_on_show(other), rig_on_show(tab))
+  for ending in Ending.all {
+    if pointer == :mouse and ending == :interruption { continue }
+    drag(tab, is_slider, pointer, ending)
+    is_changed = rig_on_show(tab) != borrowed
+    if ending is :letting_go | :delete { expect is_changed }
+    if ending is :escape | :escape_with_an_end_in_hand { expect not is_changed }
+    if is_changed {
+      expect heading(tab) == "Your rig" and rig_on_show(other) == rig_on_show(tab)
+      tab.press("ctrl+z")
+    }
+
+    expect (rig_on_show(tab), rig_on_show(other)) == (borrowed, own)
+
+    // Borrowing is still the last step.
+    tab.press("ctrl+z")
+    expect rig_on_show(tab) == own
+    tab.press("ctrl+shift+z")
+  }
+}
