@@ -4,6 +4,7 @@ import ../picture/straps
 import ../rules/layout
 import ../rules/rig { Strap, least_slack, most_slack }
 import ../rules/words
+import ../state/hand
 import ../state/workshop
 
 pub view StrapList() {
@@ -45,11 +46,18 @@ view Adjuster(number: Int, strap: Strap) {
     workshop.finish_change()
   }
 
+  // A slider that's removed never hears that it was let go.
+  task let_go_on_closing {
+    on_exit(() => hand.set_sliding(false))
+    await until false
+  }
+
   <div class="adjuster">
     <div class="slider">
       <button class="icon small" aria-label="Shorten" on.click={lengthen(-1)}>
         <Icon name={icons.minus}/>
       </button>
+      // The hand finishes each change. A browser's own `change` may come mid-drag, or not at all.
       <input
         type="range"
         aria-label="Slack"
@@ -57,8 +65,11 @@ view Adjuster(number: Int, strap: Strap) {
         min={least_slack}
         max={most_slack}
         value={Int(strap.slack)}
+        on.pointerdown={hand.set_sliding(true)}
         on.input={workshop.set_length(number, @span + value)}
-        on.change={workshop.finish_change()}
+        on.pointerup={hand.set_sliding(false)}
+        on.pointercancel={hand.set_sliding(false)}
+        on.lostpointercapture={hand.set_sliding(false)}
       />
       <button class="icon small" aria-label="Lengthen" on.click={lengthen(1)}>
         <Icon name={icons.plus}/>

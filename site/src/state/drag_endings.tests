@@ -44,6 +44,16 @@ test "Escape during a drag of the slider leaves a rig borrowed, and the player's
   expect straps(tab) == ["Bolt A to middle"]
 }
 
+test "an arrow key or a tap on the slider is saved at once, and is one step to undo" {
+  tab = open_tab("/")
+  select_strap(tab, 2)
+  if each(true, false) { tab.press_in("Slack", "right") } else { tab.tap("Slack") }
+  changed = lengths(tab)
+  expect changed[1] != "228 cm" and lengths(open_tab("/")) == changed
+  tab.click("Undo")
+  expect lengths(tab)[1] == "228 cm" and tab.is_disabled("Undo")
+}
+
 type Pointer = mouse | finger
 
 fn Pointer.press(self, tab: BrowserTab, pixel: Vector) {

@@ -38,8 +38,18 @@ var dragging_id = 0
 
 live is_dragging = @gesture is :drawing(_) | :pinching(_, _) | :placing(_) | :carrying(_, _)
 
-// With no bag, ring or slider to hold, what's on show is saved or is marked as borrowed.
-tested claim workshop.is_finished or @gesture is :carrying(_, _) or workshop.selected is not none
+// Whether the Slack slider is held. That isn't a gesture, since a half-tied strap outlasts it.
+var is_sliding = false
+
+// Once the player has let go, what's on show is saved or is marked as borrowed.
+tested claim workshop.is_finished or @gesture is :carrying(_, _) or @is_sliding
+
+// This goes by what's held, since a drag can end without a release, as when a key takes over.
+task finish_what_a_drag_left {
+  run while not workshop.is_finished and @gesture is not :carrying(_, _) and not @is_sliding
+
+  workshop.finish_change()
+}
 
 // A strap that's half tied may be on a ring that has since been taken off, and an end may be that
 // of a strap that's no longer selected.
@@ -134,6 +144,8 @@ pub fn grab(point: Point, event: PointerEvent) {
   if event.button == 0 and not @is_dragging { begin_drag(:carrying(point, Vector {}), event) }
 }
 
+pub fn set_sliding(is_sliding: Bool) { @is_sliding = is_sliding }
+
 fn begin_drag(gesture: Gesture, event: PointerEvent) {
   @gesture = gesture
   @dragging_id = event.id
@@ -189,8 +201,11 @@ pub fn cancel() {
 }
 
 // This is Escape, or a press on bare rock. Only a strap whose end was in the hand stays selected.
+// The slider goes with the selection, so the rest of a drag of it changes nothing.
 pub fn drop() {
-  if @moving_end is none and @gesture is not :pinching(_, _) { workshop.select(none) }
+  had_end = @moving_end is not none or @gesture is :pinching(_, _)
+  if @is_sliding { workshop.abandon_change() }
+  if @is_sliding or not had_end { workshop.select(none) }
   cancel()
 }
 
