@@ -95,6 +95,13 @@ pub fn Night.new(take wall: Wall, take rig: Rig) -> Night {
   Night { wall, rig, camp, strap_peaks, anchor_peaks, teapot, teapot_last_touched }
 }
 
+// Rigs are equal whatever order their straps were tied in. A night goes on from nothing but itself,
+// so two that are identical at dusk stay so.
+pub proof fn same_rig_has_same_night(wall: Wall, one: Rig, other: Rig) {
+  require wall.allows(one) and one == other
+  claim identical(Night(wall, one), Night(wall, other))
+}
+
 // An anchor isn't put to the test until the first step, so an overload counts only from then.
 fn peak_at_dusk(camp: Camp, anchor: Int) -> Peak {
   load = camp.force_on(anchor).length()

@@ -1,6 +1,10 @@
-import ./rig { Point, Spot }
-import ./samples { Tie, backed_up_rig, rig_of, sample_wall, tangle, trusting_rig, whole_night }
+import random
+import ./rig { Point, Spot, shuffled }
+import ./samples {
+  Tie, any_hung_rig, backed_up_rig, rig_of, sample_wall, tangle, trusting_rig, whole_night,
+}
 import ./wall { Bag, Cue }
+import ./walls { Level }
 
 const bolt_at_one = Cue { minute: 180, happening: :bolt_goes }
 
@@ -223,5 +227,18 @@ fn check_rules(ties: [Tie], rating: Int) {
     expect hold.grip != :let_go or index == 2
     home = layout.position(night.wall, night.rig, Point.anchor(index)) / 100.0
     expect not hold.is_holding() or night.camp.bodies[index].center == home
+  }
+}
+
+test "on any wall and rig, the order of tying changes nothing at dusk or at dawn, to the last bit" {
+  set_time_limit(120s)
+  level = each(Level.all)
+  var rng = random.new(Int(level))
+  wall = level.wall()
+  for _ in 0..3 {
+    rig = any_hung_rig(wall, edit rng)
+    twin = shuffled(rig, edit rng)
+    expect twin == rig and Night(wall, twin).picture() == Night(wall, rig).picture()
+    expect whole_night(wall, twin) == whole_night(wall, rig)
   }
 }

@@ -1,6 +1,15 @@
+import random
+
 const spot = Spot { x: 300, y: 200 }
 
 fn empty_rig() -> Rig { Rig(Kit { anchors: 3, straps: 4, rings: 2 }, [spot]) }
+
+// The same rig, as if its straps had been tied in some other order.
+pub fn shuffled(rig: Rig, edit rng: random.Rng) -> Rig {
+  var numbers = rig.straps.keys()
+  rng.shuffle(edit numbers)
+  Rig { ..rig, straps: Map.of(numbers, number => (number, rig.straps[number])) }
+}
 
 test "a strap needs two different points that exist" {
   var rig = empty_rig()
