@@ -15,7 +15,7 @@ It's HTML and SVG, written in Stet. **Stet's pages are experimental,** and this 
 - **Escape drops a drag** of a bag, a ring or the Slack slider, with nothing to undo, and deselects the strap. However else a drag ends, any change that it leaves is saved, and is one step to undo.
 - **On a touch screen,** a touch that begins on the picture acts on the picture alone, even if it brings up controls under the finger.
 - **Read the loads.** While you rig, they're those of the camp hanging still at dusk. A dashed outline shows where it will hang, if that's far from where it's drawn.
-- **Sleep on it.** You can pause the night, wind it back, or skip to dawn. The same rig always has the same night.
+- **Sleep on it.** You can pause the night, wind it back, or skip to dawn. The same rig always has the same night, however it was tied, saved or sent.
 
 Keeping the sleepers and their luggage up earns a star. Then there's one for overloading no anchor, and one for the teapot. Rigs and stars are kept in the browser, and a rig can be shared as a link.
 
@@ -69,6 +69,7 @@ The proofs cover the rules, and not the page that uses them. What's drawn, what 
 | Apart from the weak bolt, an anchor fails only when its load exceeds its rating. | At each step, an anchor that's holding rips out exactly when the force on it is more than the rating that its wall gives. Otherwise only the wall's weak bolt can go, and it lets go at its forecast minute and no sooner (`hold.stet`, `camp.stet`, `night.stet`). | Adding up the straps' pulls into that force, keeping an anchor still while it holds, and letting it fall once it doesn't. |
 | Every strap end belongs to exactly one attachment point. | In every rig, each end names one point that exists, and a strap's two points differ. The list of points to draw and simulate has each point that exists just once, and no others. No edit but a move takes an end to another point, and a strap goes only if it's untied or a point that it was on has gone (`rig.stet`, `layout.stet`). | That the simulation and the picture put each end on the point that it names. |
 | A move changes only the end that was moved, and unties nothing. | After a move, that end is on the new point, and the strap has its other end, its slack and its ring as before. Every other strap, the bags, and the straps' numbers and order are unchanged. A move is refused exactly when the strap or the point isn't there, the two ends would meet, or a strap would hang from its own ring, and then nothing changes (`rig.stet`). | That a handle and a dot ask for the right move, the reason given for a refusal, the strap's new length and name, and that it stays selected, is saved and is one step to undo. |
+| The same rig always has the same night. | On a wall that allows them, two rigs that are the same, whatever order they were tied in, begin with exactly the same camp and loads at dusk. A night goes on from nothing but that. Putting a rig's straps in order changes nothing else about it (`night.stet`, `rig.stet`). | That the page plays and reports the rig on show, and that a save or a link reads back the same. |
 | The report gives each strap's worst load. | No load that a strap bears, at dusk or at any step, is more than its worst, and nor is any in the night's recording. A strap's worst starts as its load at dusk, and a step raises it only to that step's load. An anchor is ripped out exactly when its own worst load is more than its rating (`night.stet`, `film.stet`). | Putting each figure in the right row, and rounding it. |
 | The report gives the teapot's angle. | Once the teapot has gone, its angle is the platform's tilt at the last step in which they touched, and it's never revised (`night.stet`). | How the teapot slides, when it's touching or gone, and measuring the tilt. |
 | Stars are earned as described above. | The sleepers bail out at the first step past 30° either way, and don't come back. There are no stars if they or a bag fell. Otherwise there are three, less one if any anchor's worst load passed its rating, and less one if the teapot went (`night.stet`). | Finding the bags, and the platform, that no longer hang from the cliff. |
@@ -83,7 +84,7 @@ The proofs cover the rules, and not the page that uses them. What's drawn, what 
 
 On Friend's wall, two things aren't proved and have no test of their own: that a borrowed rig is never the one saved, and that a saved rig is checked before it's used.
 
-The rest is only tested. It isn't proved that the same rig always has the same night. The physics is compared with sums done by hand, for a lever, a wide V, a sliding ring, an anchor that's pulled two ways, a pendulum and a sliding teapot. On generated tangles, every step is checked against Newton's laws by sums of the test's own (`mechanics.tests`). Those tests also check that the camp is at rest by dusk, and that a change of riders doesn't jolt it. Each wall has a rig that earns three stars, and a likely mistake that doesn't. Random moves of ends are compared with a plain model, refusals included (`moving.tests`). Page tests cover the gestures, undo, playback, the report's figures, saving, two tabs at once and links. Chromium measures that what hangs at dawn is in the picture, that no tag is cut on Bo's own night, and that the timeline's icons stand apart. Sessions of borrowing, changing and undoing are compared with a plain model (`borrowing.tests`). So are a rig's straps through random changes of wall (`setting.tests`), and My wall's stars through changes, nights and Undo in two tabs (`versions.tests`). A few figures that depend on a swing were read from the simulation, so their tests show only that those haven't changed.
+The rest is only tested. The physics is compared with sums done by hand, for a lever, a wide V, a sliding ring, an anchor that's pulled two ways, a pendulum and a sliding teapot. On generated tangles, every step is checked against Newton's laws by sums of the test's own (`mechanics.tests`). Those tests also check that the camp is at rest by dusk, and that a change of riders doesn't jolt it. Each wall has a rig that earns three stars, and a likely mistake that doesn't. Random moves of ends are compared with a plain model, refusals included (`moving.tests`). Page tests cover the gestures, undo, playback, the report's figures, saving, two tabs at once and links. Chromium measures that what hangs at dawn is in the picture, that no tag is cut on Bo's own night, and that the timeline's icons stand apart. Sessions of borrowing, changing and undoing are compared with a plain model (`borrowing.tests`). So are a rig's straps through random changes of wall (`setting.tests`), and My wall's stars through changes, nights and Undo in two tabs (`versions.tests`). A few figures that depend on a swing were read from the simulation, so their tests show only that those haven't changed.
 
 ## Where the brief was silent
 - The teapot's angle is the platform's tilt when the teapot last touched it. It slides from about 10°, so it can survive a steeper tilt that's brief, but a swaying platform can lose it at less.
@@ -92,7 +93,8 @@ The rest is only tested. It isn't proved that the same rig always has the same n
 - Straps never break, and stretch by 5% under a kilonewton. One can be up to 30 cm shorter than the gap that it crosses, or 60 cm longer, and is at least 20 cm.
 - Loads are rounded up, so one reads as more than a rating only if it is. If a strap's worst load reads the same as its load at dusk, its time is given as 22:00.
 - A strap can't hang from its own ring, even by way of other straps. A link that breaks this is refused, and a saved rig that does is set aside, at no cost to the stars or the other walls.
-- An end may be moved to the ring of a strap that was tied later. A move doesn't count as tying, so the order of tying stays, and moving an end away and back gives the same night.
+- An end may be moved to the ring of a strap that was tied later. A move doesn't count as tying, so the order of tying stays.
+- Every night is played as if the straps had been tied in the order of their numbers.
 - While an end is held, Escape or a press on bare rock only lets go of it, and the strap stays selected, unless its slider is being dragged. A handle sits on its strap, or beside it where a dot, a grip or a tag is in the way.
 - The camp is lowered gently at dusk, and given two minutes of simulated time to come to rest. Lowering it doesn't count: the loads on the way are neither reported nor held against an anchor, and none rips out until the night's first step. The world is flat, rings have no friction, and bags and straps pass through each other and the platform.
 - If the platform or a bag still hangs at dawn, but outside the picture, the view pulls back to show it, starting just before it would first leave. A night that ends inside the picture keeps its view throughout.

@@ -57,5 +57,7 @@ fn end_touch(handle: EventHandle) {
   event = browser.event_of(handle) else return
   if not event.cancelable { return }
   event.prevent_default()
-  event.target?.as<browser.Element>()?.closest("[tabindex]")?.focus(focus_visible: false, prevent_scroll: true)
+  event.target?.as<browser.Element>()
+    ?.closest("[tabindex]")
+    ?.focus(focus_visible: false, prevent_scroll: true)
 }

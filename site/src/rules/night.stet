@@ -79,8 +79,11 @@ pub type Night {
       and identical(@teapot_last_touched, old @teapot_last_touched)
   }
 
-// The camp at dusk, hanging still.
-pub fn Night.new(take wall: Wall, take rig: Rig) -> Night {
+// The camp at dusk, hanging still. Straps are worked out one after another, and a swinging camp can
+// make much of the least difference, so their order mustn't be left to how they were tied.
+pub fn Night.new(take wall: Wall, rig: Rig) -> Night { dusk(wall, rig.in_number_order()) }
+
+fn dusk(take wall: Wall, take rig: Rig) -> Night {
   // A strap's worst load starts as the one that it really bears.
   claim every index, line in result.camp.lines {
     result.strap_peaks[index].load == line.webbing.tension
@@ -99,7 +102,11 @@ pub fn Night.new(take wall: Wall, take rig: Rig) -> Night {
 // so two that are identical at dusk stay so.
 pub proof fn same_rig_has_same_night(wall: Wall, one: Rig, other: Rig) {
   require wall.allows(one) and one == other
-  claim identical(Night(wall, one), Night(wall, other))
+  claim if Night(wall, one) returns first {
+    if Night(wall, other) returns second { identical(first, second) }
+  }
+
+  rig.same_rig_has_one_order(one, other)
 }
 
 // An anchor isn't put to the test until the first step, so an overload counts only from then.

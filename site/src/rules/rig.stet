@@ -104,6 +104,53 @@ pub fn Rig.spare_straps(self) -> Int { Int(@kit.straps) - @straps.size }
 
 pub fn Rig.spare_rings(self) -> Int { Int(@kit.rings) - ring_count(@straps) }
 
+// The same rig, as if its straps had been tied in the order of their numbers.
+pub fn Rig.in_number_order(self) -> Rig {
+  claim result == self
+  claim every number: Int { result.straps.get(number) == @straps.get(number) }
+  claim result.straps.keys().strictly_sorted((low, high) => low < high)
+
+  var straps = Map<Int, Strap>()
+  for number in 1..=Int(@kit.straps) {
+    invariant every other: Int {
+      straps.get(other) == if other < number { @straps.get(other) } else { none }
+    }
+
+    invariant straps.keys().strictly_sorted((low, high) => low < high)
+
+    if @straps.get(number) is some(strap) { straps[number] = strap }
+  }
+
+  Rig { ..self, straps }
+}
+
+pub proof fn same_rig_has_one_order(one: Rig, other: Rig) {
+  require one == other
+  claim identical(one.in_number_order(), other.in_number_order())
+
+  maps_go_by_entries()
+  sorted_straps_agree(one.in_number_order().straps, other.in_number_order().straps)
+}
+
+proof fn sorted_straps_agree(one: Map<Int, Strap>, other: Map<Int, Strap>) {
+  require every number: Int { one.get(number) == other.get(number) }
+  require one.keys().strictly_sorted((low, high) => low < high)
+  require other.keys().strictly_sorted((low, high) => low < high)
+  claim one.size == other.size and every at in 0..one.size {
+    one.key_at(at) == other.key_at(at) and one.value_at(at) == other.value_at(at)
+  }
+
+  prove every at in 0..one.size {
+    other.position(one.key_at(at)) is some(there) and other.keys()[there] == one.keys()[at]
+  }
+
+  prove every at in 0..other.size {
+    one.position(other.key_at(at)) is some(there) and one.keys()[there] == other.keys()[at]
+  }
+
+  same_members_sorted(one.keys(), other.keys(), (low, high) => low < high)
+}
+
 fn ring_count(straps: Map<Int, Strap>) -> Int { straps.count((_, strap) => strap.ring is not none) }
 
 // Whether no strap hangs from its own ring, even by way of other straps.
@@ -225,7 +272,7 @@ pub fn Rig.move_end(edit self, number: Int, end: End, point: Point) {
     (old @straps).get(number) is some(was) and @straps.get(number) == was.moved(end, point)
   }
 
-  // Nothing else changes or comes untied, and the straps keep their order, as the night needs.
+  // Nothing else changes or comes untied, and the straps keep their order.
   claim every other, strap in old @straps { other == number or @straps.get(other) == strap }
   claim @straps.keys() == (old @straps).keys() and @bags == old @bags
   claim if fails { identical(self, old self) }
