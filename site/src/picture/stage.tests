@@ -45,7 +45,7 @@ test "a slack strap's tag says so, and its anchor bears nothing" {
 }
 
 // On a phone the stage is wider than the viewport that crops it.
-fn is_in_picture(tab: BrowserTab, box: BoundingBox) -> Bool {
+pub fn is_in_picture(tab: BrowserTab, box: BoundingBox) -> Bool {
   [".stage", ".viewport"]
     .map(name => tab.bounding_box(css(name)))
     .all(
