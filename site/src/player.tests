@@ -123,6 +123,27 @@ pub fn pixel_of(tab: BrowserTab, place: Vector) -> Vector {
   Vector { x: picture.x, y: picture.y + scrolled(tab) } + place * (picture.width / scenery.width)
 }
 
+// Its places are the page's pixels.
+pub type Pointer = mouse | finger
+
+pub fn Pointer.press(self, tab: BrowserTab, pixel: Vector) {
+  if self == :finger { return tab.finger_down(css("html"), pixel.x, pixel.y) }
+  tab.point_at(css("html"), pixel.x, pixel.y)
+  tab.pointer_down()
+}
+
+pub fn Pointer.move(self, tab: BrowserTab, pixel: Vector) {
+  if self == :finger {
+    tab.finger_move(css("html"), pixel.x, pixel.y)
+  } else {
+    tab.point_at(css("html"), pixel.x, pixel.y)
+  }
+}
+
+pub fn Pointer.lift(self, tab: BrowserTab) {
+  if self == :finger { tab.finger_up() } else { tab.pointer_up() }
+}
+
 pub fn tap_pixel(tab: BrowserTab, pixel: Vector) {
   tab.finger_down(css("html"), pixel.x, pixel.y)
   tab.finger_up()

@@ -1,7 +1,16 @@
 // Moving a ring by its grip, wherever the ring is.
+import random
 import test_tabs { BoundingBox, BrowserTab, css, open_tab }
-import ../player { go_to_night, lengths, scrolled, straps, tie }
+import ../player {
+  Pointer, go_to_night, lengths, link_to, open_touch_screen, scrolled, select_strap, straps, tie,
+}
+import ../rules/guidebook
+import ../rules/layout
+import ../rules/rig { Rig, Spot }
 import ../rules/vector { Vector }
+import ../rules/wall { Wall }
+import ../rules/walls { Level }
+import ./figures { translation }
 import ./scenery
 import ./stage { is_in_picture }
 
@@ -17,12 +26,10 @@ fn middle_of(tab: BrowserTab, box: BoundingBox) -> Vector {
 }
 
 // `pixel` is on the page, and `way` is in centimeters.
-fn drag(tab: BrowserTab, pixel: Vector, way: Vector) {
-  end = pixel + way * (tab.bounding_box(css(".stage")).width / scenery.width)
-  tab.point_at(css("html"), pixel.x, pixel.y)
-  tab.pointer_down()
-  tab.point_at(css("html"), end.x, end.y)
-  tab.pointer_up()
+fn drag(tab: BrowserTab, pixel: Vector, way: Vector, pointer: Pointer = :mouse) {
+  pointer.press(tab, pixel)
+  pointer.move(tab, pixel + way * (tab.bounding_box(css(".stage")).width / scenery.width))
+  pointer.lift(tab)
 }
 
 fn place_of(tab: BrowserTab, ring: Int) -> Text? { tab.attribute("Tie ring {ring}", "transform") }
@@ -64,4 +71,59 @@ test "two rings in one place each have a grip, which doesn't move the other" {
   (moved, other) = each((1, 2), (2, 1))
   drag(tab, middle_of(tab, grips(tab)[moved - 1]), Vector { y: 40.0 })
   expect place_of(tab, moved) != home and place_of(tab, other) == home
+}
+
+// Anywhere that a link could put a ring, but mostly at an edge, or on or beside a dot.
+pub fn any_awkward_spot(wall: Wall, rig: Rig, edit rng: random.Rng) -> Spot {
+  if rng.below(3) == 0 {
+    return Spot {
+      x: [0, 30, 600, rng.below(601)][rng.below(4)],
+      y: [0, 600, rng.below(601)][rng.below(3)],
+    }
+  }
+
+  points = layout.points(rig)
+  dot = layout.position(wall, rig, points[points.size - 1 - rng.below(points.size)])
+  place = dot + Vector.at_angle(rng.float() * 6.3) * [0.0, 20.0, 45.0][rng.below(3)]
+  Spot { x: place.x.to_int_clamped(0, 600), y: place.y.to_int_clamped(0, 600) }
+}
+
+// Last Resort has rings on straps 1 and 3.
+test "wherever a ring is, any part of its grip moves that ring alone, as far as it's dragged" {
+  set_time_limit(120s)
+  (pointer, seed) = (each(Pointer.all), each(0..2))
+  var rng = random.new(2 * seed + Int(pointer))
+  wall = Level.summit.wall()
+  tab = if pointer == :finger { open_touch_screen(390, 800) } else { open_tab("/") }
+  for _ in 0..5 {
+    var rig = guidebook.solution(:summit)
+    for number in [1, 3] {
+      rig.place_ring(number, any_awkward_spot(wall, rig, edit rng))
+    }
+
+    tab.visit(link_to(:summit, rig))
+    names = straps(tab)
+    for index, number in [1, 3] {
+      // A selected strap adds handles, and a half-tied one widens the dots.
+      select_strap(tab, 1 + rng.below(7))
+      if rng.below(2) == 0 { tab.press_in("Tie middle", "enter") }
+      grip = grips(tab)[index]
+      expect is_in_picture(tab, grip)
+
+      place = layout.position(wall, rig, :ring(number))
+      way = Vector { x: 20.0.copysign(300.0 - place.x), y: 30.0.copysign(300.0 - place.y) }
+      rim = Vector.at_angle(rng.float() * 6.3) * (0.4 * grip.width)
+      drag(tab, middle_of(tab, grip) + rim, way, pointer: pointer)
+      rig.place_ring(number, Spot {
+        x: (place.x + way.x).to_int_clamped(0, 600),
+        y: (place.y + way.y).to_int_clamped(0, 600),
+      })
+
+      for ring in [1, 3] {
+        expect place_of(tab, ring) == translation(layout.position(wall, rig, :ring(ring)))
+      }
+
+      expect straps(tab) == names
+    }
+  }
 }

@@ -1,7 +1,7 @@
 // What a drag of the Slack slider or of a bag leaves behind, however it ends.
 import test_tabs { BrowserTab, css, open_tab }
 import ../player {
-  borrow_over_one_strap, heading, lengths, scrolled, select_strap, straps, pixel_of,
+  Pointer, borrow_over_one_strap, heading, lengths, scrolled, select_strap, straps, pixel_of,
 }
 import ../rules/vector { Vector }
 
@@ -13,18 +13,15 @@ fn along_slider(tab: BrowserTab, share: F64) -> Vector {
   Vector { x: slider.x + slider.width * share, y: slider.y + scrolled(tab) + slider.height / 2.0 }
 }
 
-fn point_at(tab: BrowserTab, pixel: Vector) { tab.point_at(css("html"), pixel.x, pixel.y) }
-
 fn slide_strap_2_and_escape(tab: BrowserTab) {
   select_strap(tab, 2)
   further = along_slider(tab, 0.9)
-  point_at(tab, along_slider(tab, 0.35))
-  tab.pointer_down()
-  point_at(tab, along_slider(tab, 0.7))
+  Pointer.mouse.press(tab, along_slider(tab, 0.35))
+  Pointer.mouse.move(tab, along_slider(tab, 0.7))
   expect lengths(tab)[1] != "228 cm"
   tab.press("escape")
-  point_at(tab, further)
-  tab.pointer_up()
+  Pointer.mouse.move(tab, further)
+  Pointer.mouse.lift(tab)
 }
 
 test "Escape drops a drag of the slider, and leaves nothing to undo" {
@@ -52,26 +49,6 @@ test "an arrow key or a tap on the slider is saved at once, and is one step to u
   expect changed[1] != "228 cm" and lengths(open_tab("/")) == changed
   tab.click("Undo")
   expect lengths(tab)[1] == "228 cm" and tab.is_disabled("Undo")
-}
-
-type Pointer = mouse | finger
-
-fn Pointer.press(self, tab: BrowserTab, pixel: Vector) {
-  if self == :finger { return tab.finger_down(css("html"), pixel.x, pixel.y) }
-  point_at(tab, pixel)
-  tab.pointer_down()
-}
-
-fn Pointer.move(self, tab: BrowserTab, pixel: Vector) {
-  if self == :finger {
-    tab.finger_move(css("html"), pixel.x, pixel.y)
-  } else {
-    point_at(tab, pixel)
-  }
-}
-
-fn Pointer.lift(self, tab: BrowserTab) {
-  if self == :finger { tab.finger_up() } else { tab.pointer_up() }
 }
 
 type Ending =
