@@ -10,7 +10,7 @@ It's HTML and SVG, written in Stet. **Stet's pages are experimental,** and this 
 
 ## How to play
 - **Tie** a strap by dragging between two white dots, or by pressing one and then the other. Tab and Enter work too.
-- **Select** a strap to change its length, or to thread a sliding ring onto it. Other straps can hang from the ring. Move a ring or a bag by its grip, or with the arrow keys on its dot.
+- **Select** a strap to change its length, or to thread a sliding ring onto it. Other straps can hang from the ring. Move a ring or a bag by its grip, or with the arrow keys on its dot. A ring's grip is rimmed in its strap's color, and a dotted line joins the two.
 - **Move an end** of the selected strap by dragging the handle near it to another white dot, or by pressing the handle and then the dot. Tab and Enter work too.
 - **Escape drops a drag** of a bag, a ring or the Slack slider, with nothing to undo, and deselects the strap. However else a drag ends, any change that it leaves is saved, and is one step to undo.
 - **On a touch screen,** a touch that begins on the picture acts on the picture alone, even if it brings up controls under the finger.
@@ -103,7 +103,8 @@ The rest is only tested. The physics is compared with sums done by hand, for a l
 - Undo ends at a reload, or at a move to another wall.
 - "Untie everything" is a change like any other. It's saved at once, and on a borrowed rig it makes the empty one the player's own.
 - A save that can't be read, as when a strap has a loose end, starts the seven walls afresh, with no stars and no message. Its text is copied to `progress.unread` at the next save. My wall is saved apart, and likewise goes to `my-wall.unread`. So is each friend's wall, and a damaged one is passed over until its link is opened again.
-- A link may put a bag or a ring at the picture's very edge, where a player can't. The arrow keys bring it back.
+- A link may put a bag or a ring at the picture's very edge, where a player can't. The arrow keys bring it back, and a drag moves it from there without a jump.
+- A ring's grip is just to its left, or else as near as it can be while it's in the picture and clear of every dot and other grip. It keeps off tags, labels, bags and the sleepers if it can do so without going further.
 - Two tabs on the same wall share the player's own rig. A change in one is shown in the other, in place of any borrowed rig, and clears its Undo. That waits if a night is being watched there.
 - A copy of a wall has its title and hint, but not its story or its stars. Starting from a wall that differs from My wall only in its words keeps My wall's stars. Changing something and then changing it back by hand doesn't.
 - "On the rock" is from 20 to 550 cm across the picture, and from 20 to 580 cm down. The platform's middle stays from 130 to 470 across, and from 70 to 580 down. An arrow key's step past a limit is refused. Bags and rings stay where they are when the platform moves.

@@ -21,7 +21,9 @@ pub view Help(on.close) {
       <li>
         "A selected strap has a handle near each end. To move that end, drag the handle to another white dot, or press the handle and then the dot. Tab and Enter work too, and Escape lets go. The strap keeps its slack, its ring and whatever hangs from that."
       </li>
-      <li>"Move a bag or a ring by its grip, or with the arrow keys on its dot."</li>
+      <li>
+        "Move a bag or a ring by its grip, or with the arrow keys on its dot. A ring's grip is rimmed in its strap's color."
+      </li>
     </ul>
     <h3>"Forces"</h3>
     <ul>

@@ -11,7 +11,7 @@ pub const handle_radius = 12.0
 // From this far, a handle is clear of the circle in which a press goes to a dot.
 const room = 42.0
 
-// Something that a handle had better not hide.
+// Something that a handle or a grip had better not hide.
 pub data Patch { middle: Vector, half_size: Vector }
 
 // `controls` has the middle of every dot and grip. The answer is in the order of `End.all`.
@@ -36,19 +36,24 @@ pub fn places(strap: StrapState, controls: [Vector], patches: [Patch]) -> List<V
 
 // These are in order of preference.
 fn candidates(dot: Vector, heading: F64) -> List<Vector> {
-  var found = List<Vector>()
-  for distance in [room + 2.0, room + 20.0, room + 40.0] {
-    for degrees in 0..=180 by 15 {
-      for turn in [F64(degrees), -F64(degrees)] {
-        found.push(dot + Vector.at_angle((heading + turn).to_radians()) * distance)
-      }
-    }
-  }
-
+  found =
+    [room + 2.0, room + 20.0, room + 40.0].flat_map(distance => around(dot, heading, distance))
   found.filter(
     place => handle_radius <= place.x <= shown_width - handle_radius
       and handle_radius <= place.y <= F64(wall_height) - handle_radius
   )
+}
+
+// Places on a circle, beginning with those that are nearest to a heading in degrees.
+pub fn around(middle: Vector, heading: F64, distance: F64) -> List<Vector> {
+  var found = List<Vector>()
+  for degrees in 0..=180 by 15 {
+    for turn in [F64(degrees), -F64(degrees)] {
+      found.push(middle + Vector.at_angle((heading + turn).to_radians()) * distance)
+    }
+  }
+
+  found
 }
 
 fn crowding(place: Vector, controls: [Vector]) -> Int {
@@ -56,7 +61,7 @@ fn crowding(place: Vector, controls: [Vector]) -> Int {
 }
 
 // How far a handle at this place would reach into the patch.
-fn Patch.depth_of(self, place: Vector) -> Int {
+pub fn Patch.depth_of(self, place: Vector) -> Int {
   gap = @middle - place
   depth = handle_radius + min(@half_size.x - gap.x.abs(), @half_size.y - gap.y.abs())
   max(depth, 0.0).to_int_clamped()

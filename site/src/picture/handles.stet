@@ -7,6 +7,7 @@ import ../rules/words
 import ../state/hand
 import ../state/workshop
 import ./figures { coordinates, half_width, placement, translation }
+import ./grip_places { grip_radius }
 import ./handle_places { Patch, handle_radius }
 import ./labels
 import ./scenery
@@ -14,6 +15,15 @@ import ./straps
 import ./tags
 
 pub view Handles() {
+  live ringed = workshop.planned.straps
+    .map(strap => strap.number)
+    .filter(number => workshop.rig.has(:ring(number)))
+  live ring_grips = grip_places.places(
+    @ringed.map(number => hand.position_of(:ring(number))),
+    fixed_controls(),
+    patches() + [sleepers()],
+  )
+
   <rect
     class="backdrop"
     width={scenery.width}
@@ -26,15 +36,18 @@ pub view Handles() {
   if hand.origin is some(from) and hand.loose_end is some(end) {
     <path class="loose-strap" d="M{coordinates(hand.position_of(from))}L{coordinates(end)}"/>
   }
-  for point in layout.points(workshop.rig) key point {
-    if point is :ring(_) | :bag(_) {
-      <Mover point={point} position={hand.position_of(point)}/>
-    }
-  }
+  for index in 0..workshop.rig.bags.size { <BagMover index={index}/> }
 
   // These lie under the dots, so that a press on a dot is always the dot's.
   for strap in workshop.planned.straps {
-    if workshop.selected == strap.number { <EndHandles strap={strap}/> }
+    if workshop.selected == strap.number { <EndHandles strap={strap} ring_grips={@ring_grips}/> }
+  }
+  for index, number in @ringed key number {
+    <RingMover
+      number={number}
+      position={hand.position_of(:ring(number))}
+      place={@ring_grips[index]}
+    />
   }
   for point in layout.points(workshop.rig) key point {
     <TiePoint point={point} position={hand.position_of(point)}/>
@@ -46,20 +59,21 @@ fn choose(strap: Int) {
   workshop.select(strap)
 }
 
-view EndHandles(strap: StrapState) {
-  live places = handle_places.places(strap, controls(), patches())
+view EndHandles(strap: StrapState, ring_grips: [Vector]) {
+  live places = handle_places.places(strap, fixed_controls() + ring_grips, patches())
 
   for index, end in End.all key index {
     <EndHandle held={hand.StrapEnd { number: strap.number, end }} place={@places[index]}/>
   }
 }
 
-fn controls() -> List<Vector> {
-  points = layout.points(workshop.rig)
-  grips = points
-    .filter(point => point is :ring(_) | :bag(_))
-    .map(point => hand.position_of(point) + grip_offset(point))
-  points.map(point => hand.position_of(point)) + grips
+// The dots and the bags' grips, which the other controls make way for.
+fn fixed_controls() -> List<Vector> {
+  grips = List.filled_by(
+    workshop.rig.bags.size,
+    index => hand.position_of(:bag(index)) + bag_grip_offset(index),
+  )
+  layout.points(workshop.rig).map(point => hand.position_of(point)) + grips
 }
 
 // The tags, the anchors' labels and the bags.
@@ -82,6 +96,14 @@ fn patches() -> List<Patch> {
   }
 
   found
+}
+
+// The dotted line from a grip to its ring would be lost on their faces.
+fn sleepers() -> Patch {
+  Patch {
+    middle: workshop.planned.platform.position + Vector { y: -25.0 },
+    half_size: Vector { x: 120.0, y: 42.0 },
+  }
 }
 
 view EndHandle(held: hand.StrapEnd, place: Vector) {
@@ -186,33 +208,54 @@ view WallHandle(point: Point, name: Str, children: view()) {
   </g>
 }
 
-const grip_radius = 12.0
-
 // A bag's grip stands just clear of its side, so that it hides none of the label.
-fn grip_offset(point: Point) -> Vector {
-  :bag(index) = point else return Vector { x: -42.0 }
+fn bag_grip_offset(index: Int) -> Vector {
   Vector { x: -(half_width(workshop.wall.bags[index]) + grip_radius + 1.0), y: 68.0 }
 }
 
-// A bag is moved by its body. Dragging a ring ties a strap to it, so it's moved by a grip.
-view Mover(point: Point, position: Vector) {
+// A bag is moved by its body too.
+view BagMover(index: Int) {
   <g
     class="mover"
-    transform={translation(position)}
-    on.pointerdown={hand.grab(point, event)}
+    transform={translation(hand.position_of(:bag(index)))}
+    on.pointerdown={hand.grab(:bag(index), event)}
     on.pointermove={}
   >
-    if point is :bag(_) {
-      <rect x="-34" y="16" width="68" height="70" fill="transparent"/>
-    }
-    <Grip offset={grip_offset(point)}/>
+    <rect x="-34" y="16" width="68" height="70" fill="transparent"/>
+    <Grip offset={bag_grip_offset(index)}/>
   </g>
 }
 
-view Grip(offset: Vector, reach: F64 = 22.0) {
+// Dragging a ring ties a strap to it, so it's moved by a grip, which is rimmed in its strap's
+// color.
+view RingMover(number: Int, position: Vector, place: Vector) {
+  var taken_at = Vector {}
+
+  // A grip that's held stays with the pointer, even if it passes a better place.
+  live offset = if hand.carried == :ring(number) {
+    grip_places.in_picture(position + @taken_at) - position
+  } else {
+    place - position
+  }
+
+  <g
+    class="mover"
+    transform={translation(position)}
+    on.pointerdown={
+      @taken_at = @offset
+      hand.grab(:ring(number), event)
+    }
+    on.pointermove={}
+  >
+    <path class="leader" d="M0 0L{coordinates(@offset)}"/>
+    <Grip offset={@offset} rim={straps.color(number)}/>
+  </g>
+}
+
+view Grip(offset: Vector, reach: F64 = 22.0, rim: Literal = "none") {
   <g class="grip" transform={translation(offset)}>
     <circle r={reach} fill="transparent"/>
-    <circle r={grip_radius} fill="#241b38"/>
+    <circle r={grip_radius} fill="#241b38" stroke={rim} stroke-width="2.5"/>
     <path d="M-8 0H8M0 -8V8M-5 -3l-3 3 3 3M5 -3l3 3 -3 3M-3 -5l3 -3 3 3M-3 5l3 3 3 -3"/>
   </g>
 }

@@ -2,7 +2,8 @@
 import random
 import test_tabs { BoundingBox, BrowserTab, css, open_tab }
 import ../player {
-  Pointer, go_to_night, lengths, link_to, open_touch_screen, scrolled, select_strap, straps, tie,
+  Pointer, go_to_night, lengths, link_to, open_touch_screen, scroll_to, scrolled, select_strap,
+  straps, tie,
 }
 import ../rules/guidebook
 import ../rules/layout
@@ -73,8 +74,22 @@ test "two rings in one place each have a grip, which doesn't move the other" {
   expect place_of(tab, moved) != home and place_of(tab, other) == home
 }
 
+test "a grip that's held stays with the pointer, and then goes back to the left of its ring" {
+  tab = open_tab("/")
+  go_to_night(tab, 2)
+  tie_with_ring(tab, "piton A", "piton B")
+  for _ in 0..15 { tab.press_in("Tie ring 1", "left") }
+  start = middle_of(tab, grips(tab)[0])
+  end = start + Vector { x: 480.0 }
+  Pointer.mouse.press(tab, start)
+  Pointer.mouse.move(tab, end)
+  expect (middle_of(tab, grips(tab)[0]) - end).length() < 1.5
+  Pointer.mouse.lift(tab)
+  expect grips(tab)[0].x < tab.bounding_box("Tie ring 1").x
+}
+
 // Anywhere that a link could put a ring, but mostly at an edge, or on or beside a dot.
-pub fn any_awkward_spot(wall: Wall, rig: Rig, edit rng: random.Rng) -> Spot {
+fn any_awkward_spot(wall: Wall, rig: Rig, edit rng: random.Rng) -> Spot {
   if rng.below(3) == 0 {
     return Spot {
       x: [0, 30, 600, rng.below(601)][rng.below(4)],
@@ -107,6 +122,7 @@ test "wherever a ring is, any part of its grip moves that ring alone, as far as 
       // A selected strap adds handles, and a half-tied one widens the dots.
       select_strap(tab, 1 + rng.below(7))
       if rng.below(2) == 0 { tab.press_in("Tie middle", "enter") }
+      scroll_to(tab, 0.0)
       grip = grips(tab)[index]
       expect is_in_picture(tab, grip)
 

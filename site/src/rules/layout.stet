@@ -7,11 +7,14 @@ pub const shortest_strap = 20
 
 pub fn vector_of(spot: Spot) -> Vector { Vector { x: F64(spot.x), y: F64(spot.y) } }
 
-// The nearest spot that leaves room to draw a ring or a bag.
-pub fn spot_near(position: Vector) -> Spot {
+const middle_of_wall = Spot { x: wall_width / 2, y: wall_height / 2 }
+
+// The nearest spot that leaves room to draw a ring or a bag. A link can put one further out, so a
+// drag may go as far as its `start`, or the ring or the bag would jump.
+pub fn spot_near(position: Vector, start: Spot = middle_of_wall) -> Spot {
   Spot {
-    x: position.x.round().to_int_clamped(30, wall_width - 50),
-    y: position.y.round().to_int_clamped(30, wall_height - 90),
+    x: position.x.round().to_int_clamped(min(30, start.x), max(wall_width - 50, start.x)),
+    y: position.y.round().to_int_clamped(min(30, start.y), max(wall_height - 90, start.y)),
   }
 }
 

@@ -3,10 +3,12 @@
 // its handle.
 import ../rules/layout
 import ../rules/limits { Area }
-import ../rules/rig { End, Point, wall_height, wall_width }
+import ../rules/rig { End, Point, Spot, wall_height, wall_width }
 import ../rules/setting
 import ../rules/vector { Vector }
 import ./workshop
+
+const picture = Area { left: 0, right: wall_width, top: 0, bottom: wall_height }
 
 // A strap's end jumps to a point that's within this many centimeters.
 pub const snap_distance = 34.0
@@ -28,7 +30,7 @@ type Gesture =
   | pinching(end: StrapEnd, start: Vector)
   | picked(Held)
   | placing(Held)
-  | carrying(point: Point, grip: Vector)
+  | carrying(point: Point, grip: Vector, start: Spot)
 
 var gesture = Gesture.idle
 var pointer: Vector? = none
@@ -36,17 +38,17 @@ var pointer: Vector? = none
 // Only the finger that began a drag can go on with it.
 var dragging_id = 0
 
-live is_dragging = @gesture is :drawing(_) | :pinching(_, _) | :placing(_) | :carrying(_, _)
+live is_dragging = @gesture is :drawing(_) | :pinching(_, _) | :placing(_) | :carrying(_, _, _)
 
 // Whether the Slack slider is held. That isn't a gesture, since a half-tied strap outlasts it.
 var is_sliding = false
 
 // Once the player has let go, what's on show is saved or is marked as borrowed.
-tested claim workshop.is_finished or @gesture is :carrying(_, _) or @is_sliding
+tested claim workshop.is_finished or @carried is not none or @is_sliding
 
 // This goes by what's held, since a drag can end without a release, as when a key takes over.
 task finish_what_a_drag_left {
-  run while not workshop.is_finished and @gesture is not :carrying(_, _) and not @is_sliding
+  run while not workshop.is_finished and @carried is none and not @is_sliding
 
   workshop.finish_change()
 }
@@ -56,7 +58,7 @@ task finish_what_a_drag_left {
 live in_hand: Held? = match @gesture {
   :drawing(from) => if_still_there(:new_strap(from))
   :picked(held) | :placing(held) => if_still_there(held)
-  :idle | :pinching(_, _) | :carrying(_, _) => none
+  :idle | :pinching(_, _) | :carrying(_, _, _) => none
 }
 
 fn if_still_there(held: Held) -> Held? {
@@ -68,6 +70,7 @@ fn if_still_there(held: Held) -> Held? {
   if is_there { held } else { none }
 }
 
+pub live carried: Point? = if @gesture is :carrying(point, _, _) { point } else { none }
 pub live moving_end: StrapEnd? = if @in_hand is some(:end(end)) { end } else { none }
 
 // The point that the loose piece of strap runs from.
@@ -141,7 +144,8 @@ pub fn press_end(end: StrapEnd, event: PointerEvent) {
 }
 
 pub fn grab(point: Point, event: PointerEvent) {
-  if event.button == 0 and not @is_dragging { begin_drag(:carrying(point, Vector {}), event) }
+  if event.button != 0 or @is_dragging { return }
+  begin_drag(:carrying(point, Vector {}, picture.nearest(position_of(point))), event)
 }
 
 pub fn set_sliding(is_sliding: Bool) { @is_sliding = is_sliding }
@@ -156,7 +160,7 @@ pub fn touch(position: Vector, id: Int) {
   if id != @dragging_id { return }
   @pointer = position
   match @gesture {
-    :carrying(point, _) => @gesture = :carrying(point, position_of(point) - position)
+    :carrying(point, _, start) => @gesture = :carrying(point, position_of(point) - position, start)
     // Where two dots' targets overlap, the one on top may not be the nearer.
     :drawing(from) => @gesture = :drawing(point_near(position) else from)
     :pinching(end, _) => @gesture = :pinching(end, position)
@@ -171,9 +175,9 @@ pub fn move(position: Vector, id: Int) {
     @gesture = :placing(:end(end))
   }
 
-  :carrying(point, grip) = @gesture else return
+  :carrying(point, grip, start) = @gesture else return
   match point {
-    :ring(_) | :bag(_) => workshop.move(point, layout.spot_near(position + grip))
+    :ring(_) | :bag(_) => workshop.move(point, layout.spot_near(position + grip, start: start))
     :anchor(_) | :eye(_) => workshop.drag(point, position + grip)
   }
 }
@@ -196,7 +200,7 @@ pub fn release(id: Int) {
 // Drops a strap that's half tied or an end that's being moved, and puts back whatever is being
 // carried.
 pub fn cancel() {
-  if @gesture is :carrying(_, _) { workshop.abandon_change() }
+  if @carried is not none { workshop.abandon_change() }
   @gesture = :idle
 }
 
@@ -216,6 +220,5 @@ pub fn nudge(point: Point, offset: Vector) {
 
 // Unlike a drag, a key's step that would pass a limit is refused.
 pub fn nudge_on_wall(point: Point, offset: Vector) {
-  picture = Area { left: 0, right: wall_width, top: 0, bottom: wall_height }
   workshop.change_wall(setting.move(point, picture.nearest(position_of(point) + offset)))
 }
