@@ -1,7 +1,8 @@
 // Scrolling the page by a swipe on the picture, which fills a phone that's held sideways.
 import test_tabs { BrowserTab, css }
 import ../player {
-  Pointer, lengths, open_touch_screen, pixel_of, scroll_to, scrolled, straps, tap_pixel,
+  Pointer, change_the_wall, go_to_my_wall, go_to_night, select_strap, start_from, use_solution,
+  lengths, open_touch_screen, pixel_of, scroll_to, scrolled, straps, tap_pixel,
 }
 import ../rules/vector { Vector }
 
@@ -51,4 +52,91 @@ test "on a phone held sideways, a drag ties, and swipes reach the button and the
   expect is_in_window(tab, "Tie right end")
   tap_pixel(tab, pixel_of(tab, right_end))
   expect straps(tab)[3..] == ["Nut C to right end"] and lengths(tab)[3] == "280 cm"
+}
+
+type Doing = nothing | adjusting | tying | moving_an_end | setting
+
+fn open_while(doing: Doing) -> BrowserTab {
+  tab = open_touch_screen(667, 375)
+  if doing is :adjusting | :moving_an_end { select_strap(tab, 2) }
+  match doing {
+    :tying => tab.press_in("Tie nut C", "enter")
+    :moving_an_end => tab.press_in("Move strap 2's end from weak bolt B", "enter")
+    :setting => {
+      go_to_my_wall(tab)
+      change_the_wall(tab)
+    }
+    :nothing | :adjusting => {}
+  }
+
+  scroll_to(tab, 120.0)
+  tab
+}
+
+fn all_that_shows(tab: BrowserTab) -> (Text, Text?) {
+  is_loose = tab.count(css(".loose-strap")) > 0
+  (tab.screen(), if is_loose { tab.attribute(css(".loose-strap"), "d") } else { none })
+}
+
+test "whatever the player is doing, a swipe on bare rock or the sky scrolls, and does nothing else" {
+  set_time_limit(120s)
+  tab = open_while(each(Doing.all))
+  before = all_that_shows(tab)
+  for across in [bare_rock, sky] {
+    top = scrolled(tab)
+    swipe(tab, across, 180.0, 100.0)
+    expect scrolled(tab) > top + 50.0 and all_that_shows(tab) == before
+    swipe(tab, across, 100.0, 180.0)
+    expect (scrolled(tab) - top).abs() < 20.0 and all_that_shows(tab) == before
+
+    // The page can't scroll sideways, but this is no tap.
+    start = pixel_of(tab, Vector { x: across, y: 200.0 })
+    drag(tab, start, start + Vector { x: 40.0 })
+    expect all_that_shows(tab) == before
+  }
+}
+
+test "a tap on bare rock or the sky, even an unsteady one, lets go of what's in hand, or else deselects" {
+  set_time_limit(120s)
+  (doing, across) =
+    each((Doing.adjusting, sky), (Doing.tying, bare_rock), (Doing.moving_an_end, sky))
+  tab = open_while(doing)
+  start = pixel_of(tab, Vector { x: across, y: 200.0 })
+  drag(tab, start, start + Vector { x: 4.0, y: 4.0 })
+  expect tab.count(css(".stage [aria-pressed=true]")) == 0 and scrolled(tab) == 120.0
+  expect tab.count(css(".open")) == if doing == :moving_an_end { 1 } else { 0 }
+}
+
+// Flying Pig's guidebook rig has a ring, and the biggest bag of the seven walls.
+test "a drag of anything that can be dragged never scrolls, even from its edge" {
+  set_time_limit(120s)
+  is_setting = each(false, true)
+  tab = open_touch_screen(667, 800)
+  if is_setting {
+    go_to_my_wall(tab)
+    start_from(tab, "Flying Pig")
+    change_the_wall(tab)
+  } else {
+    go_to_night(tab, 5)
+    use_solution(tab)
+    select_strap(tab, 1)
+  }
+
+  things = css(
+    if is_setting {
+      ".grip circle:last-of-type, .platform .rider, .wall-handle circle.halo"
+    } else {
+      ".tie-point .dot, .end-handle circle.inked, .grip circle:last-of-type, .bag rect"
+    }
+  )
+
+  scroll_to(tab, 30.0)
+  for index in 0..tab.count(things) {
+    box = tab.bounding_boxes(things)[index]
+    start = Vector { x: box.x + 0.96 * box.width, y: 30.0 + box.y + box.height / 2.0 }
+    Pointer.finger.press(tab, start)
+    Pointer.finger.move(tab, start + Vector { y: -40.0 })
+    expect (index, scrolled(tab)) == (index, 30.0)
+    tab.cancel_touch()
+  }
 }
