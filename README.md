@@ -13,7 +13,7 @@ It's HTML and SVG, written in Stet. **Stet's pages are experimental,** and this 
 - **Select** a strap to change its length, or to thread a sliding ring onto it. Other straps can hang from the ring. Move a ring or a bag by its grip, or with the arrow keys on its dot. A ring's grip is rimmed in its strap's color, and a dotted line joins the two.
 - **Move an end** of the selected strap by dragging the handle near it to another white dot, or by pressing the handle and then the dot. Tab and Enter work too.
 - **Escape drops a drag** of a bag, a ring or the Slack slider, with nothing to undo, and deselects the strap. However else a drag ends, any change that it leaves is saved, and is one step to undo.
-- **On a touch screen,** a touch that begins on the picture acts on the picture alone, even if it brings up controls under the finger.
+- **On a touch screen,** a touch that begins on the picture acts on the picture alone, even if it brings up controls under the finger. A swipe that starts on bare rock or on the sky only scrolls the page, so a half-tied strap stays in hand. Dragging a dot, a handle, a grip, a bag, or a wall's anchor or platform never scrolls.
 - **Read the loads.** While you rig, they're those of the camp hanging still at dusk. A dashed outline shows where it will hang, if that's far from where it's drawn.
 - **Sleep on it.** You can pause the night, wind it back, or skip to dawn. The same rig always has the same night, however it was tied, saved or sent.
 
@@ -96,6 +96,7 @@ The rest is only tested. The physics is compared with sums done by hand, for a l
 - An end may be moved to the ring of a strap that was tied later. A move doesn't count as tying, so the order of tying stays.
 - Every night is played as if the straps had been tied in the order of their numbers.
 - While an end is held, Escape or a press on bare rock only lets go of it, and the strap stays selected, unless its slider is being dragged. A handle sits on its strap, or beside it where a dot, a grip or a tag is in the way.
+- A swipe that starts on a strap selects it, and doesn't scroll. While you rig, the labels, the tags and the platform between its dots count as bare rock. A finger on bare rock acts as it's lifted, and a mouse as it's pressed.
 - The camp is lowered gently at dusk, and given two minutes of simulated time to come to rest. Lowering it doesn't count: the loads on the way are neither reported nor held against an anchor, and none rips out until the night's first step. The world is flat, rings have no friction, and bags and straps pass through each other and the platform.
 - If the platform or a bag still hangs at dawn, but outside the picture, the view pulls back to show it, starting just before it would first leave. A night that ends inside the picture keeps its view throughout.
 - A load tag that the picture's bottom edge would cut isn't shown.

@@ -48,7 +48,10 @@
 .theater { display: grid; grid-template-columns: minmax(0, 1fr); gap: 12px; align-content: start }
 .viewport { position: relative; overflow: clip; border-radius: 16px }
 .stage { display: block; width: 100%; user-select: none }
-.stage.rigging { touch-action: none }
+.stage.rigging { touch-action: manipulation }
+
+/* Chromium ignores touch-action on an inline element, even in an <svg>. */
+.stage.rigging :is(.controls, .bag) { display: block; touch-action: none }
 
 .panel {
   display: flex;

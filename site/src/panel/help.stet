@@ -24,6 +24,7 @@ pub view Help(on.close) {
       <li>
         "Move a bag or a ring by its grip, or with the arrow keys on its dot. A ring's grip is rimmed in its strap's color."
       </li>
+      <li>"On a touch screen, swipe on bare rock or on the sky to scroll."</li>
     </ul>
     <h3>"Forces"</h3>
     <ul>

@@ -136,8 +136,11 @@ fn bag_scale(bag: Bag) -> F64 { 0.85 + F64(bag.kilograms) / 220.0 }
 // How far a bag's outline reaches to each side of its dot.
 pub fn half_width(bag: Bag) -> F64 { 29.0 * bag_scale(bag) }
 
+// How far it hangs below its dot.
+pub fn depth(bag: Bag) -> F64 { 75.0 * bag_scale(bag) }
+
 pub fn bag_corners(placed: Placed, bag: Bag) -> List<Vector> {
-  box_corners(placed, -half_width(bag), half_width(bag), -3.0, 75.0 * bag_scale(bag))
+  box_corners(placed, -half_width(bag), half_width(bag), -3.0, depth(bag))
 }
 
 // Roughly how wide a character is drawn, as a share of the font's size.

@@ -6,11 +6,10 @@ import ../rules/vector { Vector }
 import ../rules/words
 import ../state/hand
 import ../state/workshop
-import ./figures { coordinates, half_width, placement, translation }
+import ./figures { coordinates, depth, half_width, placement, translation }
 import ./grip_places { grip_radius }
 import ./handle_places { Patch, handle_radius }
 import ./labels
-import ./scenery
 import ./straps
 import ./tags
 
@@ -24,12 +23,6 @@ pub view Handles() {
     patches() + [sleepers()],
   )
 
-  <rect
-    class="backdrop"
-    width={scenery.width}
-    height={scenery.height}
-    on.pointerdown={hand.drop()}
-  />
   for strap in workshop.planned.straps {
     <path class="strap-handle" d="{straps.path(strap)}" on.pointerdown={choose(strap.number)}/>
   }
@@ -215,13 +208,16 @@ fn bag_grip_offset(index: Int) -> Vector {
 
 // A bag is moved by its body too.
 view BagMover(index: Int) {
+  bag = workshop.wall.bags[index]
+  (side, bottom) = (max(34.0, half_width(bag)), max(86.0, depth(bag)))
+
   <g
     class="mover"
     transform={translation(hand.position_of(:bag(index)))}
     on.pointerdown={hand.grab(:bag(index), event)}
     on.pointermove={}
   >
-    <rect x="-34" y="16" width="68" height="70" fill="transparent"/>
+    <rect x={-side} y="16" width={2.0 * side} height={bottom - 16.0} fill="transparent"/>
     <Grip offset={bag_grip_offset(index)}/>
   </g>
 }

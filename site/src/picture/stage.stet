@@ -26,8 +26,8 @@ pub view Stage() {
     aria-label="The cliff"
     on.pointerdown={hand.touch(position_of(event), event.id)}
     on.pointermove={hand.move(position_of(event), event.id)}
-    on.pointerup={hand.release(event.id)}
-    on.pointercancel={hand.cancel()}
+    on.pointerup={hand.release(position_of(event), event.id)}
+    on.pointercancel={hand.interrupt(event.id)}
     on.touchend={end_touch(event.handle)}
   >
     <Scenery minute={playback.minute} camera={@camera}/>
@@ -42,7 +42,20 @@ pub view Stage() {
         is_awake={true}
         selected={workshop.selected}
       />
-      if workshop.is_setting { <WallHandles/> } else { <Handles/> }
+      if not workshop.is_setting {
+        <rect
+          class="backdrop"
+          width={scenery.width}
+          height={scenery.height}
+          on.pointerdown={hand.press_rock(position_of(event), event)}
+        />
+      }
+
+      // A touch on a control never scrolls. style.css says so too, but not every browser heeds
+      // that inside an <svg>.
+      <g class="controls" on.touchstart.prevent={}>
+        if workshop.is_setting { <WallHandles/> } else { <Handles/> }
+      </g>
     }
   </svg>
 }

@@ -140,3 +140,32 @@ test "a drag of anything that can be dragged never scrolls, even from its edge" 
     tab.cancel_touch()
   }
 }
+
+test "the biggest bag is carried by its very bottom, and on a wall that's being set it doesn't scroll" {
+  tab = open_touch_screen(667, 800)
+  go_to_my_wall(tab)
+  start_from(tab, "Flying Pig")
+  is_setting = each(false, true)
+  if is_setting { change_the_wall(tab) }
+  scroll_to(tab, 30.0)
+  before = tab.bounding_box(css(".bag rect"))
+  start = Vector { x: before.x + before.width / 2.0, y: 30.0 + before.y + before.height - 3.0 }
+  drag(tab, start, start + Vector { y: -40.0 })
+  expect scrolled(tab) == 30.0
+  expect (before.y - tab.bounding_box(css(".bag rect")).y).is_near(
+    if is_setting { 0.0 } else { 40.0 },
+    1.0,
+  )
+}
+
+test "while one finger ties, another that swipes on bare rock neither scrolls nor drops the strap" {
+  tab = open_while(:nothing)
+  rock = pixel_of(tab, Vector { x: bare_rock, y: 250.0 })
+  Pointer.finger.press(tab, pixel_of(tab, nut_c))
+  Pointer.finger.move(tab, pixel_of(tab, right_end))
+  tab.finger_down(css("html"), rock.x, rock.y, finger: 2)
+  tab.finger_move(css("html"), rock.x, rock.y - 80.0, finger: 2)
+  tab.finger_up(finger: 2)
+  Pointer.finger.lift(tab)
+  expect straps(tab)[3..] == ["Nut C to right end"] and scrolled(tab) == 120.0
+}

@@ -16,6 +16,10 @@ pub const snap_distance = 34.0
 // A press on a handle becomes a drag once it has strayed this many centimeters.
 const steady_distance = 15.0
 
+// A finger that's lifted further than this from where it landed has swiped. Even on a small phone,
+// a browser would have begun to scroll by then.
+const swipe_distance = 35.0
+
 pub data StrapEnd { number: Int, end: End }
 
 type Held = new_strap(from: Point) | end(StrapEnd)
@@ -37,6 +41,9 @@ var pointer: Vector? = none
 
 // Only the finger that began a drag can go on with it.
 var dragging_id = 0
+
+// Where each finger that's on bare rock landed. It may yet scroll, so it acts only as it's lifted.
+var rock_fingers = Map<Int, Vector>()
 
 live is_dragging = @gesture is :drawing(_) | :pinching(_, _) | :placing(_) | :carrying(_, _, _)
 
@@ -148,6 +155,10 @@ pub fn grab(point: Point, event: PointerEvent) {
   begin_drag(:carrying(point, Vector {}, picture.nearest(position_of(point))), event)
 }
 
+pub fn press_rock(position: Vector, event: PointerEvent) {
+  if event.touch or event.pen { @rock_fingers[event.id] = position } else { drop() }
+}
+
 pub fn set_sliding(is_sliding: Bool) { @is_sliding = is_sliding }
 
 fn begin_drag(gesture: Gesture, event: PointerEvent) {
@@ -169,7 +180,7 @@ pub fn touch(position: Vector, id: Int) {
 }
 
 pub fn move(position: Vector, id: Int) {
-  if @is_dragging and id != @dragging_id { return }
+  if @rock_fingers.has(id) or (@is_dragging and id != @dragging_id) { return }
   @pointer = position
   if @gesture is :pinching(end, start) and (position - start).length() > steady_distance {
     @gesture = :placing(:end(end))
@@ -182,7 +193,12 @@ pub fn move(position: Vector, id: Int) {
   }
 }
 
-pub fn release(id: Int) {
+pub fn release(position: Vector, id: Int) {
+  if @rock_fingers.swap_remove(id) is some(start) {
+    if (position - start).length() <= swipe_distance { drop() }
+    return
+  }
+
   if not @is_dragging or id != @dragging_id { return }
   if @gesture is :pinching(end, _) { return pick_end(end) }
   aim = (@in_hand, @target)
@@ -195,6 +211,13 @@ pub fn release(id: Int) {
   } else {
     put(held, point)
   }
+}
+
+// The browser has taken a pointer away, as it does to scroll. That ends only the pointer's own
+// drag.
+pub fn interrupt(id: Int) {
+  @rock_fingers.swap_remove(id)
+  if @is_dragging and id == @dragging_id { cancel() }
 }
 
 // Drops a strap that's half tied or an end that's being moved, and puts back whatever is being
