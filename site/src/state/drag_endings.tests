@@ -126,3 +126,14 @@ test "however a drag ends, it leaves no change, or else one that's saved and is 
     tab.press("ctrl+shift+z")
   }
 }
+
+// A menu or another window can swallow the release, and the page then hears only this event.
+test "a bag's drag whose release is never heard leaves nothing unsaved" {
+  tab = open_tab("/")
+  start = pixel_of(tab, Vector { x: 300.0, y: 500.0 })
+  Pointer.mouse.press(tab, start)
+  Pointer.mouse.move(tab, start + Vector { x: 60.0 })
+  expect lengths(tab)[2] != "80 cm"
+  tab.fire_event(css(".stage"), "lostpointercapture")
+  expect lengths(tab)[2] == "80 cm" and tab.is_disabled("Undo")
+}
