@@ -28,6 +28,7 @@ pub view Stage() {
     on.pointermove={hand.move(position_of(event), event.id)}
     on.pointerup={hand.release(position_of(event), event.id)}
     on.pointercancel={hand.interrupt(event.id)}
+    on.lostpointercapture={lose_pointer(event)}
     on.touchend={end_touch(event.handle)}
   >
     <Scenery minute={playback.minute} camera={@camera}/>
@@ -62,6 +63,12 @@ pub view Stage() {
 
 fn position_of(event: PointerEvent) -> Vector {
   Vector { x: event.x, y: event.y } * (scenery.width / event.width)
+}
+
+// This is all that's heard if a menu swallows a release. A control loses the pointer too, to the
+// picture, as a drag begins.
+fn lose_pointer(event: PointerEvent) {
+  if event.target_is_self { hand.interrupt(event.id) }
 }
 
 // A browser follows a tap with a click on whatever is under the finger by then, which may be a
