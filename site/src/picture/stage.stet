@@ -54,7 +54,7 @@ pub view Stage() {
 
       // A touch on a control never scrolls. style.css says so too, but not every browser heeds
       // that inside an <svg>.
-      <g class="controls" on.touchstart.prevent={}>
+      <g class="controls" on.touchstart={_ = prevent_default(event.handle)}>
         if workshop.is_setting { <WallHandles/> } else { <Handles/> }
       </g>
     }
@@ -74,10 +74,16 @@ fn lose_pointer(event: PointerEvent) {
 // A browser follows a tap with a click on whatever is under the finger by then, which may be a
 // control that the tap has brought up. Of that click, only its move of the focus is wanted.
 fn end_touch(handle: EventHandle) {
-  event = browser.event_of(handle) else return
-  if not event.cancelable { return }
-  event.prevent_default()
+  event = prevent_default(handle) else return
   event.target?.as<browser.Element>()
     ?.closest("[tabindex]")
     ?.focus(focus_visible: false, prevent_scroll: true)
+}
+
+// Returns none if it's too late, as it is once the page has begun to scroll.
+fn prevent_default(handle: EventHandle) -> browser.Event? {
+  event = try browser.event_of(handle)
+  if not event.cancelable { return none }
+  event.prevent_default()
+  event
 }
