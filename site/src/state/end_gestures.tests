@@ -1,6 +1,6 @@
 // Moving a strap's end with a mouse, a finger or the keyboard.
-import test_tabs { BrowserTab, css, open_blank_tab, open_tab }
-import ../player { select_strap, sleep_until_dawn, stars_on_tab, straps }
+import test_tabs { BrowserTab, css, open_tab }
+import ../player { open_touch_screen, select_strap, sleep_until_dawn, stars_on_tab, straps }
 
 with test_tabs
 
@@ -18,10 +18,7 @@ fn open_strap_2() -> BrowserTab {
 }
 
 fn open_phone() -> BrowserTab {
-  tab = open_blank_tab()
-  tab.add_touch_screen()
-  tab.resize(390, 800)
-  tab.visit("/")
+  tab = open_touch_screen(390, 800)
   select_strap(tab, 2)
   tab
 }

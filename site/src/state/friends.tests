@@ -2,7 +2,7 @@
 import codec
 import test_tabs { BrowserTab, css, open_tab }
 import ../player {
-  change_the_wall, enter, four_straps, go_to_my_wall, go_to_night, open_won_wall, share,
+  change_the_wall, enter, four_straps, go_to_my_wall, go_to_night, heading, open_won_wall, share,
   sleep_until_dawn, stars_on_tab, straps, tie, tie_four_straps, title, use_solution,
 }
 import ../rules/dare { Invitation }
@@ -24,8 +24,6 @@ fn tea_link() -> Text { link_after([:title("Tea for Two")]) }
 fn piano_link() -> Text {
   link_after([:title("My wall"), :name(0, "Piano"), :weight(0, 100), :rating(2, 1400)])
 }
-
-fn heading(tab: BrowserTab) -> Text { tab.texts(css(".rig-heading h3")).join("") }
 
 fn is_untouched(tab: BrowserTab) -> Bool { straps(tab).is_empty() and stars_on_tab(tab, 9) == 0 }
 

@@ -1,18 +1,14 @@
 // What a move of a strap's end keeps, and how it's saved and shared, on each kind of tab.
 import test_tabs { BrowserTab, css, open_tab }
 import ../player {
-  four_straps, go_to_night, link_to, move_end, open_won_wall, select_strap, share, stars_on_tab,
-  straps, tie, tie_four_straps, use_solution,
+  four_straps, go_to_night, heading, lengths, link_to, move_end, open_won_wall, select_strap, share,
+  stars_on_tab, straps, tie, tie_four_straps, use_solution,
 }
 import ../rules/guidebook
 
 with test_tabs
 
 const own_ring = "A strap can't hang from its own ring, even by way of other straps."
-
-fn lengths(tab: BrowserTab) -> List<Text> { tab.texts(css(".length")) }
-
-fn heading(tab: BrowserTab) -> Text { tab.texts(css(".rig-heading h3")).join("") }
 
 fn open_rusty_twins() -> BrowserTab {
   tab = open_tab("/")
