@@ -61,7 +61,7 @@ The eighth tab, "My wall", begins as Night 1's wall with nothing tied. "Start fr
 Neither new tab counts toward the summit's 21 stars, or offers "Climb on".
 
 ## The rules, and what's proved
-The proofs cover the rules, and not the page that uses them. What's drawn, what each gesture or button does, Undo and Redo, and when the page saves are at most tested. Nor do the proofs cover a call that panics. REVIEWS.md lists the known bugs.
+The proofs cover the rules, and not the page that uses them. What's drawn, what each gesture or button does, Undo and Redo, and when the page saves are at most tested. Nor do the proofs cover a call that panics. The known bugs are numbers 3, 7 and 8 in REVIEWS.md.
 
 | Rule | Proved | Only tested |
 |-|-|-|
@@ -84,7 +84,7 @@ The proofs cover the rules, and not the page that uses them. What's drawn, what 
 
 On Friend's wall, two things aren't proved and have no test of their own: that a borrowed rig is never the one saved, and that a saved rig is checked before it's used.
 
-The rest is only tested. The physics is compared with sums done by hand, for a lever, a wide V, a sliding ring, an anchor that's pulled two ways, a pendulum and a sliding teapot. On generated tangles, every step is checked against Newton's laws by sums of the test's own (`mechanics.tests`). Those tests also check that the camp is at rest by dusk, and that a change of riders doesn't jolt it. Each wall has a rig that earns three stars, and a likely mistake that doesn't. Random moves of ends are compared with a plain model, refusals included (`moving.tests`). Page tests cover the gestures, undo, playback, the report's figures, saving, two tabs at once and links. Chromium measures that what hangs at dawn is in the picture, that no tag is cut on Bo's own night, and that the timeline's icons stand apart. Sessions of borrowing, changing and undoing are compared with a plain model (`borrowing.tests`). So are a rig's straps through random changes of wall (`setting.tests`), and My wall's stars through changes, nights and Undo in two tabs (`versions.tests`). A few figures that depend on a swing were read from the simulation, so their tests show only that those haven't changed.
+The rest is only tested. The physics is compared with sums done by hand, for a lever, a wide V, a sliding ring, an anchor that's pulled two ways, a pendulum and a sliding teapot. On generated tangles, every step is checked against Newton's laws by sums of the test's own (`mechanics.tests`). Those tests also check that the camp is at rest by dusk, and that a change of riders doesn't jolt it. Each wall has a rig that earns three stars, and a likely mistake that doesn't. Random moves of ends are compared with a plain model, refusals included (`moving.tests`). Page tests cover the gestures, undo, playback, the report's figures, saving, two tabs at once and links. Chromium measures that what hangs at dawn is in the picture, that no tag is cut on Bo's own night, and that the timeline's icons stand apart. It also compares taps with clicks in short windows (`taps.tests`), swipes and drags in each state of the hand (`swipes.tests`), drags grips with the rings in awkward places (`ring_grips.tests`), and ends drags in many ways (`drag_endings.tests`). After every event of every page test, the rig on show has to be saved or borrowed, unless something is still held. A phone is Chromium's touch emulation. Sessions of borrowing, changing and undoing are compared with a plain model (`borrowing.tests`). So are a rig's straps through random changes of wall (`setting.tests`), and My wall's stars through changes, nights and Undo in two tabs (`versions.tests`). A few figures that depend on a swing were read from the simulation, so their tests show only that those haven't changed.
 
 ## Where the brief was silent
 - The teapot's angle is the platform's tilt when the teapot last touched it. It slides from about 10°, so it can survive a steeper tilt that's brief, but a swaying platform can lose it at less.
@@ -94,7 +94,7 @@ The rest is only tested. The physics is compared with sums done by hand, for a l
 - Loads are rounded up, so one reads as more than a rating only if it is. If a strap's worst load reads the same as its load at dusk, its time is given as 22:00.
 - A strap can't hang from its own ring, even by way of other straps. A link that breaks this is refused, and a saved rig that does is set aside, at no cost to the stars or the other walls.
 - An end may be moved to the ring of a strap that was tied later. A move doesn't count as tying, so the order of tying stays.
-- Every night is played as if the straps had been tied in the order of their numbers.
+- Every night is played as if the straps had been tied in the order of their numbers. That includes the night that checks a shared wall, whenever its link was made.
 - While an end is held, Escape or a press on bare rock only lets go of it, and the strap stays selected, unless its slider is being dragged. A handle sits on its strap, or beside it where a dot, a grip or a tag is in the way.
 - A swipe that starts on a strap selects it, and doesn't scroll. While you rig, the labels, the tags and the platform between its dots count as bare rock. A finger on bare rock acts as it's lifted, and a mouse as it's pressed.
 - The camp is lowered gently at dusk, and given two minutes of simulated time to come to rest. Lowering it doesn't count: the loads on the way are neither reported nor held against an anchor, and none rips out until the night's first step. The world is flat, rings have no friction, and bags and straps pass through each other and the platform.
