@@ -140,14 +140,6 @@ proof fn sorted_straps_agree(one: Map<Int, Strap>, other: Map<Int, Strap>) {
     one.key_at(at) == other.key_at(at) and one.value_at(at) == other.value_at(at)
   }
 
-  prove every at in 0..one.size {
-    other.position(one.key_at(at)) is some(there) and other.keys()[there] == one.keys()[at]
-  }
-
-  prove every at in 0..other.size {
-    one.position(other.key_at(at)) is some(there) and one.keys()[there] == other.keys()[at]
-  }
-
   same_members_sorted(one.keys(), other.keys(), (low, high) => low < high)
 }
 
