@@ -81,14 +81,16 @@ pub type Night {
 
 // The camp at dusk, hanging still. Straps are worked out one after another, and a swinging camp can
 // make much of the least difference, so their order mustn't be left to how they were tied.
-pub fn Night.new(take wall: Wall, rig: Rig) -> Night { dusk(wall, rig.in_number_order()) }
-
-fn dusk(take wall: Wall, take rig: Rig) -> Night {
+pub fn Night.new(take wall: Wall, rig: Rig) -> Night {
   // A strap's worst load starts as the one that it really bears.
   claim every index, line in result.camp.lines {
     result.strap_peaks[index].load == line.webbing.tension
   }
 
+  dusk(wall, rig.in_number_order())
+}
+
+fn dusk(take wall: Wall, take rig: Rig) -> Night {
   var camp = Camp(wall, rig, script.poses_at(wall.cues, 0.0).map(pose => pose.weight()))
   camp.settle()
   strap_peaks = camp.lines.map(line => Peak(line.webbing.tension))
