@@ -1,4 +1,3 @@
-.backdrop { fill: transparent }
 .strap-handle { fill: none; stroke: transparent; stroke-width: 26; stroke-linecap: round; cursor: pointer }
 .strap-handle:hover { stroke: #fff2 }
 

@@ -48,6 +48,7 @@ pub view Stage() {
           class="backdrop"
           width={scenery.width}
           height={scenery.height}
+          fill="transparent"
           on.pointerdown={hand.press_rock(position_of(event), event)}
         />
       }

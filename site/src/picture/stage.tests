@@ -17,6 +17,10 @@ test "an anchor's gauge fills by its share of the rating, and its arrow follows 
   expect tab.count(css(".force")) == 2
 }
 
+test "the backdrop, which lies over the whole camp to take presses, hides none of it" {
+  expect open_tab("/").attribute(css(".backdrop"), "fill") == "transparent"
+}
+
 test "an outline shows where the platform will settle" {
   drawn =
     open_tab("/").attribute(css(".ghost-platform"), "transform") else panic("there's no outline")
