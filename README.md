@@ -69,7 +69,7 @@ The proofs cover the rules, and not the page that uses them. What's drawn, what 
 | Apart from the weak bolt, an anchor fails only when its load exceeds its rating. | At each step, an anchor that's holding rips out exactly when the force on it is more than the rating that its wall gives. Otherwise only the wall's weak bolt can go, and it lets go at its forecast minute and no sooner (`hold.stet`, `camp.stet`, `night.stet`). | Adding up the straps' pulls into that force, keeping an anchor still while it holds, and letting it fall once it doesn't. |
 | Every strap end belongs to exactly one attachment point. | In every rig, each end names one point that exists, and a strap's two points differ. The list of points to draw and simulate has each point that exists just once, and no others. No edit but a move takes an end to another point, and a strap goes only if it's untied or a point that it was on has gone (`rig.stet`, `layout.stet`). | That the simulation and the picture put each end on the point that it names. |
 | A move changes only the end that was moved, and unties nothing. | After a move, that end is on the new point, and the strap has its other end, its slack and its ring as before. Every other strap, the bags, and the straps' numbers and order are unchanged. A move is refused exactly when the strap or the point isn't there, the two ends would meet, or a strap would hang from its own ring, and then nothing changes (`rig.stet`). | That a handle and a dot ask for the right move, the reason given for a refusal, the strap's new length and name, and that it stays selected, is saved and is one step to undo. |
-| The same rig always has the same night. | On a wall that allows them, two rigs that are the same, whatever order they were tied in, begin with exactly the same camp and loads at dusk. A night goes on from nothing but that. Putting a rig's straps in order changes nothing else about it (`night.stet`, `rig.stet`). | That the page plays and reports the rig on show, and that a save or a link reads back the same. |
+| The same rig always has the same night. | On a wall that allows them, two rigs that are the same, whatever order they were tied in, begin exactly the same night, with the same loads at dusk. Putting a rig's straps in order changes nothing else about it (`night.stet`, `rig.stet`). | That they're still the same at dawn, though a step reads nothing but its night. That the page plays and reports the rig on show, and that a save or a link reads back the same. |
 | The report gives each strap's worst load. | No load that a strap bears, at dusk or at any step, is more than its worst, and nor is any in the night's recording. A strap's worst starts as its load at dusk, and a step raises it only to that step's load. An anchor is ripped out exactly when its own worst load is more than its rating (`night.stet`, `film.stet`). | Putting each figure in the right row, and rounding it. |
 | The report gives the teapot's angle. | Once the teapot has gone, its angle is the platform's tilt at the last step in which they touched, and it's never revised (`night.stet`). | How the teapot slides, when it's touching or gone, and measuring the tilt. |
 | Stars are earned as described above. | The sleepers bail out at the first step past 30° either way, and don't come back. There are no stars if they or a bag fell. Otherwise there are three, less one if any anchor's worst load passed its rating, and less one if the teapot went (`night.stet`). | Finding the bags, and the platform, that no longer hang from the cliff. |
