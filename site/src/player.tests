@@ -82,6 +82,17 @@ pub fn change_the_wall(tab: BrowserTab) {
   tab.click("Change the wall")
 }
 
+pub fn add_event(tab: BrowserTab, entries: [(Str, Str)]) {
+  tab.click("Add an event")
+  save_event(tab, entries)
+}
+
+// Fills in these fields of the event's dialog, which is open, and presses Save.
+pub fn save_event(tab: BrowserTab, entries: [(Str, Str)]) {
+  for (field, text) in entries { tab.type(field, text) }
+  tab.click("Save")
+}
+
 pub fn start_from(tab: BrowserTab, wall: Str) {
   tab.click("Start from")
   tab.click(role(:menuitem, wall))

@@ -1,13 +1,12 @@
 import test_tabs { css, open_tab }
-import ../player { go_to_night, sleep_until_dawn, tie }
+import ../player { go_to_night, lengths, sleep_until_dawn, straps, tie }
 
 with test_tabs
 
 test "the list gives each strap's ends and length" {
   tab = open_tab("/")
-  expect tab.texts(css(".ends"))
-    == ["Bolt A to left end", "Weak bolt B to right end", "Middle to Snacks"]
-  expect tab.texts(css(".length")) == ["231 cm", "228 cm", "80 cm"]
+  expect straps(tab) == ["Bolt A to left end", "Weak bolt B to right end", "Middle to Snacks"]
+  expect lengths(tab) == ["231 cm", "228 cm", "80 cm"]
   expect tab.texts(css(".spares")) == ["2 straps left"]
 }
 
@@ -43,9 +42,9 @@ test "the hint offers a whole rig, which can be undone" {
   tab = open_tab("/")
   tab.click("Need a hint?")
   tab.click("Show me a rig that holds")
-  expect tab.texts(css(".ends")).last() == "Nut C to right end"
+  expect straps(tab).last() == "Nut C to right end"
   tab.click("Undo")
-  expect tab.count(css(".ends")) == 3
+  expect straps(tab).size == 3
 }
 
 test "a ring is threaded, tied to and removed, and takes its straps with it" {
@@ -65,7 +64,7 @@ test "a ring is threaded, tied to and removed, and takes its straps with it" {
   tab.click(css(".ends", text: "Piton A to piton B"))
   tab.click("Remove the ring")
   tie(tab, "nut D", "Water")
-  expect tab.texts(css(".ends")) == ["Piton A to piton B", "Nut D to Water"]
+  expect straps(tab) == ["Piton A to piton B", "Nut D to Water"]
 }
 
 test "the page warns of an anchor that's overloaded before the night begins" {

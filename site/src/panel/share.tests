@@ -1,7 +1,7 @@
 import codec
 import json
 import test_tabs { BrowserTab, css, open_tab }
-import ../player { go_to_night, link_to, sleep_until_dawn, tie, use_solution }
+import ../player { go_to_night, lengths, link_to, sleep_until_dawn, straps, tie, use_solution }
 import ../rules/guidebook
 import ../rules/progress { Progress }
 import ../rules/rig { Rig }
@@ -13,10 +13,8 @@ test "a link opens the same rig in a friend's browser, where it can be undone fo
   tab = open_tab("/")
   go_to_night(tab, 7)
   use_solution(tab)
-  tab.click("Share")
-  (_, some(query)) = (tab.copied() else "").cut('?') else panic("the link has no query")
 
-  friend = open_tab("/?{query}", browser: "friend")
+  friend = open_tab(player.share(tab), browser: "friend")
   expect friend.is_visible("Last Resort") and friend.count(css(".strap-row")) == 7
   expect friend.texts(css(".strap-row")) == tab.texts(css(".strap-row"))
   friend.click("Undo")
@@ -30,11 +28,11 @@ test "watching a friend's rig and climbing on doesn't cost the player their own"
   tab = open_tab("/")
   tie(tab, "bolt A", "middle")
   tab.visit(link_to_solution(:slab))
-  expect tab.texts(css(".ends")).last() == "Nut C to right end"
+  expect straps(tab).last() == "Nut C to right end"
   sleep_until_dawn(tab)
   tab.click("Climb on to Rusty Twins")
   go_to_night(tab, 1)
-  expect tab.texts(css(".ends")).last() == "Bolt A to middle"
+  expect straps(tab).last() == "Bolt A to middle"
 }
 
 fn saved_rigs(tab: BrowserTab) -> Map<Level, Rig> {
@@ -63,7 +61,7 @@ test "no amount of looking at a link's rig changes what's saved, in this tab or 
   }
 
   expect saved_rigs(tab) == before
-  expect own.texts(css(".ends")).last() == "Bolt A to middle" and not own.is_disabled("Undo")
+  expect straps(own).last() == "Bolt A to middle" and not own.is_disabled("Undo")
 }
 
 test "a link's rig is saved once it's changed, and Undo still leads back to the player's own" {
@@ -71,10 +69,10 @@ test "a link's rig is saved once it's changed, and Undo still leads back to the 
   tie(tab, "bolt A", "middle")
   tab.visit(link_to_solution(:slab))
   tab.press_in("Tie Snacks", "down")
-  (undos, lengths) = each((0, "90 cm, 280 cm"), (2, "80 cm, 269 cm"))
+  (undos, expected) = each((0, "90 cm, 280 cm"), (2, "80 cm, 269 cm"))
   for _ in 0..undos { tab.click("Undo") }
   tab.reload()
-  expect tab.texts(css(".length"))[2..].join(", ") == lengths
+  expect lengths(tab)[2..].join(", ") == expected
 }
 
 test "a damaged link says so, and changes nothing" {
@@ -93,5 +91,5 @@ test "a link can tie piton A to piton B, but not to that strap's own ring" {
   expect refused.is_visible("That link's rig couldn't be read.")
     and refused.is_visible("Nursery Slab")
   opened = open_tab(link_from_piton_a(`{"anchor":1}`), browser: "friend")
-  expect opened.texts(css(".ends")) == ["Piton A to piton B"]
+  expect straps(opened) == ["Piton A to piton B"]
 }

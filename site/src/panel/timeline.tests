@@ -1,16 +1,10 @@
 import test_tabs { BrowserTab, css, open_tab }
-import ../player { change_the_wall, open_my_wall }
+import ../player { add_event, change_the_wall, open_my_wall }
 
 with test_tabs
 
 // The track is at its narrowest at 941 pixels, where the panel only just fits beside it.
 const widths: List<Int> = [1280, 941, 390, 320]
-
-fn add(tab: BrowserTab, entries: [(Str, Str)]) {
-  tab.click("Add an event")
-  for (field, text) in entries { tab.type(field, text) }
-  tab.click("Save")
-}
 
 fn expect_readable_icons(tab: BrowserTab, count: Int) {
   for width in widths {
@@ -31,8 +25,8 @@ test "two rolls at 22:10 and a gust at 22:20 cover no icon, on a desktop or a ph
   set_time_limit(120s)
   tab = open_my_wall()
   change_the_wall(tab)
-  for who in ["Ada", "Bo"] { add(tab, [("Who", who), ("When", "22:10")]) }
-  add(tab, [("What", "A gust"), ("When", "22:20")])
+  for who in ["Ada", "Bo"] { add_event(tab, [("Who", who), ("When", "22:10")]) }
+  add_event(tab, [("What", "A gust"), ("When", "22:20")])
   expect_readable_icons(tab, 8)
 }
 
@@ -41,7 +35,7 @@ test "ten icons are readable, with five at the first minute or the last" {
   tab = open_my_wall()
   change_the_wall(tab)
   minute = each("22:10", "05:00")
-  for _ in 0..5 { add(tab, [("What", "A gust"), ("When", minute)]) }
+  for _ in 0..5 { add_event(tab, [("What", "A gust"), ("When", minute)]) }
   expect_readable_icons(tab, 10)
 }
 

@@ -1,8 +1,8 @@
 // Scrolling the page by a swipe on the picture, which fills a phone that's held sideways.
 import test_tabs { BrowserTab, css }
 import ../player {
-  Pointer, change_the_wall, go_to_my_wall, go_to_night, select_strap, start_from, use_solution,
-  lengths, open_touch_screen, pixel_of, scroll_to, scrolled, straps, tap_pixel,
+  Pointer, change_the_wall, go_to_my_wall, go_to_night, lengths, open_touch_screen, pixel_of,
+  scroll_to, scrolled, select_strap, start_from, straps, tap_pixel, use_solution,
 }
 import ../rules/vector { Vector }
 

@@ -1,9 +1,9 @@
 // On a short screen, a selected strap's controls appear over the picture, and so under the finger.
 import random
-import test_tabs { BrowserTab, css, open_tab }
+import test_tabs { css, open_tab }
 import ../player {
-  borrow_over_one_strap, change_the_wall, go_to_my_wall, title, go_to_night, heading, lengths,
-  open_touch_screen, scroll_to, scrolled, straps, tap_pixel, pixel_of,
+  borrow_over_one_strap, change_the_wall, go_to_my_wall, go_to_night, heading, lengths,
+  open_touch_screen, pixel_of, scroll_to, scrolled, straps, tap_pixel, title,
 }
 import ../rules/vector { Vector }
 

@@ -2,7 +2,9 @@
 import json
 import random
 import test_tabs { BrowserTab, css, open_tab }
-import ../player { go_to_night, heading, link_to, sleep_until_dawn, tie, use_solution }
+import ../player {
+  go_to_night, heading, lengths, link_to, sleep_until_dawn, straps, tie, use_solution,
+}
 import ../rules/guidebook
 import ../rules/progress { Progress }
 import ../rules/rig { Rig, Spot }
@@ -21,7 +23,7 @@ fn open_with_mine() -> BrowserTab {
   tab
 }
 
-fn last_strap(tab: BrowserTab) -> Text { tab.texts(css(".ends")).last() else "" }
+fn last_strap(tab: BrowserTab) -> Text { straps(tab).last() else "" }
 
 test "watching the guidebook's rig and climbing on doesn't cost the player their own" {
   tab = open_with_mine()
@@ -58,7 +60,7 @@ test "a change makes the guidebook's rig the player's own, until it's undone" {
   }
 
   tab.reload()
-  expect (last_strap(tab), tab.texts(css(".length"))[2][..])
+  expect (last_strap(tab), lengths(tab)[2][..])
     == if is_undone { (mine, "80 cm") } else { (guidebooks, "90 cm") }
 }
 
@@ -80,7 +82,7 @@ test "a drag that's dropped, or that ends where it began, leaves a rig borrowed"
   tab.point_at(css(".stage"), 300.0, 500.0)
   tab.pointer_down()
   tab.point_at(css(".stage"), 300.0, 540.0)
-  expect tab.texts(css(".length"))[2] == "120 cm"
+  expect lengths(tab)[2] == "120 cm"
   if each(true, false) { tab.press("escape") } else { tab.point_at(css(".stage"), 300.0, 500.0) }
   tab.pointer_up()
   expect (heading(tab), last_strap(tab)) == ("The guidebook's rig", guidebooks)
@@ -102,7 +104,7 @@ test "a change in another tab takes the place of a borrowed rig, and can't be un
   use_solution(tab)
   other.press_in("Tie Snacks", "down")
   expect (heading(tab), last_strap(tab)) == ("Your rig", mine)
-  expect tab.texts(css(".length"))[2] == "90 cm" and tab.is_disabled("Undo")
+  expect lengths(tab)[2] == "90 cm" and tab.is_disabled("Undo")
 }
 
 // A plain model of one wall: every rig that has been shown since it was opened, and how it came.
@@ -195,7 +197,7 @@ fn saved(tab: BrowserTab) -> Progress {
 
 fn expect_shown(tab: BrowserTab, shown: Shown) {
   (wall, bag) = (Level.slab.wall(), shown.rig.bags[0])
-  expect tab.texts(css(".ends")) == shown.rig.straps.values().map(it => words.strap_ends(wall, it))
+  expect straps(tab) == shown.rig.straps.values().map(it => words.strap_ends(wall, it))
   expect tab.attribute("Tie Snacks", "transform") == "translate({bag.x}.0 {bag.y}.0)"
   expect heading(tab) == shown.arrival.heading
   expect tab.is_visible("Back to my rig") == (shown.arrival != :tied)

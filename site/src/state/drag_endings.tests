@@ -1,7 +1,7 @@
 // What a drag of the Slack slider or of a bag leaves behind, however it ends.
 import test_tabs { BrowserTab, css, open_tab }
 import ../player {
-  Pointer, borrow_over_one_strap, heading, lengths, scrolled, select_strap, straps, pixel_of,
+  Pointer, borrow_over_one_strap, heading, lengths, pixel_of, scrolled, select_strap, straps,
 }
 import ../rules/vector { Vector }
 

@@ -1,5 +1,5 @@
-import test_tabs { BrowserTab, css, open_blank_tab, open_tab }
-import ../player { go_to_night, use_solution }
+import test_tabs { BrowserTab, css, open_tab }
+import ../player { go_to_night, lengths, open_touch_screen, straps, use_solution }
 
 with test_tabs
 
@@ -29,16 +29,13 @@ test "a strap is tied by dragging to somewhere near a point" {
 test "a strap is tied by two clicks, and a second click on one point lets go of it" {
   tab = open_tab("/")
   for point in ["Tie bolt A", "Tie bolt A", "Tie nut C", "Tie Snacks"] { tab.click(point) }
-  expect tab.texts(css(".ends"))[3..] == ["Nut C to Snacks"]
+  expect straps(tab)[3..] == ["Nut C to Snacks"]
 }
 
 test "a strap is tied by two taps on a phone" {
-  tab = open_blank_tab()
-  tab.add_touch_screen()
-  tab.resize(390, 800)
-  tab.visit("/")
+  tab = open_touch_screen(390, 800)
   for point in ["Tie nut C", "Tie right end"] { tab.tap(point) }
-  expect tab.texts(css(".ends"))[3..] == ["Nut C to right end"]
+  expect straps(tab)[3..] == ["Nut C to right end"]
 }
 
 test "a drag that ends on bare rock, or by Escape, ties nothing" {
@@ -48,7 +45,7 @@ test "a drag that ends on bare rock, or by Escape, ties nothing" {
   start_drag(tab, (470.0, 95.0), (420.0, 370.0))
   tab.press("escape")
   tab.pointer_up()
-  expect (tab.count(css(".ends")), tab.count(css(".loose-strap"))) == (3, 0)
+  expect (straps(tab).size, tab.count(css(".loose-strap"))) == (3, 0)
 }
 
 test "carrying a bag lengthens its strap as one step, and Escape puts it back" {
@@ -56,14 +53,14 @@ test "carrying a bag lengthens its strap as one step, and Escape puts it back" {
   start_drag(tab, (300.0, 500.0), (300.0, 520.0))
   point_at(tab, 300.0, 540.0)
   tab.pointer_up()
-  expect tab.texts(css(".length"))[2] == "120 cm"
+  expect lengths(tab)[2] == "120 cm"
 
   start_drag(tab, (300.0, 540.0), (100.0, 300.0))
   tab.press("escape")
   tab.pointer_up()
-  expect tab.texts(css(".length"))[2] == "120 cm"
+  expect lengths(tab)[2] == "120 cm"
   tab.press("ctrl+z")
-  expect tab.texts(css(".length"))[2] == "80 cm" and tab.is_disabled("Undo")
+  expect lengths(tab)[2] == "80 cm" and tab.is_disabled("Undo")
 }
 
 test "a strap is selected in the picture, and Delete unties it" {
@@ -71,19 +68,19 @@ test "a strap is selected in the picture, and Delete unties it" {
   start_drag(tab, (170.0, 255.0), (170.0, 255.0))
   tab.pointer_up()
   tab.press("delete")
-  expect tab.texts(css(".ends")) == ["Weak bolt B to right end", "Middle to Snacks"]
+  expect straps(tab) == ["Weak bolt B to right end", "Middle to Snacks"]
 }
 
 test "the keyboard moves a bag, and ties straps until they run out" {
   tab = open_tab("/")
   tab.press_in("Tie Snacks", "down")
-  expect tab.texts(css(".length"))[2] == "90 cm"
+  expect lengths(tab)[2] == "90 cm"
   for _ in 0..3 {
     tab.press_in("Tie nut C", "enter")
     tab.press_in("Tie middle", "space")
   }
 
-  expect tab.count(css(".ends")) == 5
+  expect straps(tab).size == 5
   expect tab.is_visible("You're out of straps. Untie one to use it elsewhere.")
 }
 
@@ -92,7 +89,7 @@ test "a click between two close dots picks the nearer, and doesn't tie them toge
   for _ in 0..5 { tab.press_in("Tie Snacks", "up") }
   start_drag(tab, (300.0, 378.0), (300.0, 378.0))
   tab.pointer_up()
-  expect tab.count(css(".ends")) == 3 and tab.has_text(css(".advice"), "Tying from middle")
+  expect straps(tab).size == 3 and tab.has_text(css(".advice"), "Tying from middle")
 }
 
 test "a second click on a dot ties the strap to it, though another dot is close by" {
@@ -100,7 +97,7 @@ test "a second click on a dot ties the strap to it, though another dot is close 
   for _ in 0..6 { tab.press_in("Tie Snacks", "up") }
   click_at(tab, 470.0, 95.0)
   click_at(tab, 300.0, 370.0)
-  expect tab.texts(css(".ends"))[3..] == ["Nut C to middle"]
+  expect straps(tab)[3..] == ["Nut C to middle"]
 }
 
 // The middle eye is at y = 370, and the bag is moved up to 390. A strap snaps from 34 cm away.
@@ -124,7 +121,7 @@ test "wherever a strap's end is put, by a drag or a click, it's tied to the dot 
 
     if not is_drag { tab.pointer_down() }
     tab.pointer_up()
-    expect tab.texts(css(".ends"))[3..].join("") == if is_in_reach { "Nut C to {name}" } else { "" }
+    expect straps(tab)[3..].join("") == if is_in_reach { "Nut C to {name}" } else { "" }
     expect tab.count(css(".loose-strap")) == 0
     if is_in_reach { tab.press("ctrl+z") }
   }

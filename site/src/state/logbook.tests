@@ -1,6 +1,6 @@
 import random
 import test_tabs { BrowserTab, css, open_tab }
-import ../player { adopt_solution, go_to_night, sleep_until_dawn, tie }
+import ../player { adopt_solution, go_to_night, lengths, sleep_until_dawn, straps, tie }
 
 with test_tabs
 
@@ -9,12 +9,12 @@ test "each wall keeps its own rig through a reload, and Undo doesn't cross betwe
   tie(tab, "nut C", "right end")
   tab.press_in("Tie bolt A", "enter")
   go_to_night(tab, 2)
-  expect tab.count(css(".ends")) == 0 and tab.is_disabled("Undo")
+  expect straps(tab).is_empty() and tab.is_disabled("Undo")
   tie(tab, "nut D", "Water")
   tab.reload()
-  expect tab.is_visible("Rusty Twins") and tab.texts(css(".ends")) == ["Nut D to Water"]
+  expect tab.is_visible("Rusty Twins") and straps(tab) == ["Nut D to Water"]
   go_to_night(tab, 1)
-  expect tab.count(css(".ends")) == 4
+  expect straps(tab).size == 4
 }
 
 test "stars come at dawn, and a worse night doesn't take them away" {
@@ -49,7 +49,7 @@ test "two tabs on different walls don't erase each other's work" {
   tie(second, "nut D", "Water")
   go_to_night(first, 2)
   go_to_night(second, 1)
-  expect (first.count(css(".ends")), second.count(css(".ends"))) == (1, 4)
+  expect (straps(first).size, straps(second).size) == (1, 4)
 }
 
 test "a tab that was left open on the same wall doesn't erase the other's work" {
@@ -57,7 +57,7 @@ test "a tab that was left open on the same wall doesn't erase the other's work" 
   tie(first, "nut C", "right end")
   second.press_in("Tie Snacks", "down")
   first.reload()
-  expect first.texts(css(".length")) == ["231 cm", "228 cm", "90 cm", "280 cm"]
+  expect lengths(first) == ["231 cm", "228 cm", "90 cm", "280 cm"]
 }
 
 test "a night plays on while another tab changes its rig, which is there when it's over" {
@@ -66,7 +66,7 @@ test "a night plays on while another tab changes its rig, which is there when it
   second.click("Untie everything")
   expect first.count(css(".strap-table .named")) == 3
   first.click("Change the rig")
-  expect first.count(css(".ends")) == 0
+  expect straps(first).is_empty()
 }
 
 test "another tab's stars, and its work on other walls, leave this tab's Undo alone" {
@@ -76,7 +76,7 @@ test "another tab's stars, and its work on other walls, leave this tab's Undo al
   go_to_night(second, 2)
   tie(second, "nut D", "Water")
   first.click("Undo")
-  expect first.count(css(".ends")) == 3 and first.count(css(".nights .earned")) == 3
+  expect straps(first).size == 3 and first.count(css(".nights .earned")) == 3
 }
 
 test "a rig that can't be saved isn't mistaken for a stale one" {
@@ -84,7 +84,7 @@ test "a rig that can't be saved isn't mistaken for a stale one" {
   tab.set_storage_full(true)
   tie(tab, "nut C", "right end")
   tie(tab, "nut C", "middle")
-  expect tab.count(css(".ends")) == 5 and not tab.is_disabled("Undo")
+  expect straps(tab).size == 5 and not tab.is_disabled("Undo")
 }
 
 type Move = nudge | undo | change_walls | reload
@@ -132,7 +132,7 @@ test "a save with a loose end, or with the wrong gear, is set aside" {
   (sound, damaged) = each((`"anchor":2`, `"ring":2`), (`"anchors":3`, `"anchors":9`))
   tab.store(:local, "progress", text.replace(sound, damaged))
   tab.reload()
-  expect tab.count(css(".ends")) == 3
+  expect straps(tab).size == 3
 }
 
 test "a saved strap that's tied to its own ring costs only that wall's rig" {
@@ -144,9 +144,9 @@ test "a saved strap that's tied to its own ring costs only that wall's rig" {
   text = tab.stored(:local, "progress") else panic("nothing was saved")
   tab.store(:local, "progress", text.replace(`"to":{"anchor":1}`, `"to":{"ring":1}`))
   tab.reload()
-  expect tab.is_visible("Rusty Twins") and tab.count(css(".ends")) == 0
+  expect tab.is_visible("Rusty Twins") and straps(tab).is_empty()
   go_to_night(tab, 1)
-  expect tab.count(css(".ends")) == 4 and tab.count(css(".nights .earned")) == 3
+  expect straps(tab).size == 4 and tab.count(css(".nights .earned")) == 3
 }
 
 test "a saved count of stars that no night could earn is set aside, and the others are kept" {

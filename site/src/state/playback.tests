@@ -1,4 +1,5 @@
 import test_tabs { BrowserTab, css, open_tab, wait }
+import ../player { straps }
 
 with test_tabs
 
@@ -62,5 +63,5 @@ test "the rig can't be changed during the night, and a half-tied strap is droppe
   tab.press("delete")
   tab.click("Change the rig")
   tab.press_in("Tie middle", "enter")
-  expect tab.count(css(".ends")) == 4
+  expect straps(tab).size == 4
 }

@@ -2,7 +2,8 @@
 import random
 import test_tabs { BrowserTab, css, open_tab }
 import ../player {
-  change_the_wall, enter, open_my_wall, share, sleep_until_dawn, stars_on_tab, tie_four_straps,
+  change_the_wall, enter, lengths, open_my_wall, share, sleep_until_dawn, stars_on_tab,
+  tie_four_straps,
 }
 import ../rules/dare { Invitation }
 
@@ -92,7 +93,7 @@ test "whatever is changed, slept on or undone, both tabs show that version's own
     expect tab.value("Title") == now.title and other.is_visible(now.title)
     for seen in [tab, other] {
       expect stars_on_tab(seen, 8) == model.stars[now.version]
-      expect seen.texts(css(".length"))[3] == "{280 + now.slack} cm"
+      expect lengths(seen)[3] == "{280 + now.slack} cm"
       expect seen.texts(css(".anchor-load"))[2]
         .ends_with("{(F64(now.rating) / 1000.0).to_fixed(2)} kN")
     }

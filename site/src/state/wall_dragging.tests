@@ -1,6 +1,9 @@
 // Moving the anchors and the platform of My wall.
-import test_tabs { BrowserTab, css, open_blank_tab }
-import ../player { change_the_wall, go_to_my_wall, open_my_wall, open_won_wall, stars_on_tab }
+import test_tabs { BrowserTab, css }
+import ../player {
+  change_the_wall, go_to_my_wall, lengths, open_my_wall, open_touch_screen, open_won_wall,
+  stars_on_tab,
+}
 import ../rules/limits { Breach }
 
 with test_tabs
@@ -26,9 +29,9 @@ test "an anchor is moved by a drag or by keys, and its strap follows with the sa
     for _ in 0..5 { tab.press_in("Move nut C", "down") }
   }
 
-  expect tab.texts(css(".length")) == ["231 cm", "228 cm", "80 cm", "230 cm"]
+  expect lengths(tab) == ["231 cm", "228 cm", "80 cm", "230 cm"]
   tab.reload()
-  expect tab.texts(css(".length"))[3] == "230 cm" and stars_on_tab(tab, 8) == 0
+  expect lengths(tab)[3] == "230 cm" and stars_on_tab(tab, 8) == 0
 }
 
 test "a drag shows its loads as it goes, and is one step to undo" {
@@ -88,10 +91,7 @@ test "while the rig is being changed, the arrow keys move no anchor" {
 }
 
 test "on a phone, a finger moves an anchor, and the form fits" {
-  tab = open_blank_tab()
-  tab.add_touch_screen()
-  tab.resize(360, 740)
-  tab.visit("/")
+  tab = open_touch_screen(360, 740)
   go_to_my_wall(tab)
   tab.tap("Change the wall")
   tab.finger_down(css(".stage"), 470.0, 95.0)
