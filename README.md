@@ -84,7 +84,7 @@ The proofs cover the rules, and not the page that uses them. What's drawn, what 
 
 On Friend's wall, two things aren't proved and have no test of their own: that a borrowed rig is never the one saved, and that a saved rig is checked before it's used.
 
-The rest is only tested. The physics is compared with sums done by hand, for a lever, a wide V, a sliding ring, an anchor that's pulled two ways, a pendulum and a sliding teapot. On generated tangles, every step is checked against Newton's laws by sums of the test's own (`mechanics.tests`). Those tests also check that the camp is at rest by dusk, and that a change of riders doesn't jolt it. Each wall has a rig that earns three stars, and a likely mistake that doesn't. Random moves of ends are compared with a plain model, refusals included (`moving.tests`). Page tests cover the gestures, undo, playback, the report's figures, saving, two tabs at once and links. Chromium measures that what hangs at dawn is in the picture, that no tag is cut on Bo's own night, and that the timeline's icons stand apart. It also compares taps with clicks in short windows (`taps.tests`), swipes and drags in each state of the hand (`swipes.tests`), drags grips with the rings in awkward places (`ring_grips.tests`), and ends drags in many ways (`drag_endings.tests`). After every event of every page test, the rig on show has to be saved or borrowed, unless something is still held. A phone is Chromium's touch emulation. Sessions of borrowing, changing and undoing are compared with a plain model (`borrowing.tests`). So are a rig's straps through random changes of wall (`setting.tests`), and My wall's stars through changes, nights and Undo in two tabs (`versions.tests`). A few figures that depend on a swing were read from the simulation, so their tests show only that those haven't changed.
+The rest is only tested. The physics is compared with sums done by hand, for a lever, a wide V, a sliding ring, an anchor that's pulled two ways, a pendulum and a sliding teapot. On generated tangles, every step is checked against Newton's laws by sums of the test's own (`mechanics.tests`). Those tests also check that the camp is at rest by dusk, and that a change of riders doesn't jolt it. Each wall has a rig that earns three stars, and a likely mistake that doesn't. Random moves of ends are compared with a plain model, refusals included (`move_end_model.tests`). Page tests cover the gestures, undo, playback, the report's figures, saving, two tabs at once and links. Chromium measures that what hangs at dawn is in the picture, that no tag is cut on Bo's own night, and that the timeline's icons stand apart. It also compares taps with clicks in short windows (`taps.tests`), swipes and drags in each state of the hand (`swipes.tests`), drags grips with the rings in awkward places (`ring_grips.tests`), and ends drags in many ways (`interrupted_drags.tests`). After every event of every page test, the rig on show has to be saved or borrowed, unless something is still held. A phone is Chromium's touch emulation. Sessions of borrowing, changing and undoing are compared with a plain model (`borrowing.tests`). So are a rig's straps through random changes of wall (`setting.tests`), and My wall's stars through changes, nights and Undo in two tabs (`versions.tests`). A few figures that depend on a swing were read from the simulation, so their tests show only that those haven't changed.
 
 ## Where the brief was silent
 - The teapot's angle is the platform's tilt when the teapot last touched it. It slides from about 10°, so it can survive a steeper tilt that's brief, but a swaying platform can lose it at less.
