@@ -1,9 +1,7 @@
-// Things that a player does, for the page tests.
+// Things that a player does, for the page tests. The mouse and the fingers are in pointers.tests.
 import test_tabs { BrowserTab, css, open_blank_tab, open_tab, role }
-import ./picture/scenery
 import ./rules/postcard { Postcard }
 import ./rules/rig { Rig }
-import ./rules/vector { Vector }
 import ./rules/walls { Level }
 
 pub fn sleep_until_dawn(tab: BrowserTab) {
@@ -126,46 +124,6 @@ pub fn open_touch_screen(width: Int, height: Int) -> BrowserTab {
   tab.resize(width, height)
   tab.visit("/")
   tab
-}
-
-// Where a place on the wall is on the page. A step that named the picture might scroll to it.
-pub fn pixel_of(tab: BrowserTab, place: Vector) -> Vector {
-  picture = tab.bounding_box(css(".stage"))
-  Vector { x: picture.x, y: picture.y + scrolled(tab) } + place * (picture.width / scenery.width)
-}
-
-// Its places are the page's pixels.
-pub type Pointer = mouse | finger
-
-pub fn Pointer.press(self, tab: BrowserTab, pixel: Vector) {
-  if self == :finger { return tab.finger_down(css("html"), pixel.x, pixel.y) }
-  tab.point_at(css("html"), pixel.x, pixel.y)
-  tab.pointer_down()
-}
-
-pub fn Pointer.move(self, tab: BrowserTab, pixel: Vector) {
-  if self == :finger {
-    tab.finger_move(css("html"), pixel.x, pixel.y)
-  } else {
-    tab.point_at(css("html"), pixel.x, pixel.y)
-  }
-}
-
-pub fn Pointer.lift(self, tab: BrowserTab) {
-  if self == :finger { tab.finger_up() } else { tab.pointer_up() }
-}
-
-pub fn tap_pixel(tab: BrowserTab, pixel: Vector) {
-  tab.finger_down(css("html"), pixel.x, pixel.y)
-  tab.finger_up()
-}
-
-// How many pixels of the page are above the window.
-pub fn scrolled(tab: BrowserTab) -> F64 { -tab.bounding_box(css("html")).y }
-
-pub fn scroll_to(tab: BrowserTab, pixels: F64) {
-  tab.hover(css(".stage"))
-  tab.scroll_by(css(".stage"), 0.0, pixels - scrolled(tab))
 }
 
 pub fn heading(tab: BrowserTab) -> Text { tab.texts(css(".rig-heading h3")).join("") }

@@ -1,10 +1,8 @@
 // Moving a ring by its grip, wherever the ring is.
 import random
 import test_tabs { BoundingBox, BrowserTab, css, open_tab }
-import ../player {
-  Pointer, go_to_night, lengths, link_to, open_touch_screen, scroll_to, scrolled, select_strap,
-  straps, tie,
-}
+import ../player { go_to_night, lengths, link_to, open_touch_screen, select_strap, straps, tie }
+import ../pointers { Pixel, cm, finger, in_pixels, mouse, pixel_in, scroll_to }
 import ../rules/guidebook
 import ../rules/layout
 import ../rules/rig { Rig, Spot }
@@ -12,7 +10,6 @@ import ../rules/vector { Vector }
 import ../rules/wall { Wall }
 import ../rules/walls { Level }
 import ./figures { translation }
-import ./scenery
 import ./stage { is_in_picture }
 
 with test_tabs
@@ -22,15 +19,9 @@ fn grips(tab: BrowserTab) -> List<BoundingBox> {
   tab.bounding_boxes(css(".mover:not(:has(rect)) .grip circle:last-of-type"))
 }
 
-fn middle_of(tab: BrowserTab, box: BoundingBox) -> Vector {
-  Vector { x: box.x + box.width / 2.0, y: box.y + scrolled(tab) + box.height / 2.0 }
-}
-
-// `pixel` is on the page, and `way` is in centimeters.
-fn drag(tab: BrowserTab, pixel: Vector, way: Vector, pointer: Pointer = :mouse) {
-  pointer.press(tab, pixel)
-  pointer.move(tab, pixel + way * (tab.bounding_box(css(".stage")).width / scenery.width))
-  pointer.lift(tab)
+fn move_by_grip(tab: BrowserTab, index: Int, way: Vector) {
+  start = pixel_in(tab, grips(tab)[index])
+  mouse.drag(tab, start, start + in_pixels(tab, way))
 }
 
 fn place_of(tab: BrowserTab, ring: Int) -> Text? { tab.attribute("Tie ring {ring}", "transform") }
@@ -45,7 +36,7 @@ test "a ring that's beside a dot is moved by its grip, and the dot still ties" {
   go_to_night(tab, 5)
   tie_with_ring(tab, "nut C", "middle")
   expect lengths(tab) == ["261 cm"]
-  drag(tab, middle_of(tab, grips(tab)[0]), Vector { y: -100.0 })
+  move_by_grip(tab, 0, cm(0.0, -100.0))
   expect lengths(tab) == ["233 cm"]
   tab.click("Undo")
   tab.drag("Tie middle", "Tie nut C")
@@ -60,7 +51,7 @@ test "a ring that's as far left as it goes has its grip in the picture" {
   tie_with_ring(tab, "piton A", "piton B")
   for _ in 0..15 { tab.press_in("Tie ring 1", "left") }
   expect lengths(tab) == ["365 cm"] and is_in_picture(tab, grips(tab)[0])
-  drag(tab, middle_of(tab, grips(tab)[0]), Vector { x: 135.0 })
+  move_by_grip(tab, 0, cm(135.0, 0.0))
   expect lengths(tab) == ["269 cm"]
 }
 
@@ -70,7 +61,7 @@ test "two rings in one place each have a grip, which doesn't move the other" {
   for _ in 0..2 { tie_with_ring(tab, "piton A", "nut C") }
   home = place_of(tab, 1)
   (moved, other) = each((1, 2), (2, 1))
-  drag(tab, middle_of(tab, grips(tab)[moved - 1]), Vector { y: 40.0 })
+  move_by_grip(tab, moved - 1, cm(0.0, 40.0))
   expect place_of(tab, moved) != home and place_of(tab, other) == home
 }
 
@@ -79,12 +70,12 @@ test "a grip that's held stays with the pointer, and then goes back to the left 
   go_to_night(tab, 2)
   tie_with_ring(tab, "piton A", "piton B")
   for _ in 0..15 { tab.press_in("Tie ring 1", "left") }
-  start = middle_of(tab, grips(tab)[0])
-  end = start + Vector { x: 480.0 }
-  Pointer.mouse.press(tab, start)
-  Pointer.mouse.move(tab, end)
-  expect (middle_of(tab, grips(tab)[0]) - end).length() < 1.5
-  Pointer.mouse.lift(tab)
+  start = pixel_in(tab, grips(tab)[0])
+  end = start + Pixel { x: 480.0 }
+  mouse.start_drag(tab, start, end)
+  gap = pixel_in(tab, grips(tab)[0]) - end
+  expect gap.x.hypot(gap.y) < 1.5
+  mouse.lift(tab)
   expect grips(tab)[0].x < tab.bounding_box("Tie ring 1").x
 }
 
@@ -106,10 +97,10 @@ fn any_awkward_spot(wall: Wall, rig: Rig, edit rng: random.Rng) -> Spot {
 // Last Resort has rings on straps 1 and 3.
 test "wherever a ring is, any part of its grip moves that ring alone, as far as it's dragged" {
   set_time_limit(120s)
-  (pointer, seed) = (each(Pointer.all), each(0..2))
-  var rng = random.new(2 * seed + Int(pointer))
+  (pointer, seed) = (each(mouse, finger), each(0..2))
+  var rng = random.new(2 * seed + if pointer == finger { 1 } else { 0 })
   wall = Level.summit.wall()
-  tab = if pointer == :finger { open_touch_screen(390, 800) } else { open_tab("/") }
+  tab = if pointer == finger { open_touch_screen(390, 800) } else { open_tab("/") }
   for _ in 0..5 {
     var rig = guidebook.solution(:summit)
     for number in [1, 3] {
@@ -128,8 +119,9 @@ test "wherever a ring is, any part of its grip moves that ring alone, as far as 
 
       place = layout.position(wall, rig, :ring(number))
       way = Vector { x: 20.0.copysign(300.0 - place.x), y: 30.0.copysign(300.0 - place.y) }
-      rim = Vector.at_angle(rng.float() * 6.3) * (0.4 * grip.width)
-      drag(tab, middle_of(tab, grip) + rim, way, pointer: pointer)
+      rim = Vector.at_angle(rng.float() * 6.3) * 0.4
+      start = pixel_in(tab, grip, across: 0.5 + rim.x, down: 0.5 + rim.y)
+      pointer.drag(tab, start, start + in_pixels(tab, way))
       rig.place_ring(number, Spot {
         x: (place.x + way.x).to_int_clamped(0, 600),
         y: (place.y + way.y).to_int_clamped(0, 600),

@@ -1,30 +1,24 @@
 // Scrolling the page by a swipe on the picture, which fills a phone that's held sideways.
 import test_tabs { BrowserTab, css }
 import ../player {
-  Pointer, change_the_wall, go_to_my_wall, go_to_night, lengths, open_touch_screen, pixel_of,
-  scroll_to, scrolled, select_strap, start_from, straps, tap_pixel, use_solution,
+  change_the_wall, go_to_my_wall, go_to_night, lengths, open_touch_screen, select_strap, start_from,
+  straps, use_solution,
 }
-import ../rules/vector { Vector }
+import ../pointers { Pixel, cm, finger, pixel_in, pixel_of, scroll_to, scrolled, second_finger }
 
 with test_tabs
 
-const nut_c = Vector { x: 470.0, y: 95.0 }
-const right_end = Vector { x: 420.0, y: 370.0 }
+const nut_c = cm(470.0, 95.0)
+const right_end = cm(420.0, 370.0)
 
 // These are so many centimeters across the picture.
 const bare_rock = 60.0
 const sky = 720.0
 
-fn drag(tab: BrowserTab, from: Vector, to: Vector) {
-  Pointer.finger.press(tab, from)
-  Pointer.finger.move(tab, to)
-  Pointer.finger.lift(tab)
-}
-
 // It goes from one height in the window to another, in pixels.
 fn swipe(tab: BrowserTab, across: F64, from: F64, to: F64) {
-  (x, top) = (pixel_of(tab, Vector { x: across }).x, scrolled(tab))
-  drag(tab, Vector { x, y: top + from }, Vector { x, y: top + to })
+  (x, top) = (pixel_of(tab, cm(across, 0.0)).x, scrolled(tab))
+  finger.drag(tab, Pixel { x, y: top + from }, Pixel { x, y: top + to })
 }
 
 fn is_in_window(tab: BrowserTab, target: Str) -> Bool {
@@ -36,7 +30,7 @@ test "on a phone held sideways, a drag ties, and swipes reach the button and the
   set_time_limit(120s)
   tab = open_touch_screen(667, 375)
   scroll_to(tab, 120.0)
-  drag(tab, pixel_of(tab, nut_c), pixel_of(tab, right_end))
+  finger.drag(tab, pixel_of(tab, nut_c), pixel_of(tab, right_end))
   expect lengths(tab)[3..] == ["280 cm"] and scrolled(tab) == 120.0
   tab.press("ctrl+z")
 
@@ -46,11 +40,11 @@ test "on a phone held sideways, a drag ties, and swipes reach the button and the
   for _ in 0..2 { swipe(tab, sky, 50.0, 300.0) }
   expect is_in_window(tab, css(".nights"))
 
-  tap_pixel(tab, pixel_of(tab, nut_c))
+  finger.tap(tab, pixel_of(tab, nut_c))
   expect not is_in_window(tab, "Tie right end")
   swipe(tab, bare_rock, 300.0, 150.0)
   expect is_in_window(tab, "Tie right end")
-  tap_pixel(tab, pixel_of(tab, right_end))
+  finger.tap(tab, pixel_of(tab, right_end))
   expect straps(tab)[3..] == ["Nut C to right end"] and lengths(tab)[3] == "280 cm"
 }
 
@@ -90,8 +84,8 @@ test "whatever the player is doing, a swipe on bare rock or the sky scrolls, and
     expect (scrolled(tab) - top).abs() < 20.0 and all_that_shows(tab) == before
 
     // The page can't scroll sideways, but this is no tap.
-    start = pixel_of(tab, Vector { x: across, y: 200.0 })
-    drag(tab, start, start + Vector { x: 40.0 })
+    start = pixel_of(tab, cm(across, 200.0))
+    finger.drag(tab, start, start + Pixel { x: 40.0 })
     expect all_that_shows(tab) == before
   }
 }
@@ -101,8 +95,8 @@ test "a tap on bare rock or the sky, even an unsteady one, lets go of what's in 
   (doing, across) =
     each((Doing.adjusting, sky), (Doing.tying, bare_rock), (Doing.moving_an_end, sky))
   tab = open_while(doing)
-  start = pixel_of(tab, Vector { x: across, y: 200.0 })
-  drag(tab, start, start + Vector { x: 4.0, y: 4.0 })
+  start = pixel_of(tab, cm(across, 200.0))
+  finger.drag(tab, start, start + Pixel { x: 4.0, y: 4.0 })
   expect tab.count(css(".stage [aria-pressed=true]")) == 0 and scrolled(tab) == 120.0
   expect tab.count(css(".open")) == if doing == :moving_an_end { 1 } else { 0 }
 }
@@ -132,10 +126,8 @@ test "a drag of anything that can be dragged never scrolls, even from its edge" 
 
   scroll_to(tab, 30.0)
   for index in 0..tab.count(things) {
-    box = tab.bounding_boxes(things)[index]
-    start = Vector { x: box.x + 0.96 * box.width, y: 30.0 + box.y + box.height / 2.0 }
-    Pointer.finger.press(tab, start)
-    Pointer.finger.move(tab, start + Vector { y: -40.0 })
+    start = pixel_in(tab, tab.bounding_boxes(things)[index], across: 0.96)
+    finger.start_drag(tab, start, start + Pixel { y: -40.0 })
     expect (index, scrolled(tab)) == (index, 30.0)
     tab.cancel_touch()
   }
@@ -149,8 +141,8 @@ test "the biggest bag is carried by its very bottom, and on a wall that's being 
   if is_setting { change_the_wall(tab) }
   scroll_to(tab, 30.0)
   before = tab.bounding_box(css(".bag rect"))
-  start = Vector { x: before.x + before.width / 2.0, y: 30.0 + before.y + before.height - 3.0 }
-  drag(tab, start, start + Vector { y: -40.0 })
+  start = pixel_in(tab, before, down: 1.0) + Pixel { y: -3.0 }
+  finger.drag(tab, start, start + Pixel { y: -40.0 })
   expect scrolled(tab) == 30.0
   expect (before.y - tab.bounding_box(css(".bag rect")).y).is_near(
     if is_setting { 0.0 } else { 40.0 },
@@ -160,12 +152,9 @@ test "the biggest bag is carried by its very bottom, and on a wall that's being 
 
 test "while one finger ties, another that swipes on bare rock neither scrolls nor drops the strap" {
   tab = open_while(:nothing)
-  rock = pixel_of(tab, Vector { x: bare_rock, y: 250.0 })
-  Pointer.finger.press(tab, pixel_of(tab, nut_c))
-  Pointer.finger.move(tab, pixel_of(tab, right_end))
-  tab.finger_down(css("html"), rock.x, rock.y, finger: 2)
-  tab.finger_move(css("html"), rock.x, rock.y - 80.0, finger: 2)
-  tab.finger_up(finger: 2)
-  Pointer.finger.lift(tab)
+  rock = pixel_of(tab, cm(bare_rock, 250.0))
+  finger.start_drag(tab, pixel_of(tab, nut_c), pixel_of(tab, right_end))
+  second_finger.drag(tab, rock, rock + Pixel { y: -80.0 })
+  finger.lift(tab)
   expect straps(tab)[3..] == ["Nut C to right end"] and scrolled(tab) == 120.0
 }

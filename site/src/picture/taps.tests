@@ -3,15 +3,16 @@ import random
 import test_tabs { css, open_tab }
 import ../player {
   borrow_over_one_strap, change_the_wall, go_to_my_wall, go_to_night, heading, lengths,
-  open_touch_screen, pixel_of, scroll_to, scrolled, straps, tap_pixel, title,
+  open_touch_screen, straps, title,
 }
+import ../pointers { Pixel, cm, finger, mouse, pixel_of, scroll_to, scrolled }
 import ../rules/vector { Vector }
 
 with test_tabs
 
 test "a tap that selects a strap leaves its length, and the very next tap lengthens it" {
   tab = open_touch_screen(844, 390)
-  tap_pixel(tab, Vector { x: 413.0, y: each(299.0, 314.0) })
+  finger.tap(tab, Pixel { x: 413.0, y: each(299.0, 314.0) })
   expect tab.texts(css(".open .length")) == ["228 cm"] and tab.is_disabled("Undo")
   tab.tap("Lengthen")
   expect lengths(tab)[1] == "229 cm"
@@ -23,7 +24,7 @@ test "a tap that selects a strap of the guidebook's doesn't cost the player thei
   tab = open_touch_screen(844, 390)
   borrow_over_one_strap(tab)
   scroll_to(tab, 0.0)
-  tap_pixel(tab, Vector { x: 211.0, y: 299.0 })
+  finger.tap(tab, Pixel { x: 211.0, y: 299.0 })
   expect tab.texts(css(".open .length")) == ["231 cm"] and heading(tab) == "The guidebook's rig"
   tab.reload()
   expect straps(tab) == ["Bolt A to middle"]
@@ -47,7 +48,7 @@ test "a tap still gives a dot the focus, and takes it from a field, which is the
   change_the_wall(tab)
   tab.type("Title", "Tapped")
   scroll_to(tab, 0.0)
-  tap_pixel(tab, pixel_of(tab, Vector { x: 60.0, y: 250.0 }))
+  finger.tap(tab, pixel_of(tab, cm(60.0, 250.0)))
   tab.reload()
   expect title(tab) == "Tapped"
 }
@@ -57,15 +58,15 @@ test "a tap on the picture still closes a menu" {
   go_to_my_wall(tab)
   tab.tap("Start from")
   expect tab.is_visible("Flying Pig")
-  tap_pixel(tab, pixel_of(tab, Vector { x: 560.0, y: 250.0 }))
+  finger.tap(tab, pixel_of(tab, cm(560.0, 250.0)))
   expect not tab.is_visible("Flying Pig")
 }
 
 // These are on Night 1, which begins with straps from dot 0 to 3, from 1 to 5, and from 4 to 6.
 const dots: List<Vector> = [
-  Vector { x: 160.0, y: 140.0 }, Vector { x: 360.0, y: 150.0 }, Vector { x: 470.0, y: 95.0 },
-  Vector { x: 180.0, y: 370.0 }, Vector { x: 300.0, y: 370.0 }, Vector { x: 420.0, y: 370.0 },
-  Vector { x: 300.0, y: 450.0 },
+  cm(160.0, 140.0), cm(360.0, 150.0), cm(470.0, 95.0),
+  cm(180.0, 370.0), cm(300.0, 370.0), cm(420.0, 370.0),
+  cm(300.0, 450.0),
 ]
 
 // Presses that select a strap or tie one. Only the last of them brings up any controls.
@@ -91,10 +92,8 @@ test "at any size, taps on the picture leave the page just as clicks there do" {
     last = pixel_of(phone, presses[presses.size - 1])
     phone.resize(width, last.y.to_int_clamped() + 15 + rng.below(110))
     for place in presses {
-      tap_pixel(phone, pixel_of(phone, place))
-      desk.point_at(css(".stage"), place.x, place.y)
-      desk.pointer_down()
-      desk.pointer_up()
+      finger.tap(phone, pixel_of(phone, place))
+      mouse.tap(desk, place)
     }
 
     expect scrolled(phone) == 0.0 and phone.count(css(".open")) == 1

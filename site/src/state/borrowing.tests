@@ -5,6 +5,7 @@ import test_tabs { BrowserTab, css, open_tab }
 import ../player {
   go_to_night, heading, lengths, link_to, sleep_until_dawn, straps, tie, use_solution,
 }
+import ../pointers { cm, mouse }
 import ../rules/guidebook
 import ../rules/progress { Progress }
 import ../rules/rig { Rig, Spot }
@@ -79,12 +80,10 @@ test "the player's own rig is one press away after two borrowed ones, and that c
 test "a drag that's dropped, or that ends where it began, leaves a rig borrowed" {
   tab = open_with_mine()
   use_solution(tab)
-  tab.point_at(css(".stage"), 300.0, 500.0)
-  tab.pointer_down()
-  tab.point_at(css(".stage"), 300.0, 540.0)
+  mouse.start_drag(tab, cm(300.0, 500.0), cm(300.0, 540.0))
   expect lengths(tab)[2] == "120 cm"
-  if each(true, false) { tab.press("escape") } else { tab.point_at(css(".stage"), 300.0, 500.0) }
-  tab.pointer_up()
+  if each(true, false) { tab.press("escape") } else { mouse.move(tab, cm(300.0, 500.0)) }
+  mouse.lift(tab)
   expect (heading(tab), last_strap(tab)) == ("The guidebook's rig", guidebooks)
   tab.reload()
   expect last_strap(tab) == mine

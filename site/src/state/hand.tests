@@ -1,28 +1,14 @@
-import test_tabs { BrowserTab, css, open_tab }
+import test_tabs { css, open_tab }
 import ../player { go_to_night, lengths, open_touch_screen, straps, use_solution }
+import ../pointers { cm, mouse }
 
 with test_tabs
 
-// Points at a place on the wall, given in centimeters.
-fn point_at(tab: BrowserTab, x: F64, y: F64) { tab.point_at(css(".stage"), x, y) }
-
-fn start_drag(tab: BrowserTab, from: (F64, F64), to: (F64, F64)) {
-  point_at(tab, from.0, from.1)
-  tab.pointer_down()
-  point_at(tab, to.0, to.1)
-}
-
-fn click_at(tab: BrowserTab, x: F64, y: F64) {
-  point_at(tab, x, y)
-  tab.pointer_down()
-  tab.pointer_up()
-}
-
 test "a strap is tied by dragging to somewhere near a point" {
   tab = open_tab("/")
-  start_drag(tab, (470.0, 95.0), (440.0, 380.0))
+  mouse.start_drag(tab, cm(470.0, 95.0), cm(440.0, 380.0))
   expect tab.attribute(css(".loose-strap"), "d") == "M470.0 95.0L420.0 370.0"
-  tab.pointer_up()
+  mouse.lift(tab)
   expect tab.texts(css(".open .ends, .open .length")) == ["Nut C to right end", "280 cm"]
 }
 
@@ -40,24 +26,23 @@ test "a strap is tied by two taps on a phone" {
 
 test "a drag that ends on bare rock, or by Escape, ties nothing" {
   tab = open_tab("/")
-  start_drag(tab, (470.0, 95.0), (520.0, 250.0))
-  tab.pointer_up()
-  start_drag(tab, (470.0, 95.0), (420.0, 370.0))
+  mouse.drag(tab, cm(470.0, 95.0), cm(520.0, 250.0))
+  mouse.start_drag(tab, cm(470.0, 95.0), cm(420.0, 370.0))
   tab.press("escape")
-  tab.pointer_up()
+  mouse.lift(tab)
   expect (straps(tab).size, tab.count(css(".loose-strap"))) == (3, 0)
 }
 
 test "carrying a bag lengthens its strap as one step, and Escape puts it back" {
   tab = open_tab("/")
-  start_drag(tab, (300.0, 500.0), (300.0, 520.0))
-  point_at(tab, 300.0, 540.0)
-  tab.pointer_up()
+  mouse.start_drag(tab, cm(300.0, 500.0), cm(300.0, 520.0))
+  mouse.move(tab, cm(300.0, 540.0))
+  mouse.lift(tab)
   expect lengths(tab)[2] == "120 cm"
 
-  start_drag(tab, (300.0, 540.0), (100.0, 300.0))
+  mouse.start_drag(tab, cm(300.0, 540.0), cm(100.0, 300.0))
   tab.press("escape")
-  tab.pointer_up()
+  mouse.lift(tab)
   expect lengths(tab)[2] == "120 cm"
   tab.press("ctrl+z")
   expect lengths(tab)[2] == "80 cm" and tab.is_disabled("Undo")
@@ -65,8 +50,7 @@ test "carrying a bag lengthens its strap as one step, and Escape puts it back" {
 
 test "a strap is selected in the picture, and Delete unties it" {
   tab = open_tab("/")
-  start_drag(tab, (170.0, 255.0), (170.0, 255.0))
-  tab.pointer_up()
+  mouse.drag(tab, cm(170.0, 255.0), cm(170.0, 255.0))
   tab.press("delete")
   expect straps(tab) == ["Weak bolt B to right end", "Middle to Snacks"]
 }
@@ -87,16 +71,15 @@ test "the keyboard moves a bag, and ties straps until they run out" {
 test "a click between two close dots picks the nearer, and doesn't tie them together" {
   tab = open_tab("/")
   for _ in 0..5 { tab.press_in("Tie Snacks", "up") }
-  start_drag(tab, (300.0, 378.0), (300.0, 378.0))
-  tab.pointer_up()
+  mouse.drag(tab, cm(300.0, 378.0), cm(300.0, 378.0))
   expect straps(tab).size == 3 and tab.has_text(css(".advice"), "Tying from middle")
 }
 
 test "a second click on a dot ties the strap to it, though another dot is close by" {
   tab = open_tab("/")
   for _ in 0..6 { tab.press_in("Tie Snacks", "up") }
-  click_at(tab, 470.0, 95.0)
-  click_at(tab, 300.0, 370.0)
+  mouse.tap(tab, cm(470.0, 95.0))
+  mouse.tap(tab, cm(300.0, 370.0))
   expect straps(tab)[3..] == ["Nut C to middle"]
 }
 
@@ -108,10 +91,10 @@ test "wherever a strap's end is put, by a drag or a click, it's tied to the dot 
   is_drag = each(true, false)
   for y in 329..=433 by 8 {
     if is_drag {
-      start_drag(tab, (470.0, 95.0), (300.0, F64(y)))
+      mouse.start_drag(tab, cm(470.0, 95.0), cm(300.0, F64(y)))
     } else {
-      click_at(tab, 470.0, 95.0)
-      point_at(tab, 300.0, F64(y))
+      mouse.tap(tab, cm(470.0, 95.0))
+      mouse.move(tab, cm(300.0, F64(y)))
     }
 
     (name, dot) = if y < 380 { ("middle", 370) } else { ("Snacks", 390) }
@@ -120,7 +103,7 @@ test "wherever a strap's end is put, by a drag or a click, it's tied to the dot 
     expect not is_in_reach or tab.attribute(css(".aimed"), "aria-label") == "Tie {name}"
 
     if not is_drag { tab.pointer_down() }
-    tab.pointer_up()
+    mouse.lift(tab)
     expect straps(tab)[3..].join("") == if is_in_reach { "Nut C to {name}" } else { "" }
     expect tab.count(css(".loose-strap")) == 0
     if is_in_reach { tab.press("ctrl+z") }
@@ -131,7 +114,6 @@ test "a ring is moved by its grip" {
   tab = open_tab("/")
   go_to_night(tab, 2)
   use_solution(tab)
-  start_drag(tab, (130.0, 255.0), (150.0, 205.0))
-  tab.pointer_up()
+  mouse.drag(tab, cm(130.0, 255.0), cm(150.0, 205.0))
   expect tab.attribute(css(".ring"), "transform") == "translate(192.0 205.0)"
 }

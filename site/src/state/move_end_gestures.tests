@@ -1,6 +1,7 @@
 // Moving a strap's end with a mouse, a finger or the keyboard.
 import test_tabs { BrowserTab, css, open_tab }
 import ../player { open_touch_screen, select_strap, sleep_until_dawn, stars_on_tab, straps }
+import ../pointers { cm, finger, mouse, second_finger }
 
 with test_tabs
 
@@ -8,8 +9,6 @@ const upper_handle = "Move strap 2's end from weak bolt B"
 const lower_handle = "Move strap 2's end from right end"
 
 fn selected(tab: BrowserTab) -> List<Text> { tab.texts(css(".open .ends, .open .length")) }
-
-fn point_at(tab: BrowserTab, x: F64, y: F64) { tab.point_at(css(".stage"), x, y) }
 
 fn open_strap_2() -> BrowserTab {
   tab = open_tab("/")
@@ -39,9 +38,9 @@ test "an end that's dragged to nut C is one step to undo, is saved, and wins the
   tab = open_strap_2()
   tab.hover(upper_handle)
   tab.pointer_down()
-  point_at(tab, 480.0, 110.0)
+  mouse.move(tab, cm(480.0, 110.0))
   expect tab.attribute(css(".loose-strap"), "d") == "M420.0 370.0L470.0 95.0"
-  tab.pointer_up()
+  mouse.lift(tab)
   expect selected(tab) == ["Nut C to right end", "280 cm"] and tab.is_visible("2 straps left")
 
   tab.click("Undo")
@@ -81,14 +80,13 @@ test "on a phone an end is moved by two taps, even unsteady ones, or by a finger
     tab.tap(upper_handle)
     tab.tap("Tie nut C")
   } else {
-    tab.finger_down(css(".stage"), 372.0, 192.0)
-    tab.finger_move(css(".stage"), 369.0, 181.0)
+    finger.start_drag(tab, cm(372.0, 192.0), cm(369.0, 181.0))
     if each(true, false) {
-      tab.finger_up()
+      finger.lift(tab)
       tab.tap("Tie nut C")
     } else {
-      tab.finger_move(css(".stage"), 470.0, 95.0)
-      tab.finger_up()
+      finger.move(tab, cm(470.0, 95.0))
+      finger.lift(tab)
     }
   }
 
@@ -101,10 +99,10 @@ test "a drag to bare rock, back home or ended by Escape changes nothing, and a d
   for (x, y, is_escaped) in [(520.0, 250.0, false), (360.0, 150.0, false), (470.0, 95.0, true)] {
     tab.hover(upper_handle)
     tab.pointer_down()
-    point_at(tab, 260.0, 220.0)
-    point_at(tab, x, y)
+    mouse.move(tab, cm(260.0, 220.0))
+    mouse.move(tab, cm(x, y))
     if is_escaped { tab.press("escape") }
-    tab.pointer_up()
+    mouse.lift(tab)
     expect_as_it_began(tab)
   }
 
@@ -121,11 +119,7 @@ test "an end that has been picked up can be let go of, and the next dot then sta
   expect tab.attribute(upper_handle, "aria-pressed") == "true"
   match each(LettingGo.all) {
     :escape => tab.press("escape")
-    :bare_rock => {
-      point_at(tab, 520.0, 250.0)
-      tab.pointer_down()
-      tab.pointer_up()
-    }
+    :bare_rock => mouse.tap(tab, cm(520.0, 250.0))
     :own_dot => tab.click("Tie weak bolt B")
     :same_handle => tab.click(upper_handle)
     :another_strap => for number in [1, 2] { select_strap(tab, number) }
@@ -152,10 +146,8 @@ test "a press on a handle takes the place of whatever was in the hand" {
 test "a second finger can't drop an end that the first is dragging, and an interruption does" {
   set_time_limit(120s)
   tab = open_phone()
-  tab.finger_down(css(".stage"), 372.0, 192.0)
-  tab.finger_move(css(".stage"), 470.0, 95.0)
-  tab.finger_down(css(".stage"), 160.0, 140.0, finger: 2)
-  tab.finger_up(finger: 2)
+  finger.start_drag(tab, cm(372.0, 192.0), cm(470.0, 95.0))
+  second_finger.tap(tab, cm(160.0, 140.0))
   expect tab.is_disabled("Undo") and tab.attribute(css(".aimed"), "aria-label") == "Tie nut C"
   tab.cancel_touch()
   expect_as_it_began(tab)

@@ -4,15 +4,10 @@ import ../player {
   change_the_wall, go_to_my_wall, lengths, open_my_wall, open_touch_screen, open_won_wall,
   stars_on_tab,
 }
+import ../pointers { cm, finger, mouse }
 import ../rules/limits { Breach }
 
 with test_tabs
-
-fn start_drag(tab: BrowserTab, from: (F64, F64), to: (F64, F64)) {
-  tab.point_at(css(".stage"), from.0, from.1)
-  tab.pointer_down()
-  tab.point_at(css(".stage"), to.0, to.1)
-}
 
 fn place_of(tab: BrowserTab, name: Str) -> Text {
   (tab.attribute("Move {name}", "transform") else "").replace("translate", "").replace(".0", "")
@@ -23,8 +18,7 @@ test "an anchor is moved by a drag or by keys, and its strap follows with the sa
   tab = open_won_wall()
   change_the_wall(tab)
   if each(true, false) {
-    start_drag(tab, (475.0, 90.0), (475.0, 140.0))
-    tab.pointer_up()
+    mouse.drag(tab, cm(475.0, 90.0), cm(475.0, 140.0))
   } else {
     for _ in 0..5 { tab.press_in("Move nut C", "down") }
   }
@@ -39,10 +33,10 @@ test "a drag shows its loads as it goes, and is one step to undo" {
   tab = open_won_wall()
   change_the_wall(tab)
   before = tab.texts(css(".strap-load"))
-  start_drag(tab, (300.0, 380.0), (300.0, 340.0))
-  tab.point_at(css(".stage"), 250.0, 300.0)
+  mouse.start_drag(tab, cm(300.0, 380.0), cm(300.0, 340.0))
+  mouse.move(tab, cm(250.0, 300.0))
   expect place_of(tab, "the platform") == "(250 290)" and tab.texts(css(".strap-load")) != before
-  tab.pointer_up()
+  mouse.lift(tab)
   tab.click("Undo")
   expect tab.texts(css(".strap-load")) == before and stars_on_tab(tab, 8) == 3
 }
@@ -51,26 +45,25 @@ test "a drag that's dropped, or that ends where it began, costs no stars" {
   set_time_limit(120s)
   tab = open_won_wall()
   change_the_wall(tab)
-  start_drag(tab, (470.0, 95.0), (500.0, 200.0))
-  if each(true, false) { tab.press("escape") } else { tab.point_at(css(".stage"), 470.0, 95.0) }
-  tab.pointer_up()
+  mouse.start_drag(tab, cm(470.0, 95.0), cm(500.0, 200.0))
+  if each(true, false) { tab.press("escape") } else { mouse.move(tab, cm(470.0, 95.0)) }
+  mouse.lift(tab)
   expect place_of(tab, "nut C") == "(470 95)" and stars_on_tab(tab, 8) == 3
 }
 
 test "a drag stops at the rock's edge, and 50 cm short of an anchor or a dot" {
   set_time_limit(120s)
   (name, from, to, stop) = each(
-    ("nut C", (470.0, 95.0), (770.0, 2.0), "(550 20)"),
-    ("weak bolt B", (360.0, 150.0), (360.0, 598.0), "(360 580)"),
-    ("bolt A", (160.0, 140.0), (160.0, 360.0), "(160 324)"),
-    ("bolt A", (160.0, 140.0), (350.0, 140.0), "(311 140)"),
-    ("the platform", (300.0, 370.0), (300.0, 150.0), "(300 186)"),
-    ("the platform", (300.0, 370.0), (10.0, 370.0), "(130 370)"),
+    ("nut C", cm(470.0, 95.0), cm(770.0, 2.0), "(550 20)"),
+    ("weak bolt B", cm(360.0, 150.0), cm(360.0, 598.0), "(360 580)"),
+    ("bolt A", cm(160.0, 140.0), cm(160.0, 360.0), "(160 324)"),
+    ("bolt A", cm(160.0, 140.0), cm(350.0, 140.0), "(311 140)"),
+    ("the platform", cm(300.0, 370.0), cm(300.0, 150.0), "(300 186)"),
+    ("the platform", cm(300.0, 370.0), cm(10.0, 370.0), "(130 370)"),
   )
   tab = open_my_wall()
   change_the_wall(tab)
-  start_drag(tab, from, to)
-  tab.pointer_up()
+  mouse.drag(tab, from, to)
   expect place_of(tab, name) == stop and tab.count(css(".toast")) == 0
 }
 
@@ -94,8 +87,6 @@ test "on a phone, a finger moves an anchor, and the form fits" {
   tab = open_touch_screen(360, 740)
   go_to_my_wall(tab)
   tab.tap("Change the wall")
-  tab.finger_down(css(".stage"), 470.0, 95.0)
-  tab.finger_move(css(".stage"), 470.0, 195.0)
-  tab.finger_up()
+  finger.drag(tab, cm(470.0, 95.0), cm(470.0, 195.0))
   expect place_of(tab, "nut C") == "(470 195)" and not tab.overflows_horizontally(css("html"))
 }
