@@ -1,11 +1,27 @@
 import test_tabs { css, open_tab }
-import ./player { sleep_until_dawn, tie }
+import ./player { sleep_until_dawn, tie, title }
 
 with test_tabs
 
 test "the page opens on two sleepers and a teapot" {
   tab = open_tab("/")
   expect (tab.count(css(".stage .rider")), tab.count(css(".stage .teapot"))) == (2, 1)
+}
+
+// README.md begins with these two nights.
+test "Night 1 is lost as it's rigged, and won with a strap from nut C" {
+  tab = open_tab("/")
+  sleep_until_dawn(tab)
+  expect title(tab) == "An early descent" and tab.count(css(".verdict .earned")) == 0
+  expect tab.is_visible("The teapot departed at 36°")
+  expect tab.texts(css(".strap-table strong")) == ["2.18 kN", "0.96 kN", "1.41 kN"]
+
+  tab.click("Change the rig")
+  tie(tab, "nut C", "right end")
+  sleep_until_dawn(tab)
+  expect title(tab) == "Slept like logs" and tab.count(css(".verdict .earned")) == 3
+  expect tab.is_visible("The teapot never departed")
+  expect tab.texts(css(".strap-table strong")) == ["1.12 kN", "0.62 kN", "0.33 kN", "1.03 kN"]
 }
 
 test "the picture shows where the straps run, and what they and their anchors will bear" {

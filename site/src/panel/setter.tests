@@ -1,7 +1,7 @@
 import test_tabs { css, open_tab }
 import ../player {
   change_the_wall, enter, four_straps, go_to_my_wall, go_to_night, open_my_wall, open_won_wall,
-  sleep_until_dawn, stars_on_tab, start_from, straps, tie, title,
+  select_strap, sleep_until_dawn, stars_on_tab, start_from, straps, tie, tie_four_straps, title,
 }
 import ../rules/limits { Breach }
 
@@ -92,6 +92,25 @@ test "gear can be cut only to what's in use, and the straps that are left stay t
   expect straps(tab) == left and tab.texts(css(".spares")) == ["1 strap left"]
   go_to_night(tab, 2)
   expect straps(tab) == tied and tab.count(css(".anchor")) == 4
+}
+
+test "straps that are numbered afresh go in the order that they were tied, even after a reload" {
+  tab = open_my_wall()
+  tie_four_straps(tab)
+  tie(tab, "nut C", "middle")
+  for number in [1, 2] {
+    select_strap(tab, number)
+    tab.click("Untie")
+  }
+
+  tie(tab, "bolt A", "left end")
+  expect tab.texts(css(".open .strap-chip")) == ["1"]
+  tab.reload()
+  change_the_wall(tab)
+  enter(tab, "Number of straps", "4")
+  expect tab.texts(css(".strap-chip")) == ["1", "2", "3", "4"]
+  expect straps(tab)
+    == ["Middle to Snacks", "Nut C to right end", "Nut C to middle", "Bolt A to left end"]
 }
 
 test "an entry past a limit is refused, saying why, and its field shows the wall's value again" {

@@ -1,3 +1,6 @@
+import test_tabs { css }
+import ../player { change_the_wall, open_my_wall }
+import ../pointers { cm, mouse }
 import ../rules/rig { Spot }
 import ../rules/walls { Level }
 
@@ -16,5 +19,18 @@ test "two anchors that are as close as can be have clear labels, even in a corne
   for place in found {
     expect covered(place, spots.map(spot => layout.vector_of(spot)), half_anchor) == 0
     expect 54.0 <= place.x <= 575.0 and 18.0 <= place.y <= 582.0
+  }
+}
+
+test "labels that have no room above go beside their anchors, on a desktop and a phone alike"
+    with test_tabs {
+  tab = open_my_wall()
+  tab.resize(each(1280, 390), 800)
+  change_the_wall(tab)
+  mouse.drag(tab, cm(470.0, 95.0), cm(500.0, 20.0))
+  mouse.drag(tab, cm(360.0, 150.0), cm(440.0, 20.0))
+  for index, middle in ["160.0 93.0", "358.0 20.0", "571.0 20.0"] {
+    label = css(":nth-child({index + 1} of .anchor-label)")
+    expect tab.attribute(label, "transform") == "translate({middle})"
   }
 }

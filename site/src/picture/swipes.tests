@@ -48,6 +48,16 @@ test "on a phone held sideways, a drag ties, and swipes reach the button and the
   expect straps(tab)[3..] == ["Nut C to right end"] and lengths(tab)[3] == "280 cm"
 }
 
+test "a swipe from a strap only selects it, and one from a label scrolls and keeps it selected" {
+  tab = open_touch_screen(667, 375)
+  scroll_to(tab, 120.0)
+  finger.drag(tab, pixel_of(tab, cm(170.0, 255.0)), pixel_of(tab, cm(170.0, 155.0)))
+  expect tab.texts(css(".open .ends, .open .length")) == ["Bolt A to left end", "231 cm"]
+  expect tab.is_disabled("Undo") and scrolled(tab) == 120.0
+  finger.drag(tab, pixel_of(tab, cm(360.0, 103.0)), pixel_of(tab, cm(360.0, 203.0)))
+  expect scrolled(tab) < 70.0 and tab.texts(css(".open .ends")) == ["Bolt A to left end"]
+}
+
 type Doing = nothing | adjusting | tying | moving_an_end | setting
 
 fn open_while(doing: Doing) -> BrowserTab {

@@ -2,8 +2,9 @@
 import codec
 import test_tabs { BrowserTab, css, open_tab }
 import ../player {
-  change_the_wall, enter, four_straps, go_to_my_wall, go_to_night, heading, open_won_wall, share,
-  sleep_until_dawn, stars_on_tab, straps, tie, tie_four_straps, title, use_solution,
+  change_the_wall, enter, four_straps, go_to_my_wall, go_to_night, heading, open_won_wall,
+  select_strap, share, sleep_until_dawn, stars_on_tab, straps, tie, tie_four_straps, title,
+  use_solution,
 }
 import ../rules/dare { Invitation }
 import ../rules/guidebook
@@ -38,6 +39,13 @@ fn is_won_tea(tab: BrowserTab) -> Bool {
   title(tab) == "Tea for Two" and straps(tab) == four_straps and stars_on_tab(tab, 9) == 3
 }
 
+// The key and the text that the one friend's wall is saved with.
+fn only_save(tab: BrowserTab) -> (Text, Text) {
+  key = tab.stored_keys(:local).first_where(it => it.starts_with(prefix))
+    else panic("it isn't saved")
+  (copy key, tab.stored(:local, key) else "")
+}
+
 test "a shared wall opens untied in a ninth tab, where the setter's rig can be borrowed" {
   set_time_limit(120s)
   setter = open_won_wall()
@@ -56,6 +64,42 @@ test "a shared wall opens untied in a ninth tab, where the setter's rig can be b
   expect tab.count(css(".panel .primary, .summit")) == 0
   go_to_my_wall(tab)
   expect title(tab) == "My wall" and straps(tab).is_empty()
+}
+
+fn open_shared_tea() -> BrowserTab {
+  setter = open_won_wall()
+  change_the_wall(setter)
+  enter(setter, "Title", "Tea for Two")
+  open_tab(share(setter), browser: "friend")
+}
+
+test "undoing a change to a borrowed rig on a friend's wall saves my own again" {
+  set_time_limit(120s)
+  tab = open_shared_tea()
+  tie(tab, "bolt A", "middle")
+  use_solution(tab)
+  select_strap(tab, 1)
+  tab.click("Lengthen")
+  expect heading(tab) == "Your rig"
+  tab.click("Undo")
+  expect heading(tab) == "The guidebook's rig"
+  tab.reload()
+  expect heading(tab) == "Your rig" and straps(tab) == ["Bolt A to middle"]
+}
+
+test "a saved rig with more gear than a friend's wall has costs only that rig" {
+  set_time_limit(120s)
+  tab = open_shared_tea()
+  tie_four_straps(tab)
+  sleep_until_dawn(tab)
+  (key, text) = only_save(tab)
+  kit = `"rig":{"kit":{"anchors":3,"straps":`
+  tab.store(:local, key, text.replace(kit + "5", kit + "8"))
+  tab.reload()
+  expect title(tab) == "Tea for Two" and stars_on_tab(tab, 9) == 3
+  expect straps(tab).is_empty() and tab.is_visible("5 straps left")
+  use_solution(tab)
+  expect straps(tab) == four_straps
 }
 
 test "each friend's wall keeps my rig and stars, and is passed on with the rig on show" {
@@ -147,9 +191,7 @@ test "a friend's wall whose save is damaged, or can't be won, is set aside at no
 
 test "a change of rig keeps the stars that another tab has only just saved" {
   tab = open_tab(tea_link())
-  key = tab.stored_keys(:local).first_where(it => it.starts_with(prefix))
-    else panic("it isn't saved")
-  text = tab.stored(:local, key) else ""
+  (key, text) = only_save(tab)
   tab.store(:local, key, text.replace(`"stars":0`, `"stars":2`), is_heard: false)
   tie(tab, "middle", "Snacks")
   tab.reload()

@@ -1,8 +1,13 @@
-import test_tabs { css, open_tab }
-import ../player { go_to_night, lengths, open_touch_screen, straps, use_solution }
+import test_tabs { BrowserTab, css, open_tab }
+import ../player {
+  four_straps, go_to_night, lengths, open_my_wall, open_touch_screen, start_from, straps,
+  use_solution,
+}
 import ../pointers { cm, mouse }
 
 with test_tabs
+
+fn advice(tab: BrowserTab) -> Text { tab.texts(css(".advice")).join("") }
 
 test "a strap is tied by dragging to somewhere near a point" {
   tab = open_tab("/")
@@ -46,6 +51,38 @@ test "carrying a bag lengthens its strap as one step, and Escape puts it back" {
   expect lengths(tab)[2] == "120 cm"
   tab.press("ctrl+z")
   expect lengths(tab)[2] == "80 cm" and tab.is_disabled("Undo")
+}
+
+test "Ctrl+Z during a drag drops the drag, and undoes the step before it" {
+  tab = open_tab("/")
+  tab.press_in("Tie Snacks", "down")
+  expect lengths(tab)[2] == "90 cm"
+  mouse.start_drag(tab, cm(300.0, 510.0), cm(300.0, 550.0))
+  expect lengths(tab)[2] == "130 cm"
+  tab.press("ctrl+z")
+  mouse.move(tab, cm(300.0, 560.0))
+  mouse.lift(tab)
+  expect lengths(tab)[2] == "80 cm" and tab.is_disabled("Undo")
+  tab.click("Redo")
+  expect lengths(tab)[2] == "90 cm" and tab.is_disabled("Redo")
+}
+
+test "a half-tied strap is dropped by opening the wall's form, and by starting from another wall" {
+  tab = open_my_wall()
+  for target in ["Tie nut C", "Change the wall", "Done", "Tie middle"] { tab.click(target) }
+  expect straps(tab).is_empty() and advice(tab).starts_with("Tying from middle")
+  start_from(tab, "Nursery Slab")
+  tab.click("Tie nut C")
+  expect straps(tab) == four_straps[..3] and advice(tab).starts_with("Tying from nut C")
+}
+
+test "a half-tied strap outlasts the Undo button, but not Ctrl+Z or another tab's change" {
+  (tab, other) = (open_tab("/"), open_tab("/"))
+  for key in ["down", "enter"] { tab.press_in("Tie Snacks", key) }
+  tab.click("Undo")
+  expect advice(tab).starts_with("Tying from Snacks")
+  if each(true, false) { tab.press("ctrl+z") } else { other.press_in("Tie Snacks", "left") }
+  expect advice(tab).starts_with("Drag between two white dots")
 }
 
 test "a strap is selected in the picture, and Delete unties it" {

@@ -120,3 +120,39 @@ test "a bag's drag whose release is never heard leaves nothing unsaved" {
   tab.fire_event(css(".stage"), "lostpointercapture")
   expect lengths(tab)[2] == "80 cm" and tab.is_disabled("Undo")
 }
+
+// Strap 3 is selected, and its bag is held 40 cm lower than it was.
+fn open_carrying() -> BrowserTab {
+  tab = open_tab("/")
+  select_strap(tab, 3)
+  mouse.start_drag(tab, cm(300.0, 500.0), cm(300.0, 540.0))
+  tab
+}
+
+test "an edit during a drag is one step with the drag so far, which Escape then leaves alone" {
+  tab = open_carrying()
+  tab.press_in("Lengthen", "enter")
+  mouse.move(tab, cm(300.0, 550.0))
+  tab.press("escape")
+  expect lengths(tab)[2] == "121 cm"
+  tab.press("ctrl+z")
+  expect lengths(tab)[2] == "80 cm" and tab.is_disabled("Undo")
+}
+
+test "borrowing a rig during a drag first keeps the drag so far, as a step of its own" {
+  tab = open_carrying()
+  tab.press_in("Need a hint?", "enter")
+  tab.press_in("Show me a rig that holds", "enter")
+  mouse.lift(tab)
+  expect heading(tab) == "The guidebook's rig"
+  tab.press("ctrl+z")
+  expect heading(tab) == "Your rig" and lengths(tab)[2] == "120 cm"
+}
+
+test "an arrow key on the slider during a bag's drag is part of that drag" {
+  tab = open_carrying()
+  tab.press_in("Slack", "right")
+  expect lengths(tab)[2] == "121 cm"
+  tab.press("escape")
+  expect lengths(tab)[2] == "80 cm" and tab.is_disabled("Undo")
+}
