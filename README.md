@@ -76,15 +76,15 @@ The proofs cover the rules, and not the page that uses them. What's drawn, what 
 | A wall keeps the most stars that a night there on the player's own rig earned. | After a night on the player's own rig, the wall has its old stars or the night's, whichever are more. A night on a borrowed rig adds none. On the seven walls, a night changes no rig and no other wall's stars, and a wall has from none to three, whatever was saved (`progress.stet`, `visits.stet`). | That the stars are given at dawn, for the wall and the night that were watched. |
 | Looking at a borrowed rig never alters the player's own. | Borrowing a rig and giving it back leave the player's own as it was. A rig from elsewhere is marked as borrowed exactly when it differs from their own, and any change to it makes the result theirs. On the seven walls, saving writes their own rig, whichever is shown, and touches no other wall and no stars (`draft.stet`, `progress.stet`). | That the page notices each change, and names the right owner. |
 | A link or a save can't bring in a rig that the wall doesn't allow. | A rig from a link, or saved on the seven or My wall, is checked as it's read, and is used only if its wall allows it. An allowed rig has no more straps or rings than the wall, is tied only to that wall's points, and hangs no strap from its own ring, even by way of others. No rig that was allowed before ends could be moved breaks that last rule. A wall's empty rig is allowed, and no edit turns an allowed rig into one that isn't (`postcard.stet`, `dare.stet`, `progress.stet`, `my_wall.stet`, `wall.stet`, `rig.stet`). | That a sound link or save reads back the same, and that the page pairs each rig with its own wall. |
-| A set wall stays within its limits. | Every change, link and save of My wall is checked against the limits in the table above, and none gets through that breaks one. The check refuses no wall that meets them all. Straps and rings can't be cut to fewer than the rig uses (`limits.stet`, `setting.stet`, `rig.stet`, `my_wall.stet`, `dare.stet`). | That each control makes the change that it names, that it's accepted if it's within the limits and given the right reason if not, where a drag stops, and checking a saved friend's wall. |
-| No change to a wall leaves a strap end loose, or moves it to another point. | After a removal, each strap that stays has its slack, and is on the same anchors, bags, dots and rings as before. One goes only if a point that it was on has gone. Cutting the number of straps or rings keeps every tied strap, on the same points and with the same slack. Other changes leave the straps as they were. An allowed rig stays allowed (`rig.stet`, `setting.stet`). | "Start from", Undo and Redo, which replace the wall and the rig together. |
+| A set wall stays within its limits. | Every change, link and save of My wall is checked against the limits in the table above, and none gets through that breaks one. The check refuses no wall that meets them all. Straps and rings can't be cut to fewer than the rig uses (`limits.stet`, `rigged_wall.stet`, `rig.stet`, `my_wall.stet`, `dare.stet`). | That each control makes the change that it names, that it's accepted if it's within the limits and given the right reason if not, where a drag stops, and checking a saved friend's wall. |
+| No change to a wall leaves a strap end loose, or moves it to another point. | After a removal, each strap that stays has its slack, and is on the same anchors, bags, dots and rings as before. One goes only if a point that it was on has gone. Cutting the number of straps or rings keeps every tied strap, on the same points and with the same slack. Other changes leave the straps as they were. An allowed rig stays allowed (`rig.stet`, `rigged_wall.stet`). | "Start from", Undo and Redo, which replace the wall and the rig together. |
 | Stars belong to the wall as it stood that night. | My wall keeps its stars through a change of rig, title, hint or bags' names. A night adds stars only if the wall is otherwise the same as when it began. A three-star night's rig is the one that's kept for sharing (`wall.stet`, `my_wall.stet`). | That any other change clears the stars, and that Undo and Redo bring back each version's own. |
 | Every wall that's shared or opened can be won. | This is checked each time, by playing the night. A link can be written or read only with a wall that's within the limits, and a guidebook's rig that's allowed there and earned three stars on exactly that wall (`dare.stet`). | That a link reads back the same, that this night is the one that a player would watch, and the same check on a friend's wall that comes from a save. |
 | Opening a link never costs a wall, a saved rig or a star. | Taking in a friend's wall keeps every earlier one, with its rig and its stars. Opening the same wall again replaces only its title, hint, bags' names and guidebook's rig. A new wall has nothing tied and no stars (`visits.stet`). | Writing that to the browser, and leaving the seven and My wall alone. |
 
 On Friend's wall, two things aren't proved and have no test of their own: that a borrowed rig is never the one saved, and that a saved rig is checked before it's used.
 
-The rest is only tested. The physics is compared with sums done by hand, for a lever, a wide V, a sliding ring, an anchor that's pulled two ways, a pendulum and a sliding teapot. On generated tangles, every step is checked against Newton's laws by sums of the test's own (`mechanics.tests`). Those tests also check that the camp is at rest by dusk, and that a change of riders doesn't jolt it. Each wall has a rig that earns three stars, and a likely mistake that doesn't. Random moves of ends are compared with a plain model, refusals included (`move_end_model.tests`). Page tests cover the gestures, undo, playback, the report's figures, saving, two tabs at once and links. Chromium measures that what hangs at dawn is in the picture, that no tag is cut on Bo's own night, and that the timeline's icons stand apart. It also compares taps with clicks in short windows (`taps.tests`), swipes and drags in each state of the hand (`swipes.tests`), drags grips with the rings in awkward places (`ring_grips.tests`), and ends drags in many ways (`interrupted_drags.tests`). After every event of every page test, the rig on show has to be saved or borrowed, unless something is still held. A phone is Chromium's touch emulation. Sessions of borrowing, changing and undoing are compared with a plain model (`borrowing.tests`). So are a rig's straps through random changes of wall (`setting.tests`), and My wall's stars through changes, nights and Undo in two tabs (`versions.tests`). A few figures that depend on a swing were read from the simulation, so their tests show only that those haven't changed.
+The rest is only tested. The physics is compared with sums done by hand, for a lever, a wide V, a sliding ring, an anchor that's pulled two ways, a pendulum and a sliding teapot. On generated tangles, every step is checked against Newton's laws by sums of the test's own (`mechanics.tests`). Those tests also check that the camp is at rest by dusk, and that a change of riders doesn't jolt it. Each wall has a rig that earns three stars, and a likely mistake that doesn't. Random moves of ends are compared with a plain model, refusals included (`move_end_model.tests`). Page tests cover the gestures, undo, playback, the report's figures, saving, two tabs at once and links. Chromium measures that what hangs at dawn is in the picture, that no tag is cut on Bo's own night, and that the timeline's icons stand apart. It also compares taps with clicks in short windows (`taps.tests`), swipes and drags in each state of the hand (`swipes.tests`), drags grips with the rings in awkward places (`ring_grips.tests`), and ends drags in many ways (`interrupted_drags.tests`). After every event of every page test, the rig on show has to be saved or borrowed, unless something is still held. A phone is Chromium's touch emulation. Sessions of borrowing, changing and undoing are compared with a plain model (`borrowing.tests`). So are a rig's straps through random changes of wall (`rigged_wall.tests`), and My wall's stars through changes, nights and Undo in two tabs (`versions.tests`). A few figures that depend on a swing were read from the simulation, so their tests show only that those haven't changed.
 
 ## Where the brief was silent
 - The teapot's angle is the platform's tilt when the teapot last touched it. It slides from about 10°, so it can survive a steeper tilt that's brief, but a swaying platform can lose it at less.

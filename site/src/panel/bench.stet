@@ -27,14 +27,14 @@ pub view Story() {
 }
 
 pub view Bench() {
-  if not workshop.is_setting { <Story/> }
+  if not workshop.is_form_open { <Story/> }
   if workshop.venue == :mine { <SetterBar/> }
-  if workshop.is_setting { <Setter/><Forecaster/> }
+  if workshop.is_form_open { <Setter/><Forecaster/> }
   <section>
     <RigHeading/>
     <StrapList/>
   </section>
-  if not workshop.is_setting {
+  if not workshop.is_form_open {
     <Hint key={workshop.venue}/>
     <Forecast/>
   }
@@ -78,7 +78,7 @@ view RigHeading() {
 
   <header class="rig-heading">
     <h3>{rig_title(workshop.finished.lender())}</h3>
-    if not workshop.is_setting { <UndoButtons/> }
+    if not workshop.is_form_open { <UndoButtons/> }
     <button
       class="ghost icon small"
       aria-label="Untie everything"

@@ -21,7 +21,7 @@ pub view Caption() {
 }
 
 fn advice() -> Text {
-  if workshop.is_setting {
+  if workshop.is_form_open {
     return "Drag the anchors and the platform, or use the arrow keys on them."
   }
 

@@ -15,17 +15,17 @@ pub view SetterBar() {
       class="small"
       on.click={
         hand.cancel()
-        workshop.set_setting(not workshop.is_setting)
+        workshop.set_form_open(not workshop.is_form_open)
       }
     >
-      if workshop.is_setting {
+      if workshop.is_form_open {
         <Icon name={icons.check}/>"Done"
       } else {
         <Icon name={icons.pencil}/>"Change the wall"
       }
     </button>
     <StartFrom/>
-    if workshop.is_setting { <span class="end"><UndoButtons/></span> }
+    if workshop.is_form_open { <span class="end"><UndoButtons/></span> }
   </div>
 }
 

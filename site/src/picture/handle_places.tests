@@ -4,7 +4,7 @@ import ../rules/layout
 import ../rules/night { Night }
 import ../rules/plan
 import ../rules/samples { any_hung_rig }
-import ../rules/setting { Setting, any_change }
+import ../rules/rigged_wall { RiggedWall, any_change }
 import ../rules/walls { Level }
 
 test "with nothing in the way, the handles are on the strap" {
@@ -21,12 +21,12 @@ test "with nothing in the way, the handles are on the strap" {
 test "on any wall and rig, a handle is near its end, in view, and clear of the dots and its twin" {
   set_time_limit(120s)
   var rng = random.new(each(0..30))
-  var setting = Setting.copy_of(:summit, guidebook.solution(:summit))
+  var rigged = RiggedWall.copy_of(:summit, guidebook.solution(:summit))
   for _ in 0..100 {
-    setting = setting.after(any_change(setting.wall, edit rng)) catch _ { continue }
+    rigged = rigged.after(any_change(rigged.wall, edit rng)) catch _ { continue }
   }
 
-  wall = setting.after(:straps(8)).wall
+  wall = rigged.after(:straps(8)).wall
   rig = any_hung_rig(wall, edit rng)
   dots = layout.points(rig).map(point => layout.position(wall, rig, point))
   for strap in plan.picture(wall, rig, Night(wall, rig).picture()).straps {

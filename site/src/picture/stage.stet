@@ -43,7 +43,7 @@ pub view Stage() {
         is_awake={true}
         selected={workshop.selected}
       />
-      if not workshop.is_setting {
+      if not workshop.is_form_open {
         <rect
           class="backdrop"
           width={scenery.width}
@@ -56,7 +56,7 @@ pub view Stage() {
       // A touch on a control never scrolls. style.css says so too, but not every browser heeds
       // that inside an <svg>.
       <g class="controls" on.touchstart={_ = prevent_default(event.handle)}>
-        if workshop.is_setting { <WallHandles/> } else { <Handles/> }
+        if workshop.is_form_open { <WallHandles/> } else { <Handles/> }
       </g>
     }
   </svg>

@@ -114,9 +114,9 @@ test "a tap on bare rock or the sky, even an unsteady one, lets go of what's in 
 // Flying Pig's guidebook rig has a ring, and the biggest bag of the seven walls.
 test "a drag of anything that can be dragged never scrolls, even from its edge" {
   set_time_limit(120s)
-  is_setting = each(false, true)
+  is_form_open = each(false, true)
   tab = open_touch_screen(667, 800)
-  if is_setting {
+  if is_form_open {
     go_to_my_wall(tab)
     start_from(tab, "Flying Pig")
     change_the_wall(tab)
@@ -127,7 +127,7 @@ test "a drag of anything that can be dragged never scrolls, even from its edge" 
   }
 
   things = css(
-    if is_setting {
+    if is_form_open {
       ".grip circle:last-of-type, .platform .rider, .wall-handle circle.halo"
     } else {
       ".tie-point .dot, .end-handle circle.inked, .grip circle:last-of-type, .bag rect"
@@ -147,15 +147,15 @@ test "the biggest bag is carried by its very bottom, and on a wall that's being 
   tab = open_touch_screen(667, 800)
   go_to_my_wall(tab)
   start_from(tab, "Flying Pig")
-  is_setting = each(false, true)
-  if is_setting { change_the_wall(tab) }
+  is_form_open = each(false, true)
+  if is_form_open { change_the_wall(tab) }
   scroll_to(tab, 30.0)
   before = tab.bounding_box(css(".bag rect"))
   start = pixel_in(tab, before, down: 1.0) + Pixel { y: -3.0 }
   finger.drag(tab, start, start + Pixel { y: -40.0 })
   expect scrolled(tab) == 30.0
   expect (before.y - tab.bounding_box(css(".bag rect")).y).is_near(
-    if is_setting { 0.0 } else { 40.0 },
+    if is_form_open { 0.0 } else { 40.0 },
     1.0,
   )
 }

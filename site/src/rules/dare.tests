@@ -1,9 +1,9 @@
 import ./guidebook
-import ./setting { Setting }
+import ./rigged_wall { RiggedWall }
 import ./walls { Level }
 
 fn invitation(level: Level) -> Invitation {
-  solved = Setting.copy_of(level, guidebook.solution(level))
+  solved = RiggedWall.copy_of(level, guidebook.solution(level))
   dare = Dare.of(solved.wall, solved.rig) else panic("the guidebook's rig should win")
   Invitation { dare, rig: guidebook.first_rig(level) }
 }

@@ -4,7 +4,7 @@ import ./dare { Dare }
 import ./limits
 import ./night { Night }
 import ./rig { Rig }
-import ./setting { Setting }
+import ./rigged_wall { RiggedWall }
 import ./wall { Wall }
 import ./walls { Level }
 
@@ -19,17 +19,17 @@ pub type MyWall { pub readonly wall: Wall, rig: Rig, pub readonly best: Win? = n
 pub MyWall is Json
 
 pub fn MyWall.new() -> MyWall {
-  first = Setting.copy_of(:slab, Level.slab.wall().empty_rig())
+  first = RiggedWall.copy_of(:slab, Level.slab.wall().empty_rig())
   wall = Wall { ..first.wall, title: "My wall" }
   if limits.breach(wall) is not none { panic("the first wall breaks a limit") }
   MyWall { wall, rig: first.rig }
 }
 
-pub fn MyWall.setting(self) -> Setting {
+pub fn MyWall.rigged_wall(self) -> RiggedWall {
   claim result.wall == @wall
   claim if @wall.allows(result.rig) returns is_allowed { is_allowed }
 
-  Setting { wall: @wall, rig: @wall.rig_or_empty(@rig) }
+  RiggedWall { wall: @wall, rig: @wall.rig_or_empty(@rig) }
 }
 
 pub fn MyWall.stars(self) -> Int { @best?.stars else 0 }
@@ -45,16 +45,16 @@ pub fn MyWall.dare(self) -> Dare? {
 }
 
 // Takes a version of the wall. A new one has no `best`, and one from Undo or Redo has what it had.
-pub fn MyWall.keep(edit self, setting: Setting, best: Win?) {
-  require limits.breach(setting.wall) is none
-  claim identical(@wall, setting.wall) and identical(@rig, setting.rig)
+pub fn MyWall.keep(edit self, rigged: RiggedWall, best: Win?) {
+  require limits.breach(rigged.wall) is none
+  claim identical(@wall, rigged.wall) and identical(@rig, rigged.rig)
 
   // The stars stay through a change of rig or of words, and through no other.
-  claim identical(@best, if setting.wall.plays_like(old @wall) { old @best } else { best })
+  claim identical(@best, if rigged.wall.plays_like(old @wall) { old @best } else { best })
 
-  if not setting.wall.plays_like(@wall) { @best = best }
-  @wall = setting.wall
-  @rig = setting.rig
+  if not rigged.wall.plays_like(@wall) { @best = best }
+  @wall = rigged.wall
+  @rig = rigged.rig
 }
 
 // Another tab may have changed the wall while the night was being watched.

@@ -6,7 +6,7 @@ import ./limits
 import ./night { Night }
 import ./progress { StarCount }
 import ./rig { Rig }
-import ./setting { Setting }
+import ./rigged_wall { RiggedWall }
 import ./wall { Wall }
 
 pub data Visit { wall: Wall, guide: Rig, rig: Rig, stars: StarCount = 0 }
@@ -18,7 +18,9 @@ pub fn Visit.from_text(text: Str) -> Visit? {
   if limits.breach(visit.wall) is none { visit } else { none }
 }
 
-pub fn Visit.setting(self) -> Setting { Setting { wall: @wall, rig: @wall.rig_or_empty(@rig) } }
+pub fn Visit.rigged_wall(self) -> RiggedWall {
+  RiggedWall { wall: @wall, rig: @wall.rig_or_empty(@rig) }
+}
 
 pub fn Visit.award(edit self, draft: Draft, morning: Night) {
   // As on the seven, it keeps the most stars that a night on the player's own rig has earned.

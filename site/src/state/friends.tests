@@ -8,15 +8,15 @@ import ../player {
 }
 import ../rules/dare { Invitation }
 import ../rules/guidebook
-import ../rules/setting { Change, Setting }
+import ../rules/rigged_wall { Change, RiggedWall }
 
 with test_tabs
 
 // A link to the first wall, changed so that its guidebook's rig still wins.
 fn link_after(changes: [Change]) -> Text {
-  var setting = Setting.copy_of(:slab, guidebook.solution(:slab))
-  for change in changes { setting = setting.after(change) }
-  dare = Dare.of(setting.wall, setting.rig) else panic("the wall can't be won")
+  var rigged = RiggedWall.copy_of(:slab, guidebook.solution(:slab))
+  for change in changes { rigged = rigged.after(change) }
+  dare = Dare.of(rigged.wall, rigged.rig) else panic("the wall can't be won")
   "/?wall={Invitation { dare }.code()}"
 }
 

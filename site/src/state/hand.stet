@@ -4,7 +4,7 @@
 import ../rules/layout
 import ../rules/limits { Area }
 import ../rules/rig { End, Point, Spot, wall_height, wall_width }
-import ../rules/setting
+import ../rules/rigged_wall
 import ../rules/vector { Vector }
 import ./workshop
 
@@ -243,5 +243,5 @@ pub fn nudge(point: Point, offset: Vector) {
 
 // Unlike a drag, a key's step that would pass a limit is refused.
 pub fn nudge_on_wall(point: Point, offset: Vector) {
-  workshop.change_wall(setting.move(point, picture.nearest(position_of(point) + offset)))
+  workshop.change_wall(rigged_wall.move(point, picture.nearest(position_of(point) + offset)))
 }

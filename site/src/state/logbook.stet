@@ -4,7 +4,7 @@ import ../rules/draft { Draft }
 import ../rules/my_wall { MyWall, Win }
 import ../rules/night { Night }
 import ../rules/progress { Progress }
-import ../rules/setting { Setting }
+import ../rules/rigged_wall { RiggedWall }
 import ../rules/venue { Venue }
 import ../rules/wall { Wall }
 import ../rules/walls { Level }
@@ -27,11 +27,11 @@ pub fn or_last_night(venue: Venue) -> Venue {
 }
 
 // The wall on a tab, and the player's own rig there.
-pub fn setting_at(venue: Venue) -> Setting {
+pub fn rigged_wall_at(venue: Venue) -> RiggedWall {
   match venue {
-    :night(level) => Setting { wall: level.wall(), rig: @saved.rig_for(level) }
-    :mine => @mine.setting()
-    :friends => (friends.current else panic("there's no ninth tab")).setting()
+    :night(level) => RiggedWall { wall: level.wall(), rig: @saved.rig_for(level) }
+    :mine => @mine.rigged_wall()
+    :friends => (friends.current else panic("there's no ninth tab")).rigged_wall()
   }
 }
 
@@ -48,7 +48,7 @@ pub fn note_venue(venue: Venue) { @slot.change(it => it.open(venue)) }
 pub fn note(venue: Venue, wall: Wall, draft: Draft, best: Win?) {
   match venue {
     :night(level) => @slot.change(it => it.keep_rig(level, draft))
-    :mine => @my_slot.change(it => it.keep(Setting { wall, rig: draft.own }, best))
+    :mine => @my_slot.change(it => it.keep(RiggedWall { wall, rig: draft.own }, best))
     :friends => friends.change(wall, visit => visit.rig = draft.own)
   }
 }

@@ -20,7 +20,7 @@ pub live minute = night.minute_of(@frame)
 pub fn start() {
   hand.cancel()
   workshop.finish_change()
-  if workshop.is_setting { workshop.set_setting(false) }
+  if workshop.is_form_open { workshop.set_form_open(false) }
   @film = Frozen.of(Film(workshop.wall, workshop.rig))
   play_from(0)
 }

@@ -8,7 +8,7 @@ import ../rules/my_wall { Win }
 import ../rules/night { Night }
 import ../rules/plan
 import ../rules/rig { End, Point, Refusal, Rig, Spot, least_slack, most_slack }
-import ../rules/setting { Change, Setting }
+import ../rules/rigged_wall { Change, RiggedWall }
 import ../rules/vector { Vector }
 import ../rules/venue { Venue }
 import ../rules/wall { Wall }
@@ -16,12 +16,12 @@ import ../rules/walls { Level }
 import ./logbook
 
 pub var venue = logbook.or_last_night(logbook.saved.venue())
-pub var wall = logbook.setting_at(@venue).wall
-pub var rig = logbook.setting_at(@venue).rig
+pub var wall = logbook.rigged_wall_at(@venue).wall
+pub var rig = logbook.rigged_wall_at(@venue).rig
 pub var selected: Int? = none
 
-// Whether the player is changing the wall, and not the rig.
-pub var is_setting = false
+// While My wall's form is open, the picture's controls move the wall's parts and not the rig's.
+pub var is_form_open = false
 
 // How things stood after the last finished step. They lag behind during a drag, which is one step
 // to undo. The wall and the draft's own rig are the saved ones, as this tab last saw them.
@@ -43,7 +43,7 @@ pub live can_redo = @history.can_redo()
 
 // Whether another tab has changed this wall or its rig.
 pub live is_stale = not logbook.venues.has(@venue)
-  or logbook.setting_at(@venue) != Setting { wall: @finished_wall, rig: @finished.own }
+  or logbook.rigged_wall_at(@venue) != RiggedWall { wall: @finished_wall, rig: @finished.own }
 
 // Whatever the player does, the rig is one that can be saved, shared and opened again.
 tested claim @wall.allows(@rig)
@@ -51,14 +51,14 @@ tested claim @wall.allows(@rig)
 pub fn open(venue: Venue) {
   finish_change()
   @venue = venue
-  @is_setting = false
+  @is_form_open = false
   load_saved()
   logbook.note_venue(venue)
 }
 
 pub fn load_saved() {
   @venue = logbook.or_last_night(@venue)
-  saved = logbook.setting_at(@venue)
+  saved = logbook.rigged_wall_at(@venue)
   @wall = saved.wall
   @rig = saved.rig
   @finished = Draft(@rig)
@@ -135,15 +135,15 @@ fn keep(next: Step) {
   if @selected is some(number) and not @rig.straps.has(number) { @selected = none }
 }
 
-pub fn set_setting(is_setting: Bool) {
-  @is_setting = is_setting
+pub fn set_form_open(is_form_open: Bool) {
+  @is_form_open = is_form_open
   @selected = none
 }
 
 // Returns false, and says why, if the change is refused.
 pub fn change_wall(change: Change) -> ignorable Bool {
   finish_change()
-  changed = Setting { wall: @wall, rig: @rig }.after(change) catch breach {
+  changed = RiggedWall { wall: @wall, rig: @rig }.after(change) catch breach {
     refuse_change(breach)
     return false
   }
@@ -156,7 +156,7 @@ pub fn change_wall(change: Change) -> ignorable Bool {
 // This leaves the change unfinished. Another finger may have removed the anchor meanwhile.
 pub fn drag(point: Point, pointer: Vector) {
   if @rig.has(point) {
-    show(Setting { wall: @wall, rig: @rig }.dragged(point, pointer))
+    show(RiggedWall { wall: @wall, rig: @rig }.dragged(point, pointer))
   }
 }
 
@@ -164,14 +164,14 @@ pub fn refuse_change(breach: Breach) { toasts.show(breach.reason, kind: :warning
 
 pub fn start_from(level: Level) {
   finish_change()
-  show(Setting.copy_of(level, logbook.saved.rig_for(level)))
+  show(RiggedWall.copy_of(level, logbook.saved.rig_for(level)))
   finish_change()
 }
 
-fn show(setting: Setting) {
+fn show(rigged: RiggedWall) {
   if @venue != :mine { panic("only My wall can be changed") }
-  @wall = setting.wall
-  @rig = setting.rig
+  @wall = rigged.wall
+  @rig = rigged.rig
   @selected = none
 }
 

@@ -4,29 +4,29 @@ import ./rig { Strap }
 import ./samples { any_hung_rig, whole_night }
 import ./wall { Happening, Rider }
 
-fn solved(level: Level) -> Setting { Setting.copy_of(level, guidebook.solution(level)) }
+fn solved(level: Level) -> RiggedWall { RiggedWall.copy_of(level, guidebook.solution(level)) }
 
 test "there's room for seven anchors and three bags on every wall, and for no more" {
-  var setting = solved(each(Level.all))
-  while setting.wall.anchors.size < 7 { setting = setting.after(:add_anchor) }
-  while setting.wall.bags.size < 3 { setting = setting.after(:add_bag) }
-  expect setting.after(:add_anchor) fails Breach.anchor_count
-  expect setting.after(:add_bag) fails Breach.bag_count
-  expect Set.of(setting.wall.bags.map(bag => copy bag.name)).size == 3
+  var rigged = solved(each(Level.all))
+  while rigged.wall.anchors.size < 7 { rigged = rigged.after(:add_anchor) }
+  while rigged.wall.bags.size < 3 { rigged = rigged.after(:add_bag) }
+  expect rigged.after(:add_anchor) fails Breach.anchor_count
+  expect rigged.after(:add_bag) fails Breach.bag_count
+  expect Set.of(rigged.wall.bags.map(bag => copy bag.name)).size == 3
 }
 
 test "a number that's far out of range is refused like any other" {
-  (setting, number) = (solved(:slab), each(Int.min_value(), -1, 259, Int.max_value()))
-  expect setting.after(:rating(0, number)) fails Breach.rating
-  expect setting.after(:weight(0, number)) fails Breach.bag_weight
-  expect setting.after(:straps(number)) fails Breach.strap_count
-  expect setting.after(:rings(number)) fails Breach.ring_count
+  (rigged, number) = (solved(:slab), each(Int.min_value(), -1, 259, Int.max_value()))
+  expect rigged.after(:rating(0, number)) fails Breach.rating
+  expect rigged.after(:weight(0, number)) fails Breach.bag_weight
+  expect rigged.after(:straps(number)) fails Breach.strap_count
+  expect rigged.after(:rings(number)) fails Breach.ring_count
 }
 
 test "an event that's put back as it was changes nothing, though another has the same minute" {
   tea = Level.slab.wall().cues[2]
-  setting = solved(:slab).after(:forecast(none, Cue { ..tea, happening: :gust(10) }))
-  expect setting.after(:forecast(tea, tea)) == setting
+  rigged = solved(:slab).after(:forecast(none, Cue { ..tea, happening: :gust(10) }))
+  expect rigged.after(:forecast(tea, tea)) == rigged
 }
 
 // Any change that the page could ask for, of which about a third are past a limit.
@@ -90,13 +90,13 @@ fn untie_from(edit straps: List<Tied>, point: Text) {
 
 test "however a wall is changed, each strap stays on what it was tied to, unless that has gone" {
   var rng = random.new(each(0..150))
-  var setting = solved(:summit).after(:straps(8)).after(:rings(3))
-  setting.rig = any_hung_rig(setting.wall, edit rng)
+  var rigged = solved(:summit).after(:straps(8)).after(:rings(3))
+  rigged.rig = any_hung_rig(rigged.wall, edit rng)
   var names = Names { anchors: [0, 1, 2, 3, 4], bags: [0, 1], straps: List.filled_by(8, at => at) }
-  var expected = described(setting.rig, names)
+  var expected = described(rigged.rig, names)
   for step in 10..70 {
-    change = any_change(setting.wall, edit rng)
-    setting = setting.after(change) catch _ { continue }
+    change = any_change(rigged.wall, edit rng)
+    rigged = rigged.after(change) catch _ { continue }
     match change {
       :add_anchor => names.anchors.push(step)
       :add_bag => names.bags.push(step)
@@ -106,20 +106,20 @@ test "however a wall is changed, each strap stays on what it was tied to, unless
     }
 
     names.straps = expected.map(strap => strap.name)
-    expect described(setting.rig, names) == expected and setting.wall.allows(setting.rig)
+    expect described(rigged.rig, names) == expected and rigged.wall.allows(rigged.rig)
   }
 }
 
 // A load that wasn't a number would be more than no rating, and so would earn stars.
 test "on any wall that can be set, a night's loads and tilt are numbers" {
   set_time_limit(120s)
-  var rng = random.new(each(0..20)), setting = solved(:summit)
+  var rng = random.new(each(0..20)), rigged = solved(:summit)
   for _ in 0..200 {
-    setting = setting.after(any_change(setting.wall, edit rng)) catch _ { continue }
+    rigged = rigged.after(any_change(rigged.wall, edit rng)) catch _ { continue }
   }
 
-  setting = setting.after(:straps(8))
-  morning = whole_night(setting.wall, any_hung_rig(setting.wall, edit rng))
+  rigged = rigged.after(:straps(8))
+  morning = whole_night(rigged.wall, any_hung_rig(rigged.wall, edit rng))
   expect morning.camp.bodies.all(body => body.center.length().is_finite())
   expect morning.camp.tilt().is_finite() and morning.strap_peaks.all(peak => peak.load.is_finite())
 }

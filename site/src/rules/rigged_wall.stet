@@ -1,4 +1,4 @@
-// A wall that the player is setting, with the rig that stays tied to it as it changes.
+// A wall with its rig, and the changes that a player can make to the wall while the rig stays tied.
 import ./layout
 import ./limits { Breach, anchor_area, is_within_limits, platform_area }
 import ./rig { Point, Rig, Spot }
@@ -6,7 +6,7 @@ import ./vector { Vector }
 import ./wall { Anchor, Bag, Cue, Gear, Wall }
 import ./walls { Level }
 
-pub data Setting { wall: Wall, rig: Rig }
+pub data RiggedWall { wall: Wall, rig: Rig }
 
 // Anchors and bags go by their index. An event is changed by taking it out and putting another in.
 pub type Change =
@@ -27,11 +27,11 @@ pub type Change =
   | forecast(removed: Cue?, added: Cue?)
 
 // The story is left behind, since a player couldn't keep it true.
-pub fn Setting.copy_of(level: Level, take rig: Rig) -> Setting {
-  Setting { wall: Wall { ..level.wall(), story: "" }, rig }
+pub fn RiggedWall.copy_of(level: Level, take rig: Rig) -> RiggedWall {
+  RiggedWall { wall: Wall { ..level.wall(), story: "" }, rig }
 }
 
-pub fn Setting.after(self, change: Change) -> Setting {
+pub fn RiggedWall.after(self, change: Change) -> RiggedWall {
   // No change gets past a limit, or leaves a rig that the wall doesn't allow.
   claim if succeeds { is_within_limits(result.wall) }
   claim if succeeds and @wall.allows(@rig) returns true {
@@ -61,7 +61,7 @@ pub fn Setting.after(self, change: Change) -> Setting {
 
   wall = @wall_after(change)
   if limits.breach(wall) is some(breach) { fail breach }
-  Setting { rig: @rig_after(change, wall), wall }
+  RiggedWall { rig: @rig_after(change, wall), wall }
 }
 
 // Moves an anchor, or else the platform, which its middle eye stands for.
@@ -70,7 +70,7 @@ pub fn move(point: Point, spot: Spot) -> Change {
 }
 
 // Takes an anchor or the platform as near to the pointer as the limits allow, on a straight line.
-pub fn Setting.dragged(self, point: Point, pointer: Vector) -> Setting {
+pub fn RiggedWall.dragged(self, point: Point, pointer: Vector) -> RiggedWall {
   area = if point is :anchor(_) { anchor_area } else { platform_area }
   (here, there) = (layout.position(@wall, @rig, point), area.nearest(pointer))
   steps = distance(there, here) + 1
@@ -91,7 +91,7 @@ spec fn is_same_thing(wall: Wall, point: Point, before: Wall, was: Point) -> Boo
   }
 }
 
-fn Setting.wall_after(self, change: Change) -> Wall {
+fn RiggedWall.wall_after(self, change: Change) -> Wall {
   var wall = @wall
   match change {
     :title(title) => wall.title = title
@@ -123,7 +123,7 @@ fn Setting.wall_after(self, change: Change) -> Wall {
   wall
 }
 
-fn Setting.rig_after(self, change: Change, wall: Wall) -> Rig {
+fn RiggedWall.rig_after(self, change: Change, wall: Wall) -> Rig {
   match change {
     :add_anchor => @rig.with_anchor()
     :remove_anchor(index) => @rig.without(:anchor(index))
@@ -135,7 +135,7 @@ fn Setting.rig_after(self, change: Change, wall: Wall) -> Rig {
   }
 }
 
-fn Setting.free_name(self) -> Text {
+fn RiggedWall.free_name(self) -> Text {
   var number = @wall.bags.size + 1
   while @wall.bags.any(bag => bag.name == "Bag {number}") { number += 1 }
   "Bag {number}"
@@ -144,7 +144,7 @@ fn Setting.free_name(self) -> Text {
 // A spot with room round it, near the place that's `drop` below the platform. These are 25 spots
 // that are over a meter apart, and a wall has fewer points, so one is always 50 cm clear of them
 // all.
-fn Setting.free_spot(self, drop: F64) -> Spot {
+fn RiggedWall.free_spot(self, drop: F64) -> Spot {
   wanted = layout.vector_of(@wall.platform) + Vector { y: drop }
   taken = layout.points(@rig).map(point => layout.position(@wall, @rig, point))
     + @wall.bags.map(bag => layout.vector_of(bag.spot))
