@@ -1,6 +1,7 @@
 // The wall that the player has set, with their rig and their stars there.
 import json { Json }
 import ./dare { Dare }
+import ./draft { Draft }
 import ./limits
 import ./night { Night }
 import ./rig { Rig }
@@ -45,16 +46,18 @@ pub fn MyWall.dare(self) -> Dare? {
 }
 
 // Takes a version of the wall. A new one has no `best`, and one from Undo or Redo has what it had.
-pub fn MyWall.keep(edit self, rigged: RiggedWall, best: Win?) {
-  require limits.breach(rigged.wall) is none
-  claim identical(@wall, rigged.wall) and identical(@rig, rigged.rig)
+pub fn MyWall.keep(edit self, wall: Wall, draft: Draft, best: Win?) {
+  require limits.breach(wall) is none
+
+  // It's the player's own rig that's saved, whichever is being shown.
+  claim identical(@wall, wall) and identical(@rig, draft.own)
 
   // The stars stay through a change of rig or of words, and through no other.
-  claim identical(@best, if rigged.wall.plays_like(old @wall) { old @best } else { best })
+  claim identical(@best, if wall.plays_like(old @wall) { old @best } else { best })
 
-  if not rigged.wall.plays_like(@wall) { @best = best }
-  @wall = rigged.wall
-  @rig = rigged.rig
+  if not wall.plays_like(@wall) { @best = best }
+  @wall = wall
+  @rig = draft.own
 }
 
 // Another tab may have changed the wall while the night was being watched.

@@ -9,8 +9,15 @@ import ./rig { Rig }
 import ./rigged_wall { RiggedWall }
 import ./wall { Wall }
 
-pub data Visit { wall: Wall, guide: Rig, rig: Rig, stars: StarCount = 0 }
-Visit is Json { is_saved = true }
+// The player's rig is private, so that it's saved by `keep_rig` alone, and never read unchecked.
+pub type Visit {
+  pub readonly wall: Wall,
+  pub readonly guide: Rig,
+  rig: Rig,
+  pub readonly stars: StarCount = 0,
+}
+
+pub Visit is Json { is_saved = true }
 
 // Returns none for a damaged one.
 pub fn Visit.from_text(text: Str) -> Visit? {
@@ -19,7 +26,19 @@ pub fn Visit.from_text(text: Str) -> Visit? {
 }
 
 pub fn Visit.rigged_wall(self) -> RiggedWall {
+  // A saved rig is used if its wall allows it, and only then.
+  claim identical(result.wall, @wall)
+  claim if @wall.allows(result.rig) returns is_allowed { is_allowed }
+  claim if @wall.allows(@rig) { identical(result.rig, @rig) }
+
   RiggedWall { wall: @wall, rig: @wall.rig_or_empty(@rig) }
+}
+
+pub fn Visit.keep_rig(edit self, draft: Draft) {
+  // It's the player's own rig that's saved, whichever is being shown, and nothing else changes.
+  claim identical(self, Visit { ..old self, rig: draft.own })
+
+  @rig = draft.own
 }
 
 pub fn Visit.award(edit self, draft: Draft, morning: Night) {

@@ -48,8 +48,8 @@ pub fn note_venue(venue: Venue) { @slot.change(it => it.open(venue)) }
 pub fn note(venue: Venue, wall: Wall, draft: Draft, best: Win?) {
   match venue {
     :night(level) => @slot.change(it => it.keep_rig(level, draft))
-    :mine => @my_slot.change(it => it.keep(RiggedWall { wall, rig: draft.own }, best))
-    :friends => friends.change(wall, visit => visit.rig = draft.own)
+    :mine => @my_slot.change(it => it.keep(wall, draft, best))
+    :friends => friends.change(wall, visit => visit.keep_rig(draft))
   }
 }
 
