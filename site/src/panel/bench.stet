@@ -77,7 +77,7 @@ view RigHeading() {
   live rings = workshop.rig.spare_rings().with_noun("ring", "rings")
 
   <header class="rig-heading">
-    <h3>{rig_title(workshop.finished.lender())}</h3>
+    <h3>{rig_title(workshop.draft.lender())}</h3>
     if not workshop.is_form_open { <UndoButtons/> }
     <button
       class="ghost icon small"

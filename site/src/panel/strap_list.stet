@@ -41,11 +41,6 @@ view Adjuster(number: Int, strap: Strap) {
   live span = layout.span(workshop.wall, workshop.rig, strap)
   live length = layout.length(workshop.wall, workshop.rig, strap)
 
-  fn lengthen(centimeters: Int) {
-    workshop.set_length(number, @length + centimeters)
-    workshop.finish_change()
-  }
-
   // A slider that's removed never hears that it was let go.
   task let_go_on_closing {
     on_exit(() => hand.set_sliding(false))
@@ -54,7 +49,7 @@ view Adjuster(number: Int, strap: Strap) {
 
   <div class="adjuster">
     <div class="slider">
-      <button class="icon small" aria-label="Shorten" on.click={lengthen(-1)}>
+      <button class="icon small" aria-label="Shorten" on.click={workshop.lengthen(number, -1)}>
         <Icon name={icons.minus}/>
       </button>
       // The hand finishes each change. A browser's own `change` may come mid-drag, or not at all.
@@ -66,12 +61,12 @@ view Adjuster(number: Int, strap: Strap) {
         max={most_slack}
         value={Int(strap.slack)}
         on.pointerdown={hand.set_sliding(true)}
-        on.input={workshop.set_length(number, @span + value)}
+        on.input={workshop.slide(number, value)}
         on.pointerup={hand.set_sliding(false)}
         on.pointercancel={hand.set_sliding(false)}
         on.lostpointercapture={hand.set_sliding(false)}
       />
-      <button class="icon small" aria-label="Lengthen" on.click={lengthen(1)}>
+      <button class="icon small" aria-label="Lengthen" on.click={workshop.lengthen(number, 1)}>
         <Icon name={icons.plus}/>
       </button>
     </div>

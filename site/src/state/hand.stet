@@ -57,7 +57,7 @@ tested claim workshop.is_finished or @carried is not none or @is_sliding
 task finish_what_a_drag_left {
   run while not workshop.is_finished and @carried is none and not @is_sliding
 
-  workshop.finish_change()
+  workshop.keep_drag()
 }
 
 // A strap that's half tied may be on a ring that has since been taken off, and an end may be that
@@ -187,10 +187,7 @@ pub fn move(position: Vector, id: Int) {
   }
 
   :carrying(point, grip, start) = @gesture else return
-  match point {
-    :ring(_) | :bag(_) => workshop.move(point, layout.spot_near(position + grip, start: start))
-    :anchor(_) | :eye(_) => workshop.drag(point, position + grip)
-  }
+  workshop.drag(point, position + grip, start)
 }
 
 pub fn release(position: Vector, id: Int) {
@@ -204,7 +201,7 @@ pub fn release(position: Vector, id: Int) {
   aim = (@in_hand, @target)
   is_first_press = @gesture is :drawing(_)
   @gesture = :idle
-  workshop.finish_change()
+  workshop.keep_drag()
   (some(held), some(point)) = aim else return
   if is_first_press and held == :new_strap(point) {
     @gesture = :picked(held)
@@ -223,7 +220,7 @@ pub fn interrupt(id: Int) {
 // Drops a strap that's half tied or an end that's being moved, and puts back whatever is being
 // carried.
 pub fn cancel() {
-  if @carried is not none { workshop.abandon_change() }
+  if @carried is not none { workshop.abandon_drag() }
   @gesture = :idle
 }
 
@@ -231,14 +228,13 @@ pub fn cancel() {
 // The slider goes with the selection, so the rest of a drag of it changes nothing.
 pub fn drop() {
   had_end = @moving_end is not none or @gesture is :pinching(_, _)
-  if @is_sliding { workshop.abandon_change() }
+  if @is_sliding { workshop.abandon_drag() }
   if @is_sliding or not had_end { workshop.select(none) }
   cancel()
 }
 
 pub fn nudge(point: Point, offset: Vector) {
   workshop.move(point, layout.spot_near(position_of(point) + offset))
-  workshop.finish_change()
 }
 
 // Unlike a drag, a key's step that would pass a limit is refused.

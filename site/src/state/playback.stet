@@ -19,7 +19,7 @@ pub live minute = night.minute_of(@frame)
 
 pub fn start() {
   hand.cancel()
-  workshop.finish_change()
+  workshop.keep_drag()
   if workshop.is_form_open { workshop.set_form_open(false) }
   @film = Frozen.of(Film(workshop.wall, workshop.rig))
   play_from(0)
@@ -56,7 +56,7 @@ fn move_to(position: F64) {
   if @frame == last_frame and @film is some(film) {
     @is_playing = false
     @has_dawned = true
-    logbook.award(workshop.venue, workshop.finished, film.morning)
+    logbook.award(workshop.venue, workshop.draft, film.morning)
   }
 }
 
