@@ -5,19 +5,12 @@ import widgets/menus
 import ../rules/wall { Anchor, Bag, Gear }
 import ../rules/walls { Level }
 import ../rules/words
-import ../state/hand
 import ../state/workshop { change_wall }
 import ./bench { UndoButtons }
 
 pub view SetterBar() {
   <div class="setter-bar">
-    <button
-      class="small"
-      on.click={
-        hand.cancel()
-        workshop.set_form_open(not workshop.is_form_open)
-      }
-    >
+    <button class="small" on.click={workshop.set_form_open(not workshop.is_form_open)}>
       if workshop.is_form_open {
         <Icon name={icons.check}/>"Done"
       } else {
@@ -33,14 +26,7 @@ view StartFrom() {
   <menus.Menu class="small">
     view label() { "Start from"<Icon name={icons.chevron_down}/> }
     for level in Level.all {
-      <menus.MenuItem
-        on.click={
-          hand.cancel()
-          workshop.start_from(level)
-        }
-      >
-        {level.wall().title}
-      </menus.MenuItem>
+      <menus.MenuItem on.click={workshop.start_from(level)}>{level.wall().title}</menus.MenuItem>
     }
   </menus.Menu>
 }

@@ -4,7 +4,6 @@ import ../picture/straps
 import ../rules/layout
 import ../rules/rig { Strap, least_slack, most_slack }
 import ../rules/words
-import ../state/hand
 import ../state/workshop
 
 pub view StrapList() {
@@ -43,7 +42,7 @@ view Adjuster(number: Int, strap: Strap) {
 
   // A slider that's removed never hears that it was let go.
   task let_go_on_closing {
-    on_exit(() => hand.set_sliding(false))
+    on_exit(() => workshop.set_sliding(false))
     await until false
   }
 
@@ -52,7 +51,7 @@ view Adjuster(number: Int, strap: Strap) {
       <button class="icon small" aria-label="Shorten" on.click={workshop.lengthen(number, -1)}>
         <Icon name={icons.minus}/>
       </button>
-      // The hand finishes each change. A browser's own `change` may come mid-drag, or not at all.
+      // A browser's own `change` may come mid-drag, or not at all, so it can't mark a drag's end.
       <input
         type="range"
         aria-label="Slack"
@@ -60,11 +59,11 @@ view Adjuster(number: Int, strap: Strap) {
         min={least_slack}
         max={most_slack}
         value={Int(strap.slack)}
-        on.pointerdown={hand.set_sliding(true)}
+        on.pointerdown={workshop.set_sliding(true)}
         on.input={workshop.slide(number, value)}
-        on.pointerup={hand.set_sliding(false)}
-        on.pointercancel={hand.set_sliding(false)}
-        on.lostpointercapture={hand.set_sliding(false)}
+        on.pointerup={workshop.set_sliding(false)}
+        on.pointercancel={workshop.set_sliding(false)}
+        on.lostpointercapture={workshop.set_sliding(false)}
       />
       <button class="icon small" aria-label="Lengthen" on.click={workshop.lengthen(number, 1)}>
         <Icon name={icons.plus}/>

@@ -4,6 +4,7 @@ import ../rules/layout
 import ../rules/rig { End, Point }
 import ../rules/vector { Vector }
 import ../rules/words
+import ../state/gesture { StrapEnd, snap_distance }
 import ../state/hand
 import ../state/workshop
 import ./figures { coordinates, depth, half_width, placement, translation }
@@ -24,7 +25,11 @@ pub view Handles() {
   )
 
   for strap in workshop.planned.straps {
-    <path class="strap-handle" d="{straps.path(strap)}" on.pointerdown={choose(strap.number)}/>
+    <path
+      class="strap-handle"
+      d="{straps.path(strap)}"
+      on.pointerdown={hand.press_strap(strap.number)}
+    />
   }
   if hand.origin is some(from) and hand.loose_end is some(end) {
     <path class="loose-strap" d="M{coordinates(hand.position_of(from))}L{coordinates(end)}"/>
@@ -47,16 +52,11 @@ pub view Handles() {
   }
 }
 
-fn choose(strap: Int) {
-  hand.cancel()
-  workshop.select(strap)
-}
-
 view EndHandles(strap: StrapState, ring_grips: [Vector]) {
   live places = handle_places.places(strap, fixed_controls() + ring_grips, patches())
 
   for index, end in End.all key index {
-    <EndHandle held={hand.StrapEnd { number: strap.number, end }} place={@places[index]}/>
+    <EndHandle held={StrapEnd { number: strap.number, end }} place={@places[index]}/>
   }
 }
 
@@ -99,7 +99,7 @@ fn sleepers() -> Patch {
   }
 }
 
-view EndHandle(held: hand.StrapEnd, place: Vector) {
+view EndHandle(held: StrapEnd, place: Vector) {
   point = workshop.rig.straps.get(held.number)?.point_at(held.end) else return
   toward_dot = hand.position_of(point) - place
 
@@ -145,7 +145,7 @@ view TiePoint(point: Point, position: Vector) {
   >
     // A press has to land on a point from as far away as a loose strap snaps to it. This is
     // never removed, or the picture wouldn't hear the end of a touch that began on it.
-    <circle r={if hand.origin is none { 0.0 } else { hand.snap_distance }} fill="transparent"/>
+    <circle r={if hand.origin is none { 0.0 } else { snap_distance }} fill="transparent"/>
     <circle class="halo" r="27"/>
     <circle class="dot" r="6.5"/>
   </g>
@@ -228,7 +228,7 @@ view RingMover(number: Int, position: Vector, place: Vector) {
   var taken_at = Vector {}
 
   // A grip that's held stays with the pointer, even if it passes a better place.
-  live offset = if hand.carried == :ring(number) {
+  live offset = if workshop.carried == :ring(number) {
     grip_places.in_picture(position + @taken_at) - position
   } else {
     place - position

@@ -24,10 +24,10 @@ pub view Stage() {
     viewBox="0 0 {scenery.width} {scenery.height}"
     role="group"
     aria-label="The cliff"
-    on.pointerdown={hand.touch(position_of(event), event.id)}
-    on.pointermove={hand.move(position_of(event), event.id)}
-    on.pointerup={hand.release(position_of(event), event.id)}
-    on.pointercancel={hand.interrupt(event.id)}
+    on.pointerdown={hand.pointer_down(position_of(event), event.id)}
+    on.pointermove={hand.pointer_move(position_of(event), event.id)}
+    on.pointerup={hand.pointer_up(position_of(event), event.id)}
+    on.pointercancel={hand.pointer_lost(event.id)}
     on.lostpointercapture={lose_pointer(event)}
     on.touchend={end_touch(event.handle)}
   >
@@ -69,7 +69,7 @@ fn position_of(event: PointerEvent) -> Vector {
 // This is all that's heard if a menu swallows a release. A control loses the pointer too, to the
 // picture, as a drag begins.
 fn lose_pointer(event: PointerEvent) {
-  if event.target_is_self { hand.interrupt(event.id) }
+  if event.target_is_self { hand.pointer_lost(event.id) }
 }
 
 // A browser follows a tap with a click on whatever is under the finger by then, which may be a

@@ -2,7 +2,6 @@
 import ../rules/film { Film }
 import ../rules/night { frames_per_second, last_frame }
 import ../rules/venue { Venue }
-import ./hand
 import ./logbook
 import ./workshop
 
@@ -18,9 +17,7 @@ pub live frame = @position.to_int_clamped(0, last_frame)
 pub live minute = night.minute_of(@frame)
 
 pub fn start() {
-  hand.cancel()
-  workshop.keep_drag()
-  if workshop.is_form_open { workshop.set_form_open(false) }
+  workshop.close_for_the_night()
   @film = Frozen.of(Film(workshop.wall, workshop.rig))
   play_from(0)
 }
@@ -32,7 +29,6 @@ pub fn stop() {
 }
 
 pub fn move_camp(venue: Venue) {
-  hand.cancel()
   stop()
   workshop.open(venue)
 }
@@ -80,6 +76,5 @@ task play {
 task follow_other_tabs {
   run while workshop.is_stale and @film is none
 
-  hand.cancel()
   workshop.load_saved()
 }

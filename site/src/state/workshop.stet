@@ -1,4 +1,6 @@
-// The wall that's being rigged, the rig so far, and every way to change them.
+// The wall that's being rigged, the rig so far, and every way to change them. An edit is a step,
+// which is saved and can be undone, as soon as it's made. A drag changes only what's shown, until
+// it's kept as a step or abandoned.
 import extra/undo
 import widgets/toasts
 import ../rules/draft { Draft, Lender }
@@ -13,6 +15,7 @@ import ../rules/vector { Vector }
 import ../rules/venue { Venue }
 import ../rules/wall { Wall }
 import ../rules/walls { Level }
+import ./gesture { Gesture }
 import ./logbook
 
 pub var venue = logbook.or_last_night(logbook.saved.venue())
@@ -23,6 +26,11 @@ pub live wall = @shown.wall
 pub live rig = @shown.rig
 
 pub var selected: Int? = none
+
+// What the player is holding. The Slack slider is apart, since a half-tied strap outlasts it.
+internal var gesture = Gesture.idle
+internal var is_sliding = false
+pub live carried: Point? = if @gesture is :carrying(point, _, _) { point } else { none }
 
 // While My wall's form is open, the picture's controls move the wall's parts and not the rig's.
 pub var is_form_open = false
@@ -50,7 +58,7 @@ pub live dusk = Night(@wall, @rig).picture()
 pub live planned = plan.picture(@wall, @rig, @dusk)
 pub live untied = layout.untied_loads(@rig)
 pub live is_borrowed = @draft.lender() is not none
-pub live is_finished = @shown == @finished.shown()
+live is_finished = @shown == @finished.shown()
 pub live can_undo = @history.can_undo()
 pub live can_redo = @history.can_redo()
 
@@ -61,19 +69,15 @@ pub live is_stale =
 // Whatever the player does, the rig is one that can be saved, shared and opened again.
 tested claim @wall.allows(@rig)
 
+// Once the player has let go, what's on show is saved or is marked as borrowed.
+tested claim @is_finished or @carried is not none or @is_sliding
+
 // Makes one step of whatever has changed in what's shown, and saves it.
 fn finish_step() {
   var next = Version { wall: @shown.wall, draft: @finished.draft }
   next.draft.change(@shown.rig)
   take_step(next)
 }
-
-// Keeps a drag as far as it has got, as a step of its own. With no drag, it does nothing.
-pub fn keep_drag() {
-  if not @is_finished { finish_step() }
-}
-
-pub fn abandon_drag() { @shown = @finished.shown() }
 
 fn take_step(take next: Version) {
   if next == @finished { return }
@@ -95,6 +99,64 @@ fn go_to(step: Step) {
   if @selected is some(number) and not @rig.straps.has(number) { @selected = none }
 }
 
+// Moves something that's being carried, which was at `start` when it was taken up.
+internal fn drag(point: Point, position: Vector, start: Spot) {
+  if point is :ring(_) | :bag(_) {
+    spot = layout.spot_near(position, start: start)
+    place(edit @shown.rig, point, spot) catch refusal { refuse(refusal) }
+  } else if @rig.has(point) {
+    // Another finger may have removed the anchor meanwhile.
+    show_wall(@shown.dragged(point, position))
+  }
+}
+
+// An arrow key on the slider is a drag that nothing holds, so it's kept at once.
+pub fn slide(number: Int, slack: Slack) {
+  @shown.rig.set_slack(number, slack)
+  keep_drag_if_let_go()
+}
+
+pub fn set_sliding(is_sliding: Bool) {
+  @is_sliding = is_sliding
+  keep_drag_if_let_go()
+}
+
+// A drag can end without a release, as when a key starts another gesture.
+internal fn set_gesture(gesture: Gesture) {
+  @gesture = gesture
+  keep_drag_if_let_go()
+}
+
+// Ends the gesture, and leaves anything that was being carried where it is.
+internal fn finish_gesture() {
+  @gesture = :idle
+  keep_drag()
+}
+
+// Ends the gesture, and puts back anything that was being carried.
+internal fn abandon_gesture() {
+  if @carried is not none { abandon_drag() }
+  @gesture = :idle
+}
+
+fn keep_drag_if_let_go() {
+  if @carried is none and not @is_sliding { keep_drag() }
+}
+
+// Keeps a drag as far as it has got, as a step of its own. A key or another finger can replace the
+// rig in the middle of one, so whatever does that calls this first.
+fn keep_drag() {
+  if not @is_finished { finish_step() }
+}
+
+internal fn abandon_drag() { @shown = @finished.shown() }
+
+// No gesture outlasts a change of scene. What's carried goes back, and the slider stays as it is.
+fn clear_the_hand() {
+  abandon_gesture()
+  keep_drag()
+}
+
 pub fn step_back() { retrace((history, step) => history.undo(edit step)) }
 
 pub fn step_forward() { retrace((history, step) => history.redo(edit step)) }
@@ -106,14 +168,16 @@ fn retrace(move: fn(edit undo.History<Step>, edit Step) -> Bool) {
 }
 
 pub fn open(venue: Venue) {
-  keep_drag()
+  clear_the_hand()
   @venue = venue
   @is_form_open = false
   load_saved()
   logbook.note_venue(venue)
 }
 
+// A drag isn't kept here, since saving it would erase another tab's work.
 pub fn load_saved() {
+  abandon_gesture()
   @venue = logbook.or_last_night(@venue)
   @shown = logbook.rigged_wall_at(@venue)
   @finished = Version.of(@shown)
@@ -121,7 +185,13 @@ pub fn load_saved() {
   @history.clear()
 }
 
+pub fn close_for_the_night() {
+  clear_the_hand()
+  if @is_form_open { set_form_open(false) }
+}
+
 pub fn set_form_open(is_form_open: Bool) {
+  clear_the_hand()
   @is_form_open = is_form_open
   @selected = none
 }
@@ -157,7 +227,7 @@ pub fn change_wall(change: Change) -> ignorable Bool {
 pub fn refuse_change(breach: Breach) { toasts.show(breach.reason, kind: :warning) }
 
 pub fn start_from(level: Level) {
-  keep_drag()
+  clear_the_hand()
   show_wall(RiggedWall.copy_of(level, logbook.saved.rig_for(level)))
   finish_step()
 }
@@ -213,19 +283,6 @@ pub fn add_ring(number: Int) {
 }
 
 pub fn remove_ring(number: Int) { edit_rig(rig => rig.remove_ring(number)) }
-
-// A drag changes only what's shown, until it's kept or abandoned. `start` is where it began.
-pub fn drag(point: Point, position: Vector, start: Spot) {
-  if point is :ring(_) | :bag(_) {
-    spot = layout.spot_near(position, start: start)
-    place(edit @shown.rig, point, spot) catch refusal { refuse(refusal) }
-  } else if @rig.has(point) {
-    // Another finger may have removed the anchor meanwhile.
-    show_wall(@shown.dragged(point, position))
-  }
-}
-
-pub fn slide(number: Int, slack: Slack) { @shown.rig.set_slack(number, slack) }
 
 // The anchors and the platform are the wall's, so they stay where they are.
 fn place(edit rig: Rig, point: Point, spot: Spot) {
