@@ -194,8 +194,8 @@
   .straps li.open { position: fixed; z-index: 1; inset: auto 8px 8px; margin: 0; padding: 4px; box-shadow: 0 0 0 1px var(--border), 0 0 24px #000a }
 }
 
-/* On a phone most of the sky is cropped, which leaves more room for fingers. Stage, in
-   stage.stet, has these two figures too. */
+/* On a phone most of the sky is cropped, which leaves more room for fingers. The 600px
+   and the 124% are in picture/sizes.stet too, and sizes.tests checks that they agree. */
 @media (max-width: 600px) {
   .stage { width: 124%; max-width: none }
   :is(.strap-tag, .anchor-label) > * { scale: 1.15 }

@@ -1,6 +1,6 @@
 // The mouse and the fingers, for the page tests.
 import test_tabs { BoundingBox, BrowserTab, css }
-import ./picture/scenery
+import ./picture/sizes { picture_width }
 import ./rules/vector { Vector }
 
 // A Vector is a place on the wall in centimeters, as it is in the program.
@@ -81,7 +81,7 @@ pub fn pixel_in(tab: BrowserTab, box: BoundingBox, across: F64 = 0.5, down: F64 
 
 // How far on the page a way across the wall is.
 pub fn in_pixels(tab: BrowserTab, way: Vector) -> Pixel {
-  Pixel { x: way.x, y: way.y } * (tab.bounding_box(css(".stage")).width / scenery.width)
+  Pixel { x: way.x, y: way.y } * (tab.bounding_box(css(".stage")).width / picture_width)
 }
 
 // How many pixels of the page are above the window.

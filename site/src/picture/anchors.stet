@@ -4,6 +4,7 @@ import ../rules/vector { Vector }
 import ../rules/wall { Anchor, Gear, Wall }
 import ../rules/words
 import ./figures { translation }
+import ./sizes { half_label }
 
 // A class for the share of its rating that an anchor bears.
 pub fn strain(share: F64) -> Literal {
@@ -85,7 +86,15 @@ pub view Label(wall: Wall, index: Int, state: AnchorState, place: Vector) {
   live load = state.force.length()
 
   <g class="anchor-label" transform={translation(place)}>
-    <rect x="-54" y="-18" width="108" height="36" rx="8" fill="#241b38" opacity="0.85"/>
+    <rect
+      x={-half_label.x}
+      y={-half_label.y}
+      width={2.0 * half_label.x}
+      height={2.0 * half_label.y}
+      rx="8"
+      fill="#241b38"
+      opacity="0.85"
+    />
     <text y="-3" font-size="13" fill={if @anchor.gear == :weak_bolt { "#ffac5e" } else { "white" }}>
       {words.point_title(wall, :anchor(index))}
     </text>

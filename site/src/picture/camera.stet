@@ -3,12 +3,12 @@ import ../rules/film { Film }
 import ../rules/frame { Frame }
 import ../rules/layout
 import ../rules/night { Night, last_frame }
-import ../rules/rig { Point, wall_height, wall_width }
+import ../rules/rig { Point, wall_width }
 import ../rules/vector { Vector }
 import ../rules/wall { Wall }
 import ./figures
+import ./sizes { picture_height }
 
-const height = F64(wall_height)
 const cliff_edge = F64(wall_width)
 
 // A view that's pulled back leaves this much room round the camp, and more below for the clock.
@@ -23,7 +23,7 @@ pub data Camera { zoom: F64 = 1.0, shift: Vector = Vector {} }
 pub fn Camera.transform(self) -> Text { "{figures.translation(@shift)} scale({@zoom.to_fixed(4)})" }
 
 // How far down the wall the picture's bottom edge is.
-pub fn Camera.bottom(self) -> F64 { (height - @shift.y) / @zoom }
+pub fn Camera.bottom(self) -> F64 { (picture_height - @shift.y) / @zoom }
 
 // The camera at dawn, which is in place by the frame when the camp would first be out of sight.
 pub data Pullback { camera: Camera, by_frame: Int }
@@ -64,12 +64,12 @@ fn corners(wall: Wall, hanging: Set<Point>, frame: Frame) -> List<Vector> {
 }
 
 fn fits(places: [Vector], width: F64) -> Bool {
-  places.all(place => 0.0 <= place.x <= width and 0.0 <= place.y <= height)
+  places.all(place => 0.0 <= place.x <= width and 0.0 <= place.y <= picture_height)
 }
 
 // Takes in these places and the whole wall. The cliff's edge stays where it is, if there's room.
 fn framing(places: [Vector], width: F64) -> Camera {
-  var left = 0.0, top = 0.0, right = cliff_edge, bottom = height
+  var left = 0.0, top = 0.0, right = cliff_edge, bottom = picture_height
   for place in places {
     left = min(left, place.x - margin)
     top = min(top, place.y - margin)
@@ -77,7 +77,7 @@ fn framing(places: [Vector], width: F64) -> Camera {
     bottom = max(bottom, place.y)
   }
 
-  zoom = min(width / (right - left), (height - clock_height) / (bottom - top))
+  zoom = min(width / (right - left), (picture_height - clock_height) / (bottom - top))
   x = min(max(cliff_edge * (1.0 - zoom), -left * zoom), width - right * zoom)
   Camera { zoom, shift: Vector { x, y: -top * zoom } }
 }

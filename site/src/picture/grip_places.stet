@@ -1,11 +1,7 @@
 // Where each ring's grip goes. That's just to its left, unless something is in the way.
 import ../rules/vector { Vector }
-import ./handle_places { Patch }
-
-pub const grip_radius = 12.0
-
-// From this far, all of a grip is clear of the circle in which a press can go to a dot.
-const room = 46.0
+import ./placing { Patch, around }
+import ./sizes { grip_clearance, grip_radius }
 
 // `controls` has the middle of every dot, and of the bags' grips. The answer is in the order of
 // `rings`.
@@ -17,12 +13,12 @@ pub fn places(rings: [Vector], controls: [Vector], patches: [Patch]) -> List<Vec
 
 fn nearest_free_place(ring: Vector, controls: [Vector], patches: [Patch]) -> Vector {
   for step in 0..50 {
-    best = handle_places.around(ring, 180.0, room + 1.0 + 15.0 * F64(step))
+    best = around(ring, 180.0, grip_clearance + 1.0 + 15.0 * F64(step))
       .filter(
         place => place == in_picture(place)
-          and controls.all(control => (control - place).length() >= room)
+          and controls.all(control => (control - place).length() >= grip_clearance)
       )
-      .min_by(place => patches.sum(patch => patch.depth_of(place)))
+      .min_by(place => patches.sum(patch => patch.depth_of(place, grip_radius)))
     if best is some(place) { return place }
   }
 

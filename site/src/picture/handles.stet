@@ -8,9 +8,13 @@ import ../state/gesture { StrapEnd, snap_distance }
 import ../state/hand
 import ../state/workshop
 import ./figures { coordinates, depth, half_width, placement, translation }
-import ./grip_places { grip_radius }
-import ./handle_places { Patch, handle_radius }
+import ./grip_places
+import ./handle_places
 import ./labels
+import ./placing { Patch }
+import ./sizes {
+  bag_bottom, bag_side, bag_top, control_reach, dot_reach, grip_radius, half_label, handle_radius,
+}
 import ./straps
 import ./tags
 
@@ -78,13 +82,13 @@ fn patches() -> List<Patch> {
   }
 
   for middle in labels.places(workshop.wall.anchors) {
-    found.push(Patch { middle, half_size: labels.half_label })
+    found.push(Patch { middle, half_size: half_label })
   }
 
   for bag in frame.bags {
     found.push(Patch {
-      middle: bag.position + Vector { y: 51.0 },
-      half_size: Vector { x: 34.0, y: 35.0 },
+      middle: bag.position + Vector { y: (bag_top + bag_bottom) / 2.0 },
+      half_size: Vector { x: bag_side, y: (bag_bottom - bag_top) / 2.0 },
     })
   }
 
@@ -119,7 +123,7 @@ view EndHandle(held: StrapEnd, place: Vector) {
       event.prevent_default()
     }
   >
-    <circle class="halo" r="22"/>
+    <circle class="halo" r={control_reach}/>
     <circle class="inked" r={handle_radius} fill={straps.color(held.number)}/>
     <path
       class="inked"
@@ -146,7 +150,7 @@ view TiePoint(point: Point, position: Vector) {
     // A press has to land on a point from as far away as a loose strap snaps to it. This is
     // never removed, or the picture wouldn't hear the end of a touch that began on it.
     <circle r={if hand.origin is none { 0.0 } else { snap_distance }} fill="transparent"/>
-    <circle class="halo" r="27"/>
+    <circle class="halo" r={dot_reach}/>
     <circle class="dot" r="6.5"/>
   </g>
 }
@@ -176,7 +180,7 @@ pub view WallHandles() {
   </WallHandle>
   for index in 0..workshop.wall.anchors.size {
     <WallHandle point={:anchor(index)} name={words.point_name(workshop.wall, :anchor(index))}>
-      <circle class="halo" r="27"/>
+      <circle class="halo" r={dot_reach}/>
       <Grip offset={Vector { x: -19.0, y: 19.0 }} reach={grip_radius}/>
     </WallHandle>
   }
@@ -209,7 +213,7 @@ fn bag_grip_offset(index: Int) -> Vector {
 // A bag is moved by its body too.
 view BagMover(index: Int) {
   bag = workshop.wall.bags[index]
-  (side, bottom) = (max(34.0, half_width(bag)), max(86.0, depth(bag)))
+  (side, bottom) = (max(bag_side, half_width(bag)), max(bag_bottom, depth(bag)))
 
   <g
     class="mover"
@@ -217,7 +221,7 @@ view BagMover(index: Int) {
     on.pointerdown={hand.grab(:bag(index), event)}
     on.pointermove={}
   >
-    <rect x={-side} y="16" width={2.0 * side} height={bottom - 16.0} fill="transparent"/>
+    <rect x={-side} y={bag_top} width={2.0 * side} height={bottom - bag_top} fill="transparent"/>
     <Grip offset={bag_grip_offset(index)}/>
   </g>
 }
@@ -248,7 +252,7 @@ view RingMover(number: Int, position: Vector, place: Vector) {
   </g>
 }
 
-view Grip(offset: Vector, reach: F64 = 22.0, rim: Literal = "none") {
+view Grip(offset: Vector, reach: F64 = control_reach, rim: Literal = "none") {
   <g class="grip" transform={translation(offset)}>
     <circle r={reach} fill="transparent"/>
     <circle r={grip_radius} fill="#241b38" stroke={rim} stroke-width="2.5"/>

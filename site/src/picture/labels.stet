@@ -1,27 +1,22 @@
 // Where each anchor's label goes. That's above it, unless a player has set it where there's no
 // room.
 import ../rules/layout
-import ../rules/rig { wall_height }
 import ../rules/vector { Vector }
 import ../rules/wall { Anchor }
+import ./sizes { half_label, label_lift, picture_height, right_limit, side_margin }
 
-// These are half of a label's size, and of an anchor's.
-pub const half_label = Vector { x: 54.0, y: 18.0 }
 const half_anchor = Vector { x: 15.0, y: 15.0 }
-
-// A phone shows this much of the picture's width.
-pub const shown_width = 625.0
 
 // These are in order of preference.
 const offsets: List<Vector> = [
-  Vector { y: -47.0 },
+  Vector { y: -label_lift },
   Vector { x: -82.0 },
   Vector { x: 82.0 },
-  Vector { y: 47.0 },
-  Vector { x: -58.0, y: -47.0 },
-  Vector { x: 58.0, y: -47.0 },
-  Vector { x: -58.0, y: 47.0 },
-  Vector { x: 58.0, y: 47.0 },
+  Vector { y: label_lift },
+  Vector { x: -58.0, y: -label_lift },
+  Vector { x: 58.0, y: -label_lift },
+  Vector { x: -58.0, y: label_lift },
+  Vector { x: 58.0, y: label_lift },
 ]
 
 // The middle of each label.
@@ -40,8 +35,8 @@ pub fn places(anchors: [Anchor]) -> List<Vector> {
 
 fn in_picture(place: Vector) -> Vector {
   Vector {
-    x: place.x.clamp(half_label.x + 4.0, shown_width - half_label.x),
-    y: place.y.clamp(half_label.y, F64(wall_height) - half_label.y),
+    x: place.x.clamp(half_label.x + side_margin, right_limit - half_label.x),
+    y: place.y.clamp(half_label.y, picture_height - half_label.y),
   }
 }
 

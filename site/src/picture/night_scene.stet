@@ -7,6 +7,7 @@ import ./camera { Camera }
 import ./figures { Parachutist, translation }
 import ./scene { Scene }
 import ./scenery
+import ./sizes { picture_width }
 import ./tags
 
 pub view NightScene(film: Frozen<Film>, index: Int, camera: Camera) {
@@ -50,7 +51,7 @@ view Wind(newtons: F64, index: Int) {
     stroke-width="2.5"
     stroke-linecap="round"
     opacity={min(0.6, newtons.abs() / 120.0)}
-    transform={if newtons < 0.0 { "translate(780 0) scale(-1 1)" }}
+    transform={if newtons < 0.0 { "translate({picture_width} 0) scale(-1 1)" }}
   >
     for streak in 0..7 {
       <path d="M{(index * 11 + streak * 347) % 900 - 120} {170 + streak * 62}h84c22 0 22 -24 5 -22c-9 1 -9 12 -1 12"/>

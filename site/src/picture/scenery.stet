@@ -3,9 +3,7 @@ import math { pi }
 import ../rules/rig { wall_height }
 import ../rules/wall { Anchor, night_minutes }
 import ./camera { Camera }
-
-pub const width = 780.0
-pub const height = 600.0
+import ./sizes { picture_height, picture_width }
 
 // A line down one stretch of the cliff, from its top to its bottom.
 type Edge = List<(Int, Int)>
@@ -64,8 +62,8 @@ pub view Scenery(minute: F64, camera: Camera) {
       <stop offset="0.45" stop-color={if @is_morning { "#ffc3a6" } else { "#a04f8c" }}/>
       <stop offset="0.75" stop-color={if @is_morning { "#ffeaa7" } else { "#ffa066" }}/>
     </linearGradient>
-    <rect width={width} height={height} fill="url(#twilight)"/>
-    <rect width={width} height={height} fill="#141a45" opacity={darkness(minute)}/>
+    <rect width={picture_width} height={picture_height} fill="url(#twilight)"/>
+    <rect width={picture_width} height={picture_height} fill="#141a45" opacity={darkness(minute)}/>
     <Heavens minute={minute}/>
     <Mountains/>
     <g class="cliff" transform={camera.transform()}>
@@ -82,8 +80,8 @@ pub view Scenery(minute: F64, camera: Camera) {
 // other one is flipped so that they join up.
 fn stretches_seen_by(camera: Camera) -> List<Int> {
   (top, bottom) = (-camera.shift.y / camera.zoom, camera.bottom())
-  first = (top / height).floor().to_int_clamped()
-  List.filled_by((bottom / height).ceil().to_int_clamped() - first, index => first + index)
+  first = (top / picture_height).floor().to_int_clamped()
+  List.filled_by((bottom / picture_height).ceil().to_int_clamped() - first, index => first + index)
 }
 
 // One shape runs through all the stretches, since a seam would show wherever two shapes met.
@@ -147,7 +145,7 @@ view Cliff(stretches: [Int]) {
     <path d="{outline(band.left, band.right, stretches)}" fill={band.color}/>
   }
   for stretch in stretches {
-    flip = if stretch % 2 == 0 { "" } else { "translate(0 {height}) scale(1 -1)" }
+    flip = if stretch % 2 == 0 { "" } else { "translate(0 {picture_height}) scale(1 -1)" }
     <g transform="translate(0 {stretch * wall_height}) {flip}"><Weathering/></g>
   }
 }

@@ -10,18 +10,18 @@ import ./handles { Ghosts, Handles, WallHandles }
 import ./night_scene { NightScene }
 import ./scene { Scene }
 import ./scenery { Scenery }
+import ./sizes { picture_height, picture_width, widest_phone, width_on_phone }
 import ./tags
 
 pub view Stage() {
-  // On a phone, style.css crops most of the sky.
-  live shown_width = if viewport.width <= 600 { scenery.width / 1.24 } else { scenery.width }
+  live shown_width = if viewport.width <= widest_phone { width_on_phone } else { picture_width }
   live pullback = if playback.film is some(film) { Pullback.of(film, @shown_width) } else { none }
   live camera = @pullback?.camera_at(playback.frame) else Camera {}
 
   <svg
     class="stage"
     class.rigging={playback.film is none}
-    viewBox="0 0 {scenery.width} {scenery.height}"
+    viewBox="0 0 {picture_width} {picture_height}"
     role="group"
     aria-label="The cliff"
     on.pointerdown={hand.pointer_down(position_of(event), event.id)}
@@ -46,8 +46,8 @@ pub view Stage() {
       if not workshop.is_form_open {
         <rect
           class="backdrop"
-          width={scenery.width}
-          height={scenery.height}
+          width={picture_width}
+          height={picture_height}
           fill="transparent"
           on.pointerdown={hand.press_rock(position_of(event), event)}
         />
@@ -63,7 +63,7 @@ pub view Stage() {
 }
 
 fn position_of(event: PointerEvent) -> Vector {
-  Vector { x: event.x, y: event.y } * (scenery.width / event.width)
+  Vector { x: event.x, y: event.y } * (picture_width / event.width)
 }
 
 // This is all that's heard if a menu swallows a release. A control loses the pointer too, to the

@@ -3,6 +3,7 @@ import ../rules/frame { Frame, StrapState }
 import ../rules/vector { Vector }
 import ../rules/words
 import ./figures { translation }
+import ./sizes { label_lift }
 import ./straps { color }
 
 // Half of a tag's size on a phone, where style.css makes it largest.
@@ -47,7 +48,7 @@ fn obstacles(frame: Frame) -> List<Vector> {
   var found = frame.straps.flat_map(strap => copy strap.route)
   for anchor in frame.anchors {
     // An anchor has its label above it, and usually its arrow below.
-    for y in [-47.0, -20.0, 0.0, 20.0, 45.0] { found.push(anchor.position + Vector { y }) }
+    for y in [-label_lift, -20.0, 0.0, 20.0, 45.0] { found.push(anchor.position + Vector { y }) }
   }
 
   for x in [-80.0, -40.0, 0.0, 40.0, 80.0] {
