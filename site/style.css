@@ -53,6 +53,11 @@
 /* Chromium ignores touch-action on an inline element, even in an <svg>. */
 .stage.rigging :is(.controls, .bag) { display: block; touch-action: none }
 
+/* The rig's controls and the wall's share these. */
+.halo { fill: transparent; stroke-width: 2.5 }
+.mover, .end-handle { cursor: grab }
+:is(.mover, .end-handle):active { cursor: grabbing }
+
 .panel {
   display: flex;
   flex-direction: column;

@@ -1,7 +1,14 @@
-// Where each ring's grip goes. That's just to its left, unless something is in the way.
+// Where the grips go. A ring's is just to its left, unless something is in the way.
 import ../rules/vector { Vector }
+import ../rules/wall { Bag }
+import ./figures { half_width }
 import ./placing { Patch, around }
 import ./sizes { grip_clearance, grip_radius }
+
+// A bag's grip stands just clear of its side, so that it hides none of the label.
+pub fn offset_on(bag: Bag) -> Vector {
+  Vector { x: -(half_width(bag) + grip_radius + 1.0), y: 68.0 }
+}
 
 // `controls` has the middle of every dot, and of the bags' grips. The answer is in the order of
 // `rings`.

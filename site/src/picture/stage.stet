@@ -6,12 +6,14 @@ import ../state/hand
 import ../state/playback
 import ../state/workshop
 import ./camera { Camera, Pullback }
-import ./handles { Ghosts, Handles, WallHandles }
+import ./ghosts { Ghosts }
 import ./night_scene { NightScene }
+import ./rig_controls { RigControls }
 import ./scene { Scene }
 import ./scenery { Scenery }
 import ./sizes { picture_height, picture_width, widest_phone, width_on_phone }
 import ./tags
+import ./wall_controls { WallControls }
 
 pub view Stage() {
   live shown_width = if viewport.width <= widest_phone { width_on_phone } else { picture_width }
@@ -56,7 +58,7 @@ pub view Stage() {
       // A touch on a control never scrolls. style.css says so too, but not every browser heeds
       // that inside an <svg>.
       <g class="controls" on.touchstart={_ = prevent_default(event.handle)}>
-        if workshop.is_form_open { <WallHandles/> } else { <Handles/> }
+        if workshop.is_form_open { <WallControls/> } else { <RigControls/> }
       </g>
     }
   </svg>

@@ -7,25 +7,26 @@ import ../rules/words
 import ../state/gesture { StrapEnd, snap_distance }
 import ../state/hand
 import ../state/workshop
-import ./figures { coordinates, depth, half_width, placement, translation }
+import ./arrow_keys
+import ./figures { coordinates, depth, half_width, translation }
+import ./grip { Grip }
 import ./grip_places
 import ./handle_places
-import ./labels
+import ./obstacles
 import ./placing { Patch }
-import ./sizes {
-  bag_bottom, bag_side, bag_top, control_reach, dot_reach, grip_radius, half_label, handle_radius,
-}
+import ./sizes { bag_bottom, bag_side, bag_top, control_reach, dot_reach, handle_radius }
 import ./straps
-import ./tags
 
-pub view Handles() {
+pub view RigControls() {
+  live fixed_controls = obstacles.fixed_controls(workshop.wall, workshop.rig)
+  live patches = obstacles.patches(workshop.wall, workshop.planned)
   live ringed = workshop.planned.straps
     .map(strap => strap.number)
     .filter(number => workshop.rig.has(:ring(number)))
   live ring_grips = grip_places.places(
     @ringed.map(number => hand.position_of(:ring(number))),
-    fixed_controls(),
-    patches() + [sleepers()],
+    @fixed_controls,
+    @patches + [obstacles.sleepers(workshop.planned)],
   )
 
   for strap in workshop.planned.straps {
@@ -42,7 +43,9 @@ pub view Handles() {
 
   // These lie under the dots, so that a press on a dot is always the dot's.
   for strap in workshop.planned.straps {
-    if workshop.selected == strap.number { <EndHandles strap={strap} ring_grips={@ring_grips}/> }
+    if workshop.selected == strap.number {
+      <EndHandles strap={strap} controls={@fixed_controls + @ring_grips} patches={@patches}/>
+    }
   }
   for index, number in @ringed key number {
     <RingMover
@@ -56,50 +59,11 @@ pub view Handles() {
   }
 }
 
-view EndHandles(strap: StrapState, ring_grips: [Vector]) {
-  live places = handle_places.places(strap, fixed_controls() + ring_grips, patches())
+view EndHandles(strap: StrapState, controls: [Vector], patches: [Patch]) {
+  live places = handle_places.places(strap, controls, patches)
 
   for index, end in End.all key index {
     <EndHandle held={StrapEnd { number: strap.number, end }} place={@places[index]}/>
-  }
-}
-
-// The dots and the bags' grips, which the other controls make way for.
-fn fixed_controls() -> List<Vector> {
-  grips = List.filled_by(
-    workshop.rig.bags.size,
-    index => hand.position_of(:bag(index)) + bag_grip_offset(index),
-  )
-  layout.points(workshop.rig).map(point => hand.position_of(point)) + grips
-}
-
-// The tags, the anchors' labels and the bags.
-fn patches() -> List<Patch> {
-  frame = workshop.planned
-  var found = List<Patch>()
-  for index, perch in tags.perches(frame) {
-    found.push(Patch { middle: perch.on(frame.straps[index]), half_size: tags.half_tag })
-  }
-
-  for middle in labels.places(workshop.wall.anchors) {
-    found.push(Patch { middle, half_size: half_label })
-  }
-
-  for bag in frame.bags {
-    found.push(Patch {
-      middle: bag.position + Vector { y: (bag_top + bag_bottom) / 2.0 },
-      half_size: Vector { x: bag_side, y: (bag_bottom - bag_top) / 2.0 },
-    })
-  }
-
-  found
-}
-
-// The dotted line from a grip to its ring would be lost on their faces.
-fn sleepers() -> Patch {
-  Patch {
-    middle: workshop.planned.platform.position + Vector { y: -25.0 },
-    half_size: Vector { x: 120.0, y: 42.0 },
   }
 }
 
@@ -158,56 +122,10 @@ view TiePoint(point: Point, position: Vector) {
 fn press_key(point: Point, event: KeyEvent) {
   match event.key {
     "Enter" | " " => if not event.repeat { hand.pick(point) }
-    else => hand.nudge(point, (direction_of(event.key) else return) * 10.0)
+    else => hand.nudge(point, (arrow_keys.direction_of(event.key) else return) * arrow_keys.step)
   }
 
   event.prevent_default()
-}
-
-table direction_of(key: Str) -> Vector? {
-  "ArrowLeft"  => Vector { x: -1.0 }
-  "ArrowRight" => Vector { x: 1.0 }
-  "ArrowUp"    => Vector { y: -1.0 }
-  "ArrowDown"  => Vector { y: 1.0 }
-  else         => none
-}
-
-// These take the place of the others while the wall is being set.
-pub view WallHandles() {
-  <WallHandle point={:eye(:middle)} name="the platform">
-    <rect class="halo" x="-130" y="-62" width="260" height="88" rx="16"/>
-    <Grip offset={Vector { y: 16.0 }}/>
-  </WallHandle>
-  for index in 0..workshop.wall.anchors.size {
-    <WallHandle point={:anchor(index)} name={words.point_name(workshop.wall, :anchor(index))}>
-      <circle class="halo" r={dot_reach}/>
-      <Grip offset={Vector { x: -19.0, y: 19.0 }} reach={grip_radius}/>
-    </WallHandle>
-  }
-}
-
-view WallHandle(point: Point, name: Str, children: view()) {
-  <g
-    class="mover wall-handle"
-    role="button"
-    tabindex="0"
-    aria-label="Move {name}"
-    transform={translation(hand.position_of(point))}
-    on.pointerdown={hand.grab(point, event)}
-    on.pointermove={}
-    on.keydown={
-      direction = direction_of(event.key) else return
-      hand.nudge_on_wall(point, direction * if event.shift { 1.0 } else { 10.0 })
-      event.prevent_default()
-    }
-  >
-    children()
-  </g>
-}
-
-// A bag's grip stands just clear of its side, so that it hides none of the label.
-fn bag_grip_offset(index: Int) -> Vector {
-  Vector { x: -(half_width(workshop.wall.bags[index]) + grip_radius + 1.0), y: 68.0 }
 }
 
 // A bag is moved by its body too.
@@ -222,7 +140,7 @@ view BagMover(index: Int) {
     on.pointermove={}
   >
     <rect x={-side} y={bag_top} width={2.0 * side} height={bottom - bag_top} fill="transparent"/>
-    <Grip offset={bag_grip_offset(index)}/>
+    <Grip offset={grip_places.offset_on(bag)}/>
   </g>
 }
 
@@ -250,34 +168,4 @@ view RingMover(number: Int, position: Vector, place: Vector) {
     <path class="leader" d="M0 0L{coordinates(@offset)}"/>
     <Grip offset={@offset} rim={straps.color(number)}/>
   </g>
-}
-
-view Grip(offset: Vector, reach: F64 = control_reach, rim: Literal = "none") {
-  <g class="grip" transform={translation(offset)}>
-    <circle r={reach} fill="transparent"/>
-    <circle r={grip_radius} fill="#241b38" stroke={rim} stroke-width="2.5"/>
-    <path d="M-8 0H8M0 -8V8M-5 -3l-3 3 3 3M5 -3l3 3 -3 3M-3 -5l3 -3 3 3M-3 5l3 3 3 -3"/>
-  </g>
-}
-
-// An outline of where the platform and the bags will come to rest, if that's far from the plan.
-pub view Ghosts() {
-  live dusk = workshop.dusk
-  live shift = (@dusk.platform.position - workshop.planned.platform.position).length()
-
-  if not workshop.untied.has(:eye(:middle))
-      and (@shift > 20.0 or @dusk.platform.angle.abs() > 3.0) {
-    <g class="ghost-platform outline" transform={placement(@dusk.platform)}>
-      <rect x="-124" y="-5" width="248" height="10" rx="5"/>
-      <text x="-122" y="22">"will hang here"</text>
-    </g>
-  }
-  for index, bag in @dusk.bags key index {
-    if workshop.untied.has(:bag(index)) { continue }
-    if (bag.position - hand.position_of(:bag(index))).length() > 25.0 {
-      <g class="outline" transform={placement(bag)}>
-        <rect x="-28" y="16" width="56" height="58" rx="13"/>
-      </g>
-    }
-  }
 }

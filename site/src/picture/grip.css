@@ -1,0 +1,1 @@
+.grip path { fill: none; stroke: white; stroke-width: 1.4; stroke-linecap: round }
