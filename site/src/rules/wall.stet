@@ -1,6 +1,6 @@
 // A wall is one puzzle: its anchors, what has to hang from them, and what the night will bring.
 import json { Json }
-import ./rig { Kit, Rig, Spot, has_no_loop }
+import ./rig { Kit, Rig, Spot, has_no_loop, is_loop_free }
 
 pub table Gear | label: Str {
   bolt         | "bolt"
@@ -104,15 +104,12 @@ pub fn Wall.allows(self, rig: Rig) -> Bool {
 
   // No strap hangs from its own ring, even by way of other straps.
   claim if result { has_no_loop(rig.straps) }
-  claim if result {
-    every number, strap in rig.straps { strap.from != :ring(number) and strap.to != :ring(number) }
-  }
 
   proof pigeonhole_in_range(rig.straps.keys(), number => number, 1, Int(rig.kit.straps) + 1)
   rig.kit == @empty_rig().kit
     and rig.bags.size == @bags.size
     and rig.spare_rings() >= 0
-    and rig.is_tieable()
+    and is_loop_free(rig.straps)
 }
 
 // Sets aside a saved rig that this wall doesn't allow.
