@@ -78,6 +78,7 @@
 .panel details p { margin: 6px 0 10px }
 .panel :is(h2, details p) { overflow-wrap: anywhere }
 .eyebrow { color: #f6c453; font-size: 0.75rem; font-weight: 700; letter-spacing: 0.1em; text-transform: uppercase }
+.heading-row { display: flex; align-items: center; justify-content: space-between }
 
 /* The list of straps. */
 .rig-heading { display: flex; align-items: center; gap: 2px }
@@ -130,7 +131,6 @@
 .bar span { display: block; height: 100%; border-radius: inherit }
 
 /* The morning report. */
-.verdict { display: flex; align-items: center; justify-content: space-between }
 .verdict .stars { font-size: 1.5rem }
 .stars, .stars span { display: inline-flex; color: #7772a8 }
 .stars .earned { color: #f6c453 }

@@ -4,8 +4,9 @@ import ../rules/draft { Lender }
 import ../rules/guidebook
 import ../state/friends
 import ../state/workshop
+import ./forecast { Forecast }
 import ./forecaster { Forecaster }
-import ./night_log { Forecast }
+import ./parts { UndoButtons }
 import ./setter { Setter, SetterBar }
 import ./strap_list { StrapList }
 
@@ -97,25 +98,4 @@ view RigHeading() {
       <button class="small" on.click={workshop.give_back()}>"Back to my rig"</button>
     }
   </div>
-}
-
-pub view UndoButtons() {
-  <button
-    class="ghost icon small"
-    aria-label="Undo"
-    data-tip="Undo"
-    disabled={not workshop.can_undo}
-    on.click={workshop.step_back()}
-  >
-    <Icon name={icons.undo_2}/>
-  </button>
-  <button
-    class="ghost icon small"
-    aria-label="Redo"
-    data-tip="Redo"
-    disabled={not workshop.can_redo}
-    on.click={workshop.step_forward()}
-  >
-    <Icon name={icons.redo_2}/>
-  </button>
 }

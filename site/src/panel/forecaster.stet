@@ -4,8 +4,8 @@ import ../rules/limits { last_mark, mark_minutes }
 import ../rules/wall { Cue, Happening, Rider }
 import ../rules/words
 import ../state/workshop { change_wall }
-import ./setter { Heading, RemoveButton }
-import ./timeline { CueIcon }
+import ./forecast { CueLine }
+import ./parts { ListHeading, RemoveButton }
 
 type Writing = new | changing(Cue)
 
@@ -13,7 +13,7 @@ pub view Forecaster() {
   var writing: Writing? = none
 
   <section class="setter">
-    <Heading title="Forecast" button="Add an event" on.add={@writing = :new}/>
+    <ListHeading title="Forecast" button="Add an event" on.add={@writing = :new}/>
     <ol class="events forecast" tabindex="-1" aria-label="Forecast">
       for index, cue in workshop.wall.cues key index {
         name = "{words.clock(cue.minute)} {words.forecast(cue.happening)}"
@@ -23,9 +23,7 @@ pub view Forecaster() {
             aria-label="Change {name}"
             on.click={@writing = :changing(cue)}
           >
-            <time>"{words.clock(cue.minute)} "</time>
-            <CueIcon happening={cue.happening}/>
-            {words.forecast(cue.happening)}
+            <CueLine cue={cue}/>
           </button>
           <RemoveButton name={name} on.remove={change_wall(:forecast(cue, none))}/>
         </li>

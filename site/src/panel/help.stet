@@ -8,7 +8,7 @@ import ../state/keys
 
 pub view Help(on.close) {
   <Dialog class="help" aria-label="How to play" on.close={on.close()}>
-    <header class="verdict">
+    <header class="heading-row">
       <h2>"How to play"</h2>
       <button class="primary" on.click={on.close()}>"Got it"</button>
     </header>

@@ -5,8 +5,7 @@ import ../picture/anchors { strain }
 import ../picture/straps
 import ../rules/film { Film }
 import ../rules/words
-import ./night_log { Replay }
-import ./strap_list { Chip }
+import ./parts { Chip, Replay }
 
 data StrapRow { id: Text, number: Int, ends: Text, load: F64, frame: Int, trace: Text }
 StrapRow is fields.Fields

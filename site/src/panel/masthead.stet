@@ -5,7 +5,7 @@ import ../state/logbook
 import ../state/playback
 import ../state/workshop
 import ./help { Help }
-import ./report { Stars }
+import ./parts { Stars }
 import ./share { ShareButton }
 
 pub view Masthead() {

@@ -3,7 +3,7 @@ import ../picture/straps
 import ../rules/film { Film }
 import ../rules/words
 import ../state/playback
-import ./strap_list { Chip }
+import ./parts { Chip }
 
 // A bar is full at this many newtons.
 const full_scale = 2500.0
@@ -12,7 +12,7 @@ pub view Meters(film: Frozen<Film>) {
   <section>
     <h3>"Loads right now"</h3>
     <ul class="meters">
-      for state in film.frames[playback.frame].straps.sorted_by(it => it.number) {
+      for state in film.frames[playback.frame].straps {
         strap = film.morning.rig.straps.get(state.number) else continue
         load = state.webbing.tension
         <li>

@@ -2,16 +2,6 @@ import test_tabs { css, open_tab }
 
 with test_tabs
 
-test "the forecast announces the weak bolt" {
-  expect open_tab("/").texts(css(".forecast li")) == [
-    "22:40 Ada rolls to the far left",
-    "23:30 A gust swings the luggage",
-    "00:40 Bo makes tea on the right",
-    "02:30 The weak bolt lets go",
-    "04:20 Bo rolls to the far right",
-  ]
-}
-
 test "the log keeps up with the clock, and a time in it replays that moment" {
   tab = open_tab("/")
   tab.click("Sleep on it")

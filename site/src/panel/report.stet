@@ -12,12 +12,12 @@ import ../state/logbook
 import ../state/playback
 import ../state/workshop
 import ./load_tables { AnchorTable, StrapTable }
-import ./night_log { Replay }
+import ./parts { Replay, Stars }
 
 pub view Report(film: Frozen<Film>) {
   <section role="status">
     <p class="eyebrow">"Morning report"</p>
-    <header class="verdict">
+    <header class="heading-row verdict">
       <h2>{diary.headline(film.morning)}</h2>
       <Stars count={film.morning.stars()}/>
     </header>
@@ -56,14 +56,6 @@ view Onward(level: Level) {
 
 fn loss(morning: Night) -> Text {
   "{if morning.sleepers_left is none { "Luggage" } else { "The sleepers" }} fell, so there are no stars"
-}
-
-pub view Stars(count: Int) {
-  <span class="stars" role="img" aria-label="{count} of 3 stars">
-    for star in 0..3 {
-      <span class.earned={star < count}><Icon name={icons.star}/></span>
-    }
-  </span>
 }
 
 view Goal(is_met: Bool, met: Str, missed: Str) {

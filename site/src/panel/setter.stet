@@ -6,7 +6,7 @@ import ../rules/wall { Anchor, Bag, Gear }
 import ../rules/walls { Level }
 import ../rules/words
 import ../state/workshop { change_wall }
-import ./bench { UndoButtons }
+import ./parts { ListHeading, RemoveButton, UndoButtons }
 
 pub view SetterBar() {
   <div class="setter-bar">
@@ -48,7 +48,7 @@ pub view Setter() {
     </label>
   </section>
   <section class="setter">
-    <Heading title="Anchors" button="Add an anchor" on.add={change_wall(:add_anchor)}/>
+    <ListHeading title="Anchors" button="Add an anchor" on.add={change_wall(:add_anchor)}/>
     <ul tabindex="-1" aria-label="Anchors">
       for index, anchor in workshop.wall.anchors key index {
         <AnchorRow index={index} anchor={anchor}/>
@@ -56,7 +56,7 @@ pub view Setter() {
     </ul>
   </section>
   <section class="setter">
-    <Heading title="Bags" button="Add a bag" on.add={change_wall(:add_bag)}/>
+    <ListHeading title="Bags" button="Add a bag" on.add={change_wall(:add_bag)}/>
     <ul tabindex="-1" aria-label="Bags">
       for index, bag in workshop.wall.bags key index { <BagRow index={index} bag={bag}/> }
     </ul>
@@ -85,19 +85,6 @@ pub view Setter() {
       </label>
     </div>
   </section>
-}
-
-pub view Heading(title: Str, button: Str, on.add) {
-  <header class="verdict">
-    <h3>{title}</h3>
-    <button class="ghost small" on.click={on.add()}><Icon name={icons.plus}/>{button}</button>
-  </header>
-}
-
-pub view RemoveButton(name: Str, on.remove) {
-  <button class="ghost icon" aria-label="Remove {name}" on.click={on.remove()}>
-    <Icon name={icons.x}/>
-  </button>
 }
 
 type Kilonewtons = Decimal(2)

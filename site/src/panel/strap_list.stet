@@ -1,10 +1,10 @@
 // The list of straps, in which the selected one opens to be adjusted.
 import icons { Icon }
-import ../picture/straps
 import ../rules/layout
 import ../rules/rig { Strap, least_slack, most_slack }
 import ../rules/words
 import ../state/workshop
+import ./parts { Chip }
 
 pub view StrapList() {
   <ul class="straps" tabindex="-1" aria-label="Straps">
@@ -30,10 +30,6 @@ pub view StrapList() {
       "Nothing is tied yet. Start with a strap from an anchor to each end of the platform."
     </p>
   }
-}
-
-pub view Chip(number: Int) {
-  <span class="strap-chip" style.background-color={straps.color(number)}>{number}</span>
 }
 
 view Adjuster(number: Int, strap: Strap) {

@@ -1,10 +1,11 @@
 // The bar under the picture, which starts the night and then winds it back and forth.
 import icons { Icon }
 import ../rules/night { last_frame }
-import ../rules/wall { Cue, Happening, night_minutes }
+import ../rules/wall { Cue, night_minutes }
 import ../rules/words
 import ../state/playback
 import ../state/workshop
+import ./forecast { CueIcon }
 
 pub view Timeline() {
   live is_rigging = playback.film is none
@@ -77,16 +78,4 @@ view Cues(cues: [Cue]) {
     </span>
     <div class="later-cues"><Cues cues={cues[1..]}/></div>
   </div>
-}
-
-pub view CueIcon(happening: Happening) {
-  <span class="cue-icon" class.overloaded={happening == :bolt_goes}>
-    match happening {
-      :roll(_, _) => <Icon name={icons.rotate_cw}/>
-      :tea(_, _) => <Icon name={icons.coffee}/>
-      :gust(_) => <Icon name={icons.wind}/>
-      :goat_arrives(_) | :goat_leaves => <Icon name={icons.paw_print}/>
-      :bolt_goes => <Icon name={icons.zap}/>
-    }
-  </span>
 }
