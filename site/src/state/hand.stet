@@ -75,9 +75,11 @@ pub live loose_end: Vector? = if @target is some(target) { position_of(target) }
 pub fn position_of(point: Point) -> Vector { layout.position(workshop.wall, workshop.rig, point) }
 
 fn point_near(position: Vector) -> Point? {
-  layout.points(workshop.rig)
-    .filter(point => (position_of(point) - position).length() <= snap_distance)
-    .min_by(point => (position_of(point) - position).length().to_int_clamped())
+  wall = workshop.wall
+  rig = workshop.rig
+  layout.points(rig)
+    .filter(point => (layout.position(wall, rig, point) - position).length() <= snap_distance)
+    .min_by(point => (layout.position(wall, rig, point) - position).length().to_int_clamped())
 }
 
 pub fn pick(point: Point) {
